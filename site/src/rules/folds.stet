@@ -1,0 +1,133 @@
+// When a fold starts, travels and straightens. The blade is a chain of joints, numbered from the
+// hook, and `loads` has the bending at each of them.
+import ./section { Bend, WayUp, bend_of, strength }
+
+// A fold moves on once the blade beside it carries this much more than the fold does.
+const rolling_resistance = 8
+
+pub type Load = Int where -1_000_000 <= it <= 1_000_000
+
+// A fold flattens `joint` and the one after it. Its angle can pass smoothly from one to the other,
+// which is how it rolls. `travel` counts the joints that it has rolled toward the case.
+pub data Fold { joint: Int, bend: Bend, travel: Int = 0 }
+
+pub fn Fold.covers(self, joint: Int) -> Bool { joint == @joint or joint == @joint + 1 }
+
+// No other file can write the list, so every fold comes and goes by `respond`.
+pub type Folds { pub readonly all: List<Fold> }
+
+pub fn Folds.new() -> Folds {
+  claim result.all.is_empty()
+
+  Folds { all: [] }
+}
+
+// Whether either of the fold's joints is bent the fold's way by at least `least`.
+spec fn bears(fold: Fold, loads: [Load], least: Int) -> Bool {
+  any joint in 0..loads.size {
+    fold.joint <= joint <= fold.joint + 1
+      and (if fold.bend == :down { loads[joint] >= least } else { loads[joint] <= -least })
+  }
+}
+
+spec fn exceeds_limit(load: Int, way_up: WayUp) -> Bool {
+  load > strength(way_up, :down).limit or load < -strength(way_up, :up).limit
+}
+
+spec fn continues(earlier: Fold, later: Fold) -> Bool {
+  earlier.bend == later.bend and earlier.joint - 1 <= later.joint <= earlier.joint + 1
+}
+
+// Lets the folds answer one instant's loads.
+pub fn Folds.respond(edit self, loads: [Load], way_up: WayUp) {
+  // A fold starts only where bending exceeds the limit for that direction.
+  claim every fold in @all {
+    (any earlier in old @all { continues(earlier, fold) })
+      or bears(fold, loads, strength(way_up, fold.bend).limit + 1)
+  }
+
+  // A fold straightens only below its release load.
+  claim every earlier in old @all {
+    if bears(earlier, loads, strength(way_up, earlier.bend).release) {
+      any fold in @all { continues(earlier, fold) }
+    }
+  }
+
+  // An overloaded blade never stays straight, and folds never multiply on one that isn't.
+  spec is_overloaded = any load in loads { exceeds_limit(load, way_up) }
+
+  claim if is_overloaded { @all.size > 0 } else { @all.size <= old @all.size }
+
+  // A blade with no load on it never stays folded.
+  claim if (every load in loads { load == 0 }) { @all.is_empty() }
+
+  @all = survivors(@all, loads, way_up)
+  if new_fold(loads, way_up) is some(fold) { @all.push(fold) }
+}
+
+// Tape has passed the mouth, which is now at this joint. A fold can't enter the case, so the blade
+// runs through it. That isn't the fold's own travel, which is counted afresh.
+pub fn Folds.stop_at_mouth(edit self, mouth: Size) {
+  claim @all.size == old @all.size
+  claim every i in 0..@all.size {
+    @all[i].bend == (old @all)[i].bend and @all[i].joint == min((old @all)[i].joint, mouth - 1)
+  }
+
+  @all = @all.map(fold => Fold { joint: min(fold.joint, mouth - 1), bend: fold.bend })
+}
+
+// The folds that stay folded, each where it has rolled to. Two that meet become one.
+fn survivors(folds: [Fold], loads: [Load], way_up: WayUp) -> List<Fold> {
+  var kept = List<Fold>()
+  for fold in folds {
+    if fold.load(loads) < strength(way_up, fold.bend).release { continue }
+    moved = fold.rolled(loads, strength(way_up, fold.bend).hinge)
+    if not kept.any(other => other.joint == moved.joint and other.bend == moved.bend) {
+      kept.push(moved)
+    }
+  }
+
+  kept
+}
+
+// Only the joint that's furthest over its limit gives way, since that relieves the others.
+fn new_fold(loads: [Load], way_up: WayUp) -> Fold? {
+  var worst: Fold? = none, worst_excess = 0
+  for joint, load in loads {
+    invariant if worst is none {
+      worst_excess == 0 and every seen in loads[..joint] { not exceeds_limit(seen, way_up) }
+    }
+
+    excess = load.abs() - strength(way_up, bend_of(load)).limit
+    if excess > worst_excess {
+      worst = Fold { joint: max(joint - 1, 0), bend: bend_of(load) }
+      worst_excess = excess
+    }
+  }
+
+  worst
+}
+
+// A fold rolls toward the greater load, once the joint that it leaves behind has closed.
+fn Fold.rolled(self, loads: [Load], hinge: Int) -> Fold {
+  push = hinge + rolling_resistance
+  step = if @load_at(2, loads) > push and @load_at(0, loads) < hinge {
+    1
+  } else if @load_at(-1, loads) > push and @load_at(1, loads) < hinge {
+    -1
+  } else {
+    0
+  }
+
+  Fold { joint: @joint + step, bend: @bend, travel: @travel + step }
+}
+
+// The load that's holding the fold open.
+pub fn Fold.load(self, loads: [Load]) -> Int { max(@load_at(0, loads), @load_at(1, loads)) }
+
+// The load in the fold's own direction, `offset` joints along. There's none beyond the blade's
+// ends.
+fn Fold.load_at(self, offset: Int, loads: [Load]) -> Int {
+  load: Int = loads.get(@joint + offset) else 0
+  if @bend == :down { load } else { -load }
+}
