@@ -1,0 +1,102 @@
+// The forces within the blade, with about the figures of a real one that's 25 mm wide.
+import ../rules/folds { Fold, Load }
+import ../rules/section { WayUp, strength }
+import ../vector { Vector }
+import ./pose { Pose, gravity, link_length }
+import ./step { Step }
+
+const kilograms_per_meter = 0.024
+const hook_mass = 0.002
+const air_drag_per_meter = 0.025
+const stretch_stiffness = 50_000.0
+
+// In newton square meters.
+const bending_stiffness = 2.4
+
+pub fn add_forces(edit step: Step, folds: [Fold], way_up: WayUp) {
+  for joint in 0..step.guess.last_joint() {
+    add_weight(edit step, joint)
+    add_stretch(edit step, joint)
+    add_bending(edit step, joint + 1, folds, way_up)
+  }
+}
+
+// The bending at each joint, in the units of the fold rules. The hook is free to swivel.
+pub fn loads(pose: Pose, folds: [Fold], way_up: WayUp) -> List<Load> {
+  var found: List<Load> = [0]
+  for joint in 1..pose.points.size {
+    moment = Corner(pose, joint).resistance(folds, way_up).moment
+    found.push((moment * 1000.0).round().to_int_clamped(low: -1_000_000, high: 1_000_000))
+  }
+
+  found
+}
+
+fn add_weight(edit step: Step, joint: Int) {
+  mass = if joint == 0 { hook_mass } else { kilograms_per_meter * link_length }
+  step.add_mass(:joint(joint), mass, gravity)
+  step.add_drag(:joint(joint), air_drag_per_meter * link_length)
+}
+
+fn add_stretch(edit step: Step, joint: Int) {
+  link = step.guess.points[joint] - step.guess.points[joint + 1]
+  length = link.length()
+  Vector { x, y } = link / length
+  tension = stretch_stiffness * (length - step.guess.rest_length(joint))
+  if joint + 1 < step.guess.last_joint() {
+    step.springs.add(2 * joint, [x, y, -x, -y], -tension, stretch_stiffness)
+  } else {
+    // Paying out slackens the last link, which is how the reel and the blade pull on each other.
+    step.springs.add(2 * joint, [x, y, -x, -y, 0.0, -1.0], -tension, stretch_stiffness)
+  }
+
+  // A taut link also resists swinging, and the solver overshoots unless it's told so.
+  if tension > 0.0 {
+    step.springs.add(2 * joint, [-y, x, y, -x], 0.0, tension / length)
+  }
+}
+
+fn add_bending(edit step: Step, joint: Int, folds: [Fold], way_up: WayUp) {
+  corner = Corner(step.guess, joint)
+  Resistance { moment, stiffness } = corner.resistance(folds, way_up)
+  outer = corner.outer.turned_left() / corner.outer.dot(corner.outer)
+  first = 2 * (joint - 1)
+  if joint == step.guess.last_joint() {
+    step.springs.add(first, [-outer.x, -outer.y, outer.x, outer.y, 1.0], -moment, stiffness)
+  } else {
+    inner = corner.inner.turned_left() / corner.inner.dot(corner.inner)
+    both = outer + inner
+    slopes = [-outer.x, -outer.y, both.x, both.y, -inner.x, -inner.y]
+    step.springs.add(first, slopes, -moment, stiffness)
+  }
+}
+
+// The two links that meet at a joint, both pointing toward the hook. `span` is the length of blade
+// whose bending the joint stands for.
+data Corner { joint: Int, outer: Vector, inner: Vector, span: F64 }
+data Resistance { moment: F64, stiffness: F64 }
+
+fn Corner.new(pose: Pose, joint: Int) -> Corner {
+  outer = pose.points[joint - 1] - pose.points[joint]
+  half_outer = pose.rest_length(joint - 1) / 2.0
+  if joint == pose.last_joint() {
+    return Corner { joint, outer, inner: Vector.at_angle(pose.angle), span: half_outer }
+  }
+
+  inner = pose.points[joint] - pose.points[joint + 1]
+  Corner { joint, outer, inner, span: half_outer + pose.rest_length(joint) / 2.0 }
+}
+
+// A curved section bends like a stiff spring. A flattened one gives way at its hinge load.
+fn Corner.resistance(self, folds: [Fold], way_up: WayUp) -> Resistance {
+  droop = @outer.cross(@inner).atan2(@outer.dot(@inner))
+  var stiffness = bending_stiffness / @span
+  for fold in folds {
+    if fold.covers(@joint) and (fold.bend == :down) == (droop > 0.0) {
+      hinge = F64(strength(way_up, fold.bend).hinge) / 1000.0
+      stiffness = min(stiffness, hinge / droop.abs())
+    }
+  }
+
+  Resistance { moment: stiffness * droop, stiffness }
+}

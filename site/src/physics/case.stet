@@ -1,0 +1,44 @@
+// The case, and the hand that holds it. It's larger than life, so that it can be seen across a
+// room.
+import math { pi, tau }
+import ../vector { Vector }
+import ./pose { tick }
+import ./step { Step }
+
+pub const width = 0.22
+
+// The case is held, and balances, on the line of the blade. So turning it over doesn't move the
+// blade.
+pub const balance_point = Vector(-0.095, 0.0)
+
+pub const steepest_tilt = 1.4
+
+// An arm is heavy, and its muscles are critically damped, so it never moves with a jerk.
+const arm_mass = 3.0
+const arm_rate = 13.0
+const wrist_inertia = 2.0
+const wrist_rate = 6.0
+
+// A hand that's further than this from where it's wanted pulls no harder.
+const longest_pull = 0.6
+
+// Where the player wants the case's balance point, and how far up they want it to point.
+pub data Hand { position: Vector, tilt: F64 = 0.0 }
+
+pub fn add_held_forces(edit step: Step, hand: Hand) {
+  stiffness = arm_mass * arm_rate * arm_rate
+  gap = hand.position - step.guess.on_case(balance_point)
+  step.add_mass(:on_case(balance_point), arm_mass, 0.0)
+  step.add_drag(:on_case(balance_point), 2.0 * arm_mass * arm_rate)
+  step.pull(:on_case(balance_point), gap.limited_to(longest_pull) * stiffness, stiffness)
+
+  // The wrist takes the short way round, however often the case has tumbled.
+  turn = (hand.tilt - step.start.angle + pi).floor_mod(tau) - pi
+  add_spin(edit step, wrist_inertia, 2.0 * wrist_inertia * wrist_rate)
+  step.turn_case(step.start.angle + turn, wrist_inertia * wrist_rate * wrist_rate)
+}
+
+fn add_spin(edit step: Step, inertia: F64, drag: F64) {
+  step.turn_case(step.coasting.angle, inertia / (tick * tick))
+  step.turn_case(step.start.angle, drag / tick)
+}

@@ -1,0 +1,29 @@
+// What turns the reel, or stops it from turning.
+import ./pose { tick }
+import ./step { Step }
+
+const lock_stiffness = 1e7
+
+// A thumb feeds the blade at up to this speed, and eases into and out of it.
+const feed_speed = 0.5
+const feed_acceleration = 2.5
+
+pub type Drive = locked | feeding(to_mark: Int)
+
+pub fn add_forces(edit step: Step, drive: Drive) {
+  match drive {
+    :locked => hold_at(edit step, step.start.paid_out)
+    :feeding(mark) => hold_at(edit step, step.start.paid_out + thumb_speed(step, mark) * tick)
+  }
+}
+
+fn hold_at(edit step: Step, paid_out: F64) {
+  step.turn_reel((paid_out - step.guess.paid_out) * lock_stiffness, lock_stiffness)
+}
+
+fn thumb_speed(step: Step, mark: Int) -> F64 {
+  remaining = F64(mark) / 1000.0 - step.start.paid_out
+  wanted = remaining.sign() * min(feed_speed, (feed_acceleration * remaining.abs()).sqrt())
+  speed = ((step.coasting.paid_out - step.start.paid_out) / tick).clamp(-feed_speed, feed_speed)
+  wanted.clamp(speed - feed_acceleration * tick, speed + feed_acceleration * tick)
+}

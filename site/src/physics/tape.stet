@@ -1,0 +1,81 @@
+// The whole tape measure. The physics proposes lengths and loads, and the rules decide what becomes
+// of the marks and the folds.
+import ../rules/folds { Folds, Load }
+import ../rules/reel { Reel, full_tape }
+import ../rules/section { WayUp }
+import ../vector { Vector }
+import ./blade
+import ./case { Hand }
+import ./drive { Drive }
+import ./pose { Pose, marks_per_link, throat_depth }
+import ./step { Step }
+
+// A step nearly always settles in two or three rounds. This bounds the work of a crash.
+const most_rounds = 8
+
+pub type Tape {
+  pub readonly reel: Reel = Reel(),
+  pub readonly folds: Folds = Folds(),
+  pub readonly loads: List<Load> = [0, 0],
+  pub readonly way_up: WayUp = :right_way_up,
+  pub readonly drive: Drive = :locked,
+  pub readonly hand: Hand,
+  pub readonly pose: Pose,
+  // The pose one tick ago, from which everything's speed follows.
+  earlier: Pose,
+}
+
+// A closed tape, held level at a position.
+pub fn Tape.new(position: Vector) -> Tape {
+  throat = position - case.balance_point
+  closed = Pose { points: [throat + Vector(throat_depth, 0.0), throat] }
+  Tape { hand: Hand { position }, pose: closed, earlier: closed }
+}
+
+// Slides the blade out or in to a mark, and locks it there.
+pub fn Tape.feed_to(edit self, mark: Int) { @drive = :feeding(mark.clamp(0, full_tape)) }
+
+pub fn Tape.hold_at(edit self, position: Vector) { @hand.position = position }
+
+pub fn Tape.tilt_to(edit self, angle: F64) {
+  @hand.tilt = angle.clamp(-case.steepest_tilt, case.steepest_tilt)
+}
+
+pub fn Tape.turn_over(edit self) {
+  @way_up = if @way_up == :right_way_up { :upside_down } else { :right_way_up }
+}
+
+// Moves everything on by one tick.
+pub fn Tape.advance(edit self) {
+  next = @next_pose()
+  @earlier = replace(edit @pose, next)
+  @loads = blade.loads(@pose, @folds.all, @way_up)
+  @folds.respond(@loads, @way_up)
+  @count_marks()
+  if @drive == :feeding(@reel.outside) { @drive = :locked }
+}
+
+fn Tape.next_pose(self) -> Pose {
+  var step = Step(@earlier, @pose)
+  for _ in 0..most_rounds {
+    blade.add_forces(edit step, @folds.all, @way_up)
+    case.add_held_forces(edit step, @hand)
+    drive.add_forces(edit step, @drive)
+    if step.settle() { break }
+  }
+
+  step.guess
+}
+
+// Turns the reel by the marks that have passed the mouth, and gives the blade the joints to match.
+fn Tape.count_marks(edit self) {
+  @pose.paid_out = @pose.paid_out.clamp(0.0, F64(full_tape) / 1000.0)
+  @reel.turn((@pose.paid_out * 1000.0).round().to_int_clamped() - @reel.outside)
+  last_joint = @reel.outside / marks_per_link + 1
+  if last_joint == @pose.last_joint() { return }
+
+  @pose.set_last_joint(last_joint)
+  @earlier.set_last_joint(last_joint)
+  @folds.stop_at_mouth(last_joint)
+  @loads = List.filled_by(last_joint + 1, joint => @loads[min(joint, @loads.size - 1)])
+}

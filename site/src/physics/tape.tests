@@ -1,0 +1,49 @@
+import ./trials { fed_to, is_folded, run, run_until }
+
+// The blade weighs 0.235 N a meter, and the hook adds 0.014 N to the end of it. The expected
+// figures here come from those and the textbook formulas for a cantilever.
+
+test "a blade sags and is loaded as beam theory says" {
+  tape = fed_to(1500)
+  expect (tape.reel.outside, tape.reel.wound, tape.drive) == (1500, 3500, :locked)
+  expect F64(tape.loads.last() else 0).is_near(290.0, 8.0)
+  expect (tape.pose.throat().y - tape.pose.tip().y).is_near(0.075, 0.008)
+}
+
+test "the right way up, it stands out 2.15 m and then folds by the case" {
+  var tape = fed_to(2000)
+
+  // The formula is for a blade at rest. One that's fed briskly is falling, and so gets further.
+  while not is_folded(tape) {
+    tape.feed_to(tape.reel.outside + 10)
+    _ = run_until(edit tape, 0.5, is_folded)
+  }
+
+  expect 2100 < tape.reel.outside < 2200
+  expect tape.folds.all.map(fold => fold.bend) == [:down]
+  expect tape.folds.all[0].joint >= tape.pose.last_joint() - 2
+}
+
+test "upside down, it folds at 1.17 m" {
+  var tape = fed_to(0)
+  tape.turn_over()
+  tape.feed_to(3000)
+  expect run_until(edit tape, 4.0, is_folded)
+  expect 1120 < tape.reel.outside < 1220
+}
+
+test "turning a long blade over folds it, and turning it back doesn't mend it" {
+  var tape = fed_to(1250)
+  tape.turn_over()
+  run(edit tape, 1.0)
+  expect is_folded(tape)
+  tape.turn_over()
+  run(edit tape, 2.0)
+  expect is_folded(tape)
+}
+
+test "a jolt folds a blade that would otherwise stand" {
+  var tape = fed_to(1700)
+  tape.hold_at(Vector(1.5, 1.7))
+  expect run_until(edit tape, 1.0, is_folded)
+}

@@ -1,0 +1,26 @@
+// Helpers for tests that handle a tape.
+import ../vector { Vector }
+import ./pose { tick }
+import ./tape { Tape }
+
+pub fn run(edit tape: Tape, seconds: F64) { _ = run_until(edit tape, seconds, _ => false) }
+
+// Returns false if the time ran out first.
+pub fn run_until(edit tape: Tape, seconds: F64, is_done: fn(Tape) -> Bool) -> Bool {
+  for _ in 0..(seconds / tick).to_int_clamped() {
+    tape.advance()
+    if is_done(tape) { return true }
+  }
+
+  false
+}
+
+// A tape that has been fed out to a mark, and has had a moment to settle.
+pub fn fed_to(mark: Int, at: Vector = Vector(1.5, 1.3)) -> Tape {
+  var tape = Tape(at)
+  tape.feed_to(mark)
+  run(edit tape, F64(mark) / 500.0 + 1.0)
+  tape
+}
+
+pub fn is_folded(tape: Tape) -> Bool { not tape.folds.all.is_empty() }
