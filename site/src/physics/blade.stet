@@ -2,6 +2,7 @@
 import ../rules/folds { Fold, Load }
 import ../rules/section { WayUp, strength }
 import ../vector { Vector }
+import ./contact { Pad }
 import ./pose { Pose, gravity, link_length }
 import ./step { Step }
 
@@ -9,6 +10,7 @@ const kilograms_per_meter = 0.024
 const hook_mass = 0.002
 const air_drag_per_meter = 0.025
 const stretch_stiffness = 50_000.0
+const steel = Pad { radius: 0.012, stiffness: 2000.0, friction: 0.2 }
 
 // In newton square meters.
 const bending_stiffness = 2.4
@@ -18,6 +20,8 @@ pub fn add_forces(edit step: Step, folds: [Fold], way_up: WayUp) {
     add_weight(edit step, joint)
     add_stretch(edit step, joint)
     add_bending(edit step, joint + 1, folds, way_up)
+    contact.add_forces(edit step, :joint(joint), steel)
+    contact.add_corner_forces(edit step, joint, steel)
   }
 }
 

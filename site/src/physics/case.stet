@@ -2,10 +2,17 @@
 // room.
 import math { pi, tau }
 import ../vector { Vector }
+import ./contact { Pad }
 import ./pose { tick }
 import ./step { Step }
 
 pub const width = 0.22
+pub const height = 0.2
+
+// The middle of the case is this far from the line of the blade.
+pub const middle_height = 0.075
+
+const corner = Pad { radius: 0.045, stiffness: 30_000.0, friction: 0.22 }
 
 // The case is held, and balances, on the line of the blade. So turning it over doesn't move the
 // blade.
@@ -36,6 +43,15 @@ pub fn add_held_forces(edit step: Step, hand: Hand) {
   turn = (hand.tilt - step.start.angle + pi).floor_mod(tau) - pi
   add_spin(edit step, wrist_inertia, 2.0 * wrist_inertia * wrist_rate)
   step.turn_case(step.start.angle + turn, wrist_inertia * wrist_rate * wrist_rate)
+}
+
+// `uprightness` runs from 1 the right way up to -1 upside down.
+pub fn add_contact_forces(edit step: Step, uprightness: F64) {
+  middle = balance_point + Vector(0.0, middle_height * uprightness)
+  (x, y) = (width / 2.0 - corner.radius, height / 2.0 - corner.radius)
+  for offset in [Vector(-x, -y), Vector(x, -y), Vector(-x, y), Vector(x, y)] {
+    contact.add_forces(edit step, :on_case(middle + offset), corner)
+  }
 }
 
 fn add_spin(edit step: Step, inertia: F64, drag: F64) {

@@ -7,17 +7,22 @@ import ../vector { Vector }
 import ./blade
 import ./case { Hand }
 import ./drive { Drive }
-import ./pose { Pose, marks_per_link, throat_depth }
+import ./pose { Pose, marks_per_link, throat_depth, tick }
+import ./room
 import ./step { Step }
 
 // A step nearly always settles in two or three rounds. This bounds the work of a crash.
 const most_rounds = 8
+
+const seconds_to_turn_over = 0.2
 
 pub type Tape {
   pub readonly reel: Reel = Reel(),
   pub readonly folds: Folds = Folds(),
   pub readonly loads: List<Load> = [0, 0],
   pub readonly way_up: WayUp = :right_way_up,
+  // This follows `way_up` as the case rolls over, from 1 the right way up to -1 upside down.
+  pub readonly uprightness: F64 = 1.0,
   pub readonly drive: Drive = :locked,
   pub readonly hand: Hand,
   pub readonly pose: Pose,
@@ -35,7 +40,9 @@ pub fn Tape.new(position: Vector) -> Tape {
 // Slides the blade out or in to a mark, and locks it there.
 pub fn Tape.feed_to(edit self, mark: Int) { @drive = :feeding(mark.clamp(0, full_tape)) }
 
-pub fn Tape.hold_at(edit self, position: Vector) { @hand.position = position }
+pub fn Tape.hold_at(edit self, position: Vector) {
+  @hand.position = room.within_walls(position, 0.02)
+}
 
 pub fn Tape.tilt_to(edit self, angle: F64) {
   @hand.tilt = angle.clamp(-case.steepest_tilt, case.steepest_tilt)
@@ -47,6 +54,7 @@ pub fn Tape.turn_over(edit self) {
 
 // Moves everything on by one tick.
 pub fn Tape.advance(edit self) {
+  @roll()
   next = @next_pose()
   @earlier = replace(edit @pose, next)
   @loads = blade.loads(@pose, @folds.all, @way_up)
@@ -55,11 +63,17 @@ pub fn Tape.advance(edit self) {
   if @drive == :feeding(@reel.outside) { @drive = :locked }
 }
 
+fn Tape.roll(edit self) {
+  direction = if @way_up == :right_way_up { 1.0 } else { -1.0 }
+  @uprightness = (@uprightness + direction * 2.0 * tick / seconds_to_turn_over).clamp(-1.0, 1.0)
+}
+
 fn Tape.next_pose(self) -> Pose {
   var step = Step(@earlier, @pose)
   for _ in 0..most_rounds {
     blade.add_forces(edit step, @folds.all, @way_up)
     case.add_held_forces(edit step, @hand)
+    case.add_contact_forces(edit step, @uprightness)
     drive.add_forces(edit step, @drive)
     if step.settle() { break }
   }

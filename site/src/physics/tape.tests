@@ -47,3 +47,28 @@ test "a jolt folds a blade that would otherwise stand" {
   tape.hold_at(Vector(1.5, 1.7))
   expect run_until(edit tape, 1.0, is_folded)
 }
+
+test "a folded blade comes to rest on the floor" {
+  var tape = fed_to(2400)
+  run(edit tape, 3.0)
+
+  // The landing can fold it the other way too, further along.
+  expect tape.folds.all.any(fold => fold.bend == :down and fold.covers(tape.pose.last_joint()))
+  expect tape.pose.points.all(point => point.y > 0.0)
+  expect tape.pose.tip().y.is_near(0.012, 0.001)
+}
+
+test "a blade that folded past 2 m only pops straight when it's wound in to well under 1 m" {
+  var tape = fed_to(2400)
+  run(edit tape, 2.0)
+  tape.feed_to(0)
+  expect run_until(edit tape, 6.0, it => not is_folded(it))
+  expect 300 < tape.reel.outside < 700
+}
+
+test "a table holds up more blade than could stand by itself" {
+  var tape = fed_to(3200, at: Vector(2.7, 0.85))
+  run(edit tape, 1.0)
+  expect not is_folded(tape)
+  expect tape.pose.points.all(point => point.y > 0.7)
+}
