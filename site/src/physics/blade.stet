@@ -1,6 +1,6 @@
 // The forces within the blade, with about the figures of a real one that's 25 mm wide.
-import ../rules/folds { Fold, Load }
-import ../rules/section { WayUp, strength }
+import ../rules/folds { Folds, Load }
+import ../rules/section { WayUp }
 import ../vector { Vector }
 import ./contact { Pad }
 import ./pose { Pose, gravity, link_length }
@@ -15,7 +15,7 @@ const steel = Pad { radius: 0.012, stiffness: 2000.0, friction: 0.2 }
 // In newton square meters.
 const bending_stiffness = 2.4
 
-pub fn add_forces(edit step: Step, folds: [Fold], way_up: WayUp) {
+pub fn add_forces(edit step: Step, folds: Folds, way_up: WayUp) {
   for joint in 0..step.guess.last_joint() {
     add_weight(edit step, joint)
     add_stretch(edit step, joint)
@@ -26,7 +26,7 @@ pub fn add_forces(edit step: Step, folds: [Fold], way_up: WayUp) {
 }
 
 // The bending at each joint, in the units of the fold rules. The hook is free to swivel.
-pub fn loads(pose: Pose, folds: [Fold], way_up: WayUp) -> List<Load> {
+pub fn loads(pose: Pose, folds: Folds, way_up: WayUp) -> List<Load> {
   var found: List<Load> = [0]
   for joint in 1..pose.points.size {
     moment = Corner(pose, joint).resistance(folds, way_up).moment
@@ -60,7 +60,7 @@ fn add_stretch(edit step: Step, joint: Int) {
   }
 }
 
-fn add_bending(edit step: Step, joint: Int, folds: [Fold], way_up: WayUp) {
+fn add_bending(edit step: Step, joint: Int, folds: Folds, way_up: WayUp) {
   corner = Corner(step.guess, joint)
   Resistance { moment, stiffness } = corner.resistance(folds, way_up)
   outer = corner.outer.turned_left() / corner.outer.dot(corner.outer)
@@ -92,12 +92,12 @@ fn Corner.new(pose: Pose, joint: Int) -> Corner {
 }
 
 // A curved section bends like a stiff spring. A flattened one gives way at its hinge load.
-fn Corner.resistance(self, folds: [Fold], way_up: WayUp) -> Resistance {
+fn Corner.resistance(self, folds: Folds, way_up: WayUp) -> Resistance {
   droop = @outer.cross(@inner).atan2(@outer.dot(@inner))
   var stiffness = bending_stiffness / @span
-  for fold in folds {
+  for fold in folds.all {
     if fold.covers(@joint) and (fold.bend == :down) == (droop > 0.0) {
-      hinge = F64(strength(way_up, fold.bend).hinge) / 1000.0
+      hinge = F64(fold.hinge_at(@joint - fold.joint, way_up, folds.waggle)) / 1000.0
       stiffness = min(stiffness, hinge / droop.abs())
     }
   }

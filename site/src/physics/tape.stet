@@ -16,6 +16,11 @@ const most_rounds = 8
 
 const seconds_to_turn_over = 0.2
 
+// A waggle counts from the first of these accelerations, and is in full swing at the second.
+const least_shaking = 1.5
+const full_shaking = 4.0
+const shaking_memory_seconds = 0.5
+
 pub type Tape {
   pub readonly reel: Reel = Reel(),
   pub readonly folds: Folds = Folds(),
@@ -28,6 +33,8 @@ pub type Tape {
   pub readonly pose: Pose,
   // The pose one tick ago, from which everything's speed follows.
   earlier: Pose,
+  // The case's acceleration, averaged over the last moments.
+  shaking: F64 = 0.0,
 }
 
 // A closed tape, held level at a position.
@@ -56,8 +63,9 @@ pub fn Tape.turn_over(edit self) {
 pub fn Tape.advance(edit self) {
   @roll()
   next = @next_pose()
+  @feel_waggle(next)
   @earlier = replace(edit @pose, next)
-  @loads = blade.loads(@pose, @folds.all, @way_up)
+  @loads = blade.loads(@pose, @folds, @way_up)
   @folds.respond(@loads, @way_up)
   @count_marks()
   if @drive == :feeding(@reel.outside) { @drive = :locked }
@@ -68,10 +76,19 @@ fn Tape.roll(edit self) {
   @uprightness = (@uprightness + direction * 2.0 * tick / seconds_to_turn_over).clamp(-1.0, 1.0)
 }
 
+fn Tape.feel_waggle(edit self, next: Pose) {
+  acceleration = (next.throat() - @pose.throat() * 2.0 + @earlier.throat()).length() / (tick * tick)
+
+  // The cap keeps one sharp knock from counting as a waggle.
+  @shaking += (min(acceleration, 1.5 * full_shaking) - @shaking) * tick / shaking_memory_seconds
+  share = (@shaking - least_shaking) / (full_shaking - least_shaking)
+  @folds.waggle = (share * 100.0).to_int_clamped(low: 0, high: 100)
+}
+
 fn Tape.next_pose(self) -> Pose {
   var step = Step(@earlier, @pose)
   for _ in 0..most_rounds {
-    blade.add_forces(edit step, @folds.all, @way_up)
+    blade.add_forces(edit step, @folds, @way_up)
     case.add_held_forces(edit step, @hand)
     case.add_contact_forces(edit step, @uprightness)
     drive.add_forces(edit step, @drive)

@@ -72,3 +72,20 @@ test "a table holds up more blade than could stand by itself" {
   expect not is_folded(tape)
   expect tape.pose.points.all(point => point.y > 0.7)
 }
+
+test "waggling the case walks the fold along the blade, and it rolls back afterward" {
+  var tape = fed_to(1300, at: Vector(1.5, 1.6))
+  tape.turn_over()
+  run(edit tape, 4.0)
+  tape.turn_over()
+  at_mouth = tape.folds.all[0].joint
+  for shake in 0..40 {
+    tape.hold_at(Vector(1.5 + 0.07 * F64(shake % 2), 1.6))
+    if run_until(edit tape, 0.1, it => it.folds.all.any(fold => fold.travel <= -6)) { break }
+  }
+
+  expect tape.folds.all.map(fold => fold.joint) == [at_mouth - 6]
+  run(edit tape, 5.0)
+  expect tape.folds.all.map(fold => fold.joint) == [at_mouth]
+  expect tape.reel.outside == 1300
+}

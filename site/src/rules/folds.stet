@@ -5,7 +5,11 @@ import ./section { Bend, WayUp, bend_of, strength }
 // A fold moves on once the blade beside it carries this much more than the fold does.
 const rolling_resistance = 8
 
+// A full waggle shoves a fold this hard, and a little harder for each joint that hangs from it.
+const least_shove = 12
+
 pub type Load = Int where -1_000_000 <= it <= 1_000_000
+pub type Percent = Int where 0 <= it <= 100
 
 // A fold flattens `joint` and the one after it. Its angle can pass smoothly from one to the other,
 // which is how it rolls. `travel` counts the joints that it has rolled toward the case.
@@ -14,7 +18,8 @@ pub data Fold { joint: Int, bend: Bend, travel: Int = 0 }
 pub fn Fold.covers(self, joint: Int) -> Bool { joint == @joint or joint == @joint + 1 }
 
 // No other file can write the list, so every fold comes and goes by `respond`.
-pub type Folds { pub readonly all: List<Fold> }
+// `waggle` is how hard the case is being shaken.
+pub type Folds { pub readonly all: List<Fold>, pub waggle: Percent = 0 }
 
 pub fn Folds.new() -> Folds {
   claim result.all.is_empty()
@@ -61,7 +66,7 @@ pub fn Folds.respond(edit self, loads: [Load], way_up: WayUp) {
   // A blade with no load on it never stays folded.
   claim if (every load in loads { load == 0 }) { @all.is_empty() }
 
-  @all = survivors(@all, loads, way_up)
+  @all = survivors(@all, loads, way_up, @waggle)
   if new_fold(loads, way_up) is some(fold) { @all.push(fold) }
 }
 
@@ -77,11 +82,11 @@ pub fn Folds.stop_at_mouth(edit self, mouth: Size) {
 }
 
 // The folds that stay folded, each where it has rolled to. Two that meet become one.
-fn survivors(folds: [Fold], loads: [Load], way_up: WayUp) -> List<Fold> {
+fn survivors(folds: [Fold], loads: [Load], way_up: WayUp, waggle: Percent) -> List<Fold> {
   var kept = List<Fold>()
   for fold in folds {
     if fold.load(loads) < strength(way_up, fold.bend).release { continue }
-    moved = fold.rolled(loads, strength(way_up, fold.bend).hinge)
+    moved = fold.rolled(loads, way_up, waggle)
     if not kept.any(other => other.joint == moved.joint and other.bend == moved.bend) {
       kept.push(moved)
     }
@@ -109,17 +114,26 @@ fn new_fold(loads: [Load], way_up: WayUp) -> Fold? {
 }
 
 // A fold rolls toward the greater load, once the joint that it leaves behind has closed.
-fn Fold.rolled(self, loads: [Load], hinge: Int) -> Fold {
-  push = hinge + rolling_resistance
-  step = if @load_at(2, loads) > push and @load_at(0, loads) < hinge {
+fn Fold.rolled(self, loads: [Load], way_up: WayUp, waggle: Percent) -> Fold {
+  // How far past giving way the blade is, from the joint before the fold to the one after it.
+  excess = List.filled_by(4, i => @load_at(i - 1, loads) - @hinge_at(i - 1, way_up, waggle))
+  step = if excess[3] > rolling_resistance and excess[1] < 0 {
     1
-  } else if @load_at(-1, loads) > push and @load_at(1, loads) < hinge {
+  } else if excess[0] > rolling_resistance and excess[2] < 0 {
     -1
   } else {
     0
   }
 
   Fold { joint: @joint + step, bend: @bend, travel: @travel + step }
+}
+
+// The load at which the blade gives way to this fold, `offset` joints along. Waggling makes that
+// lower toward the hook, by enough to lift the blade that hangs from the fold, so it rolls outward.
+// That's kinder than steel, which needs the flick of a fly fisher.
+pub fn Fold.hinge_at(self, offset: Int, way_up: WayUp, waggle: Percent) -> Int {
+  shove = waggle * (least_shove + @joint) / 100
+  strength(way_up, @bend).hinge + shove * offset
 }
 
 // The load that's holding the fold open.

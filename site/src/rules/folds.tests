@@ -48,3 +48,10 @@ test "a fold waits at the mouth while the blade is wound through it" {
   folds.stop_at_mouth(6)
   expect folds.all == [sag, Fold { joint: 5, bend: :up }]
 }
+
+test "a waggle rolls a fold toward the hook, against a load that would leave it where it is" {
+  var folds = Folds { all: [sag], waggle: 100 }
+  folds.respond([0, 52, 55, 58, 61], :right_way_up)
+  expect folds.all == [Fold { joint: 1, bend: :down, travel: -1 }]
+  expect after([sag], [0, 52, 55, 58, 61]) == [sag]
+}
