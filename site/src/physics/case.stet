@@ -10,7 +10,7 @@ pub const width = 0.22
 pub const height = 0.2
 
 // The middle of the case is this far from the line of the blade.
-pub const middle_height = 0.075
+const middle_height = 0.075
 
 const corner = Pad { radius: 0.045, stiffness: 30_000.0, friction: 0.22 }
 
@@ -46,11 +46,14 @@ pub fn add_held_forces(edit step: Step, hand: Hand) {
 }
 
 // `uprightness` runs from 1 the right way up to -1 upside down.
+pub fn middle(uprightness: F64) -> Vector {
+  balance_point + Vector(0.0, middle_height * uprightness)
+}
+
 pub fn add_contact_forces(edit step: Step, uprightness: F64) {
-  middle = balance_point + Vector(0.0, middle_height * uprightness)
   (x, y) = (width / 2.0 - corner.radius, height / 2.0 - corner.radius)
   for offset in [Vector(-x, -y), Vector(x, -y), Vector(-x, y), Vector(x, y)] {
-    contact.add_forces(edit step, :on_case(middle + offset), corner)
+    contact.add_forces(edit step, :on_case(middle(uprightness) + offset), corner)
   }
 }
 

@@ -1,6 +1,6 @@
 // The whole tape measure. The physics proposes lengths and loads, and the rules decide what becomes
 // of the marks and the folds.
-import ../rules/folds { Folds, Load }
+import ../rules/folds { Fold, Folds, Load }
 import ../rules/reel { Reel, full_tape }
 import ../rules/section { WayUp }
 import ../vector { Vector }
@@ -42,6 +42,12 @@ pub fn Tape.new(position: Vector) -> Tape {
   throat = position - case.balance_point
   closed = Pose { points: [throat + Vector(throat_depth, 0.0), throat] }
   Tape { hand: Hand { position }, pose: closed, earlier: closed }
+}
+
+pub fn Tape.case_middle(self) -> Vector { @pose.on_case(case.middle(@uprightness)) }
+
+pub fn Tape.position_of(self, fold: Fold) -> Vector {
+  @pose.points[fold.joint].toward(@pose.points[fold.joint + 1], 0.5)
 }
 
 // Slides the blade out or in to a mark, and locks it there.

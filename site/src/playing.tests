@@ -1,0 +1,31 @@
+// Helpers for tests that play with the page.
+import test_tabs { BrowserTab, TestColor, css, open_tab, wait }
+import ./camera { Camera }
+import ./vector { Vector }
+
+// Opens the page, and waits for the first 60 cm to slide out. The mouth is then at (1.71, 1.08).
+pub fn open_room() -> BrowserTab {
+  tab = open_tab("/")
+  tab.set_frame_rate(12)
+  wait(2s)
+  tab
+}
+
+// Where a point of the room is on the canvas, until the camera moves.
+pub fn pixel_of(tab: BrowserTab, x: F64, y: F64) -> Vector {
+  box = tab.bounding_box(css("canvas"))
+  Camera(Vector(box.width, box.height), [Vector(1.695, 1.08)]).to_pixel(Vector(x, y))
+}
+
+pub fn color_of(tab: BrowserTab, x: F64, y: F64) -> TestColor {
+  pixel = pixel_of(tab, x, y)
+  tab.color_at(css("canvas"), pixel.x, pixel.y)
+}
+
+// It looks at a few pixels, since any one of them might be a tick or a digit.
+pub fn is_yellow_at(tab: BrowserTab, x: F64, y: F64) -> Bool {
+  [-0.006, 0.0, 0.006].any(offset => {
+    color = color_of(tab, x, y + offset)
+    color.r > 200 and color.g > 140 and color.b < 110
+  })
+}
