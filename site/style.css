@@ -51,3 +51,16 @@ canvas {
   height: 100%;
   touch-action: none;
 }
+
+.dock {
+  display: grid;
+  grid-template-columns: 3fr 2fr;
+  gap: 0.75rem 2.5rem;
+  width: min(100%, 80rem);
+  margin: 0 auto;
+  padding: 0.7rem 1.25rem 0.9rem;
+}
+
+@media (width < 44rem) {
+  .dock { grid-template-columns: 1fr; gap: 0.6rem; padding-inline: 0.75rem }
+}

@@ -1,4 +1,6 @@
 // How Far the Tape Goes: a steel tape measure to feed out, fold and let fly.
+import ./game
+import ./gauges { BendGauge, MarksGauge }
 import ./stage { Stage }
 
 view Page() {
@@ -8,6 +10,10 @@ view Page() {
     </header>
     <div class="stage">
       <Stage/>
+    </div>
+    <div class="dock">
+      <MarksGauge reel={game.tape.reel}/>
+      <BendGauge spot={game.weakest} uprightness={game.tape.uprightness}/>
     </div>
   </main>
 }

@@ -1,5 +1,5 @@
-import test_tabs
-import ./playing { is_yellow_at, open_room }
+import test_tabs { css }
+import ./playing { figure, is_yellow_at, open_room, threshold }
 
 with test_tabs
 
@@ -7,4 +7,18 @@ test "the page opens with 60 cm of blade standing out" {
   tab = open_room()
   expect is_yellow_at(tab, 1.78, 1.075) and is_yellow_at(tab, 2.25, 1.07)
   expect not is_yellow_at(tab, 2.35, 1.07)
+}
+
+test "the gauges give the marks and the load" {
+  tab = open_room()
+  expect tab.texts(css(".marks span")) == ["600 mm out", "4,400 wound"]
+
+  // By hand, 0.235 N/m × (0.615 m)² / 2 and the hook's 0.014 N × 0.615 m come to 53 N·mm.
+  expect 52 <= figure(tab, "load") <= 54
+  expect threshold(tab) == "Folds over 580"
+
+  bars = tab.bounding_boxes(css(".bar"))
+  fills = tab.bounding_boxes(css(".fill"))
+  expect (fills[0].width / bars[0].width).is_near(600.0 / 5000.0, 0.003)
+  expect (fills[1].width / bars[1].width).is_near(53.0 / 580.0, 0.003)
 }

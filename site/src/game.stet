@@ -1,12 +1,14 @@
 // The page's state, and everything that the player can do to it.
 import ./physics/pose { tick }
 import ./physics/tape { Tape }
+import ./rules/weak_spot { WeakSpot }
 import ./vector { Vector }
 
 pub const starting_place = Vector(1.6, 1.08)
 const starting_marks = 600
 
 pub var tape = fresh_tape()
+pub live weakest = WeakSpot(@tape.folds.all, @tape.loads, @tape.way_up)
 
 // Time that has passed, but is too short to make up a tick.
 var spare_seconds = 0.0

@@ -29,3 +29,9 @@ pub fn is_yellow_at(tab: BrowserTab, x: F64, y: F64) -> Bool {
     color.r > 200 and color.g > 140 and color.b < 110
   })
 }
+
+pub fn figure(tab: BrowserTab, id: Str) -> Int {
+  tab.texts(css("#{id} strong"))[0].replace(",", "").to_int() else panic("{id} isn't a number")
+}
+
+pub fn threshold(tab: BrowserTab) -> Text { tab.texts(css("#threshold"))[0] }
