@@ -1,4 +1,5 @@
 // How Far the Tape Goes: a steel tape measure to feed out, fold and let fly.
+import ./controls { Controls }
 import ./game
 import ./gauges { BendGauge, MarksGauge }
 import ./stage { Stage }
@@ -14,6 +15,7 @@ view Page() {
     <div class="dock">
       <MarksGauge reel={game.tape.reel}/>
       <BendGauge spot={game.weakest} uprightness={game.tape.uprightness}/>
+      <Controls/>
     </div>
   </main>
 }

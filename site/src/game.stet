@@ -1,14 +1,22 @@
 // The page's state, and everything that the player can do to it.
 import ./physics/pose { tick }
 import ./physics/tape { Tape }
+import ./rules/reel { full_tape }
 import ./rules/weak_spot { WeakSpot }
 import ./vector { Vector }
 
 pub const starting_place = Vector(1.6, 1.08)
 const starting_marks = 600
 
+// The blade slides on this far after a button is let go, so a tap moves it by just this much.
+const run_on_marks = 50
+
+// Something that goes on for as long as its button or its key is held.
+pub type Hold = feed_out | wind_in
+
 pub var tape = fresh_tape()
 pub live weakest = WeakSpot(@tape.folds.all, @tape.loads, @tape.way_up)
+pub var holds = Set<Hold>()
 
 // Time that has passed, but is too short to make up a tick.
 var spare_seconds = 0.0
@@ -26,3 +34,33 @@ pub fn advance(seconds: F64) {
     @tape.advance()
   }
 }
+
+pub fn begin(hold: Hold) {
+  if @holds.has(hold) { return }
+  @holds.add(hold)
+  match hold {
+    :feed_out => @tape.feed_to(full_tape)
+    :wind_in => @tape.feed_to(0)
+  }
+}
+
+// A hold only stops the blade if nothing else has taken the reel over since it began.
+pub fn end(hold: Hold) {
+  if not @holds.has(hold) { return }
+  @holds.swap_remove(hold)
+  if hold == :feed_out and @tape.drive == :feeding(full_tape) {
+    @tape.feed_to(@tape.reel.outside + run_on_marks)
+  } else if hold == :wind_in and @tape.drive == :feeding(0) {
+    @tape.feed_to(@tape.reel.outside - run_on_marks)
+  }
+}
+
+// A key that's let go in another window is never reported.
+task end_holds_on_leaving {
+  loop {
+    await Window.wait_for(["blur", "visibilitychange"])
+    for hold in Hold.all { end(hold) }
+  }
+}
+
+pub fn turn_over() { @tape.turn_over() }

@@ -35,3 +35,11 @@ pub fn figure(tab: BrowserTab, id: Str) -> Int {
 }
 
 pub fn threshold(tab: BrowserTab) -> Text { tab.texts(css("#threshold"))[0] }
+
+pub fn hold_button(tab: BrowserTab, label: Str, time: Duration) {
+  tab.hover(label)
+  tab.pointer_down()
+  wait(time)
+  tab.pointer_up()
+  wait(500ms)
+}

@@ -10,9 +10,9 @@ const feed_acceleration = 2.5
 
 pub type Drive = locked | feeding(to_mark: Int)
 
-pub fn add_forces(edit step: Step, drive: Drive) {
+pub fn add_forces(edit step: Step, drive: Drive, marks_out: Int) {
   match drive {
-    :locked => hold_at(edit step, step.start.paid_out)
+    :locked => hold_at(edit step, F64(marks_out) / 1000.0)
     :feeding(mark) => hold_at(edit step, step.start.paid_out + thumb_speed(step, mark) * tick)
   }
 }

@@ -97,7 +97,7 @@ fn Tape.next_pose(self) -> Pose {
     blade.add_forces(edit step, @folds, @way_up)
     case.add_held_forces(edit step, @hand)
     case.add_contact_forces(edit step, @uprightness)
-    drive.add_forces(edit step, @drive)
+    drive.add_forces(edit step, @drive, @reel.outside)
     if step.settle() { break }
   }
 

@@ -1,0 +1,26 @@
+.controls {
+  grid-column: 1 / -1;
+  display: flex;
+  flex-wrap: wrap;
+  gap: 0.5rem;
+}
+
+button {
+  flex: 1 1 6.5rem;
+  min-height: 2.9rem;
+  padding-inline: 0.5rem;
+  border: 0;
+  background: var(--slate);
+  box-shadow: inset 0 -3px rgb(0 0 0 / 0.3);
+  color: var(--chalk);
+  font-weight: 700;
+  white-space: nowrap;
+  touch-action: none;
+  user-select: none;
+  -webkit-user-select: none;
+}
+
+button:hover { filter: brightness(1.15) }
+button:active, button.held { box-shadow: none; translate: 0 2px }
+
+.feed { flex-grow: 3; background: var(--yellow); color: #1c1a14 }

@@ -1,0 +1,43 @@
+// The buttons under the room.
+import icons { Icon }
+import ./game { Hold }
+
+pub view Controls() {
+  <div class="controls">
+    <HoldButton hold={:wind_in}><Icon name={icons.arrow_left_to_line}/>"Wind in"</HoldButton>
+    <HoldButton hold={:feed_out} class="feed">
+      <Icon name={icons.arrow_right_from_line}/>"Feed out"
+    </HoldButton>
+    <button on.click={game.turn_over()}><Icon name={icons.refresh_cw}/>"Turn over"</button>
+  </div>
+}
+
+// It works for as long as it's held, by a pointer or a key. A screen reader can only click it,
+// which counts as the briefest of holds.
+view HoldButton(hold: Hold, children: view(), ...button) {
+  <button
+    ...
+    class.held={game.holds.has(hold)}
+    on.pointerdown={if event.button == 0 { game.begin(hold) }}
+    on.pointerup={game.end(hold)}
+    on.pointerleave={game.end(hold)}
+    on.pointercancel={game.end(hold)}
+    on.keydown={
+      if event.key is " " | "Enter" {
+        event.prevent_default()
+        game.begin(hold)
+      }
+    }
+    on.keyup={if event.key is " " | "Enter" { game.end(hold) }}
+    on.blur={game.end(hold)}
+    on.contextmenu={event.prevent_default()}
+    on.click={
+      if event.click_count == 0 {
+        game.begin(hold)
+        game.end(hold)
+      }
+    }
+  >
+    children()
+  </button>
+}

@@ -1,0 +1,63 @@
+import test_tabs { wait }
+import ./playing { figure, hold_button, is_yellow_at, open_room, threshold }
+
+with test_tabs
+
+test "a tap moves the blade by 5 cm, with the mouse or the keyboard" {
+  tab = open_room()
+  tab.click("Feed out")
+  wait(1s)
+  expect figure(tab, "outside") == 650
+  tab.press_in("Wind in", "enter")
+  wait(1s)
+  expect figure(tab, "outside") == 600
+}
+
+test "holding feeds half a meter a second, and the marks add up in every frame" {
+  tab = open_room()
+  always(
+    () => figure(tab, "outside") + figure(tab, "wound") == 5000,
+    () => hold_button(tab, "Feed out", 2s),
+  )
+  expect 1550 < figure(tab, "outside") < 1650
+  hold_button(tab, "Wind in", 4s)
+  expect (figure(tab, "outside"), figure(tab, "wound")) == (0, 5000)
+}
+
+test "fed far enough the blade folds, and wound back it pops straight" {
+  tab = open_room()
+  hold_button(tab, "Feed out", 3.6s)
+  wait(1s)
+  expect threshold(tab) == "Straightens under 25"
+  expect not is_yellow_at(tab, 2.25, 1.07)
+  hold_button(tab, "Wind in", 2.6s)
+  expect threshold(tab) == "Straightens under 25"
+  hold_button(tab, "Wind in", 1.5s)
+  wait(1s)
+  expect threshold(tab) == "Folds over 580"
+}
+
+test "turning over shows the blade's white back, and lowers the limit" {
+  tab = open_room()
+  tab.click("Turn over")
+  wait(500ms)
+  expect threshold(tab) == "Folds over 180" and not is_yellow_at(tab, 2.25, 1.07)
+  tab.click("Turn over")
+  wait(500ms)
+  expect threshold(tab) == "Folds over 580" and is_yellow_at(tab, 2.25, 1.07)
+}
+
+test "an interrupted hold stops feeding" {
+  tab = open_room()
+  tab.finger_down("Feed out", 20.0, 20.0)
+  wait(500ms)
+  if each(true, false) {
+    tab.cancel_touch()
+  } else {
+    tab.hide()
+    tab.show()
+  }
+
+  wait(2s)
+  expect 800 < figure(tab, "outside") < 900
+}
