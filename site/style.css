@@ -50,7 +50,10 @@ canvas {
   width: 100%;
   height: 100%;
   touch-action: none;
+  cursor: grab;
 }
+
+canvas.dragging { cursor: grabbing }
 
 .dock {
   display: grid;

@@ -24,3 +24,16 @@ button:hover { filter: brightness(1.15) }
 button:active, button.held { box-shadow: none; translate: 0 2px }
 
 .feed { flex-grow: 3; background: var(--yellow); color: #1c1a14 }
+
+label {
+  flex: 1 1 6.5rem;
+  gap: 0;
+  align-content: center;
+  min-width: 0;
+  padding-inline: 0.4rem;
+  color: var(--dim);
+  font-variant-numeric: tabular-nums;
+  text-align: center;
+}
+
+input { width: 100%; min-height: 0 }

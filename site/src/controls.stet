@@ -9,7 +9,27 @@ pub view Controls() {
       <Icon name={icons.arrow_right_from_line}/>"Feed out"
     </HoldButton>
     <button on.click={game.turn_over()}><Icon name={icons.refresh_cw}/>"Turn over"</button>
+    <button on.click={game.shake(:bounce)}><Icon name={icons.move_vertical}/>"Bounce"</button>
+    <button on.click={game.shake(:waggle)}><Icon name={icons.activity}/>"Waggle"</button>
+    <TiltSlider/>
   </div>
+}
+
+view TiltSlider() {
+  live degrees = game.tilt_degrees.round().to_int_clamped()
+
+  <label>
+    <span id="tilt">"Tilt {@degrees}°"</span>
+    <input
+      type="range"
+      aria-label="Tilt"
+      min="-80"
+      max="80"
+      step="5"
+      value={@degrees}
+      on.input={game.tilt_to(F64(value))}
+    />
+  </label>
 }
 
 // It works for as long as it's held, by a pointer or a key. A screen reader can only click it,

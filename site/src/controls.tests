@@ -61,3 +61,27 @@ test "an interrupted hold stops feeding" {
   wait(2s)
   expect 800 < figure(tab, "outside") < 900
 }
+
+test "a bounce folds a long blade, but not a short one" {
+  tab = open_room()
+  always(
+    () => threshold(tab).starts_with("Folds"),
+    () => {
+      tab.click("Bounce")
+      wait(2s)
+      hold_button(tab, "Feed out", 2.5s)
+    },
+  )
+  tab.click("Bounce")
+  wait(3s)
+  expect threshold(tab) == "Straightens under 25"
+}
+
+test "the slider tilts the blade" {
+  tab = open_room()
+  tab.type("Tilt", "-30")
+  wait(2s)
+
+  // This is 0.655 m from the balance point at 30° down. Tilting up would move the camera.
+  expect tab.is_visible("Tilt -30°") and is_yellow_at(tab, 2.167, 0.75)
+}

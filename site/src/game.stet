@@ -1,4 +1,5 @@
 // The page's state, and everything that the player can do to it.
+import ./physics/hand { Shake }
 import ./physics/pose { tick }
 import ./physics/tape { Tape }
 import ./rules/reel { full_tape }
@@ -16,6 +17,7 @@ pub type Hold = feed_out | wind_in
 
 pub var tape = fresh_tape()
 pub live weakest = WeakSpot(@tape.folds.all, @tape.loads, @tape.way_up)
+pub live tilt_degrees = @tape.hand.tilt.to_degrees()
 pub var holds = Set<Hold>()
 
 // Time that has passed, but is too short to make up a tick.
@@ -64,3 +66,6 @@ task end_holds_on_leaving {
 }
 
 pub fn turn_over() { @tape.turn_over() }
+pub fn shake(kind: Shake) { @tape.shake(kind) }
+pub fn move_case(position: Vector) { @tape.hold_at(position) }
+pub fn tilt_to(degrees: F64) { @tape.tilt_to(degrees.to_radians()) }

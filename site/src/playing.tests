@@ -43,3 +43,8 @@ pub fn hold_button(tab: BrowserTab, label: Str, time: Duration) {
   tab.pointer_up()
   wait(500ms)
 }
+
+pub fn point_at(tab: BrowserTab, x: F64, y: F64) {
+  pixel = pixel_of(tab, x, y)
+  tab.point_at(css("canvas"), pixel.x, pixel.y)
+}

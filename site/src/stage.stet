@@ -11,12 +11,53 @@ const longest_frame_seconds = 0.1
 
 var camera = Camera(Vector(1.0, 1.0), [game.starting_place])
 
+// A pointer that's down. `offset` runs from it to the case, so the case can be dragged from
+// anywhere and needn't be under a finger.
+data Drag { id: Int, pixel: Vector, offset: Vector }
+
+var drags: List<Drag> = []
+
 pub view Stage() {
   <canvas
     role="img"
     aria-label="A tape measure in a sitting room"
+    class.dragging={not @drags.is_empty()}
     on.mount={await animate(element)}
+    on.pointerdown={if event.button == 0 { press(event) }}
+    on.pointermove={move(event)}
+    on.pointerup={lift(event)}
+    on.pointercancel={lift(event)}
+    on.wheel={tilt(event)}
   ></canvas>
+}
+
+fn press(event: PointerEvent) {
+  if not @drags.is_empty() { return }
+  pixel = Vector(event.x, event.y)
+  offset = game.tape.case_position() - @camera.to_room(pixel)
+  @drags.push(Drag { id: event.id, pixel, offset })
+}
+
+fn move(event: PointerEvent) {
+  for edit drag in @drags {
+    if drag.id == event.id { drag.pixel = Vector(event.x, event.y) }
+  }
+
+  follow_drags()
+}
+
+fn lift(event: PointerEvent) { @drags.retain(drag => drag.id != event.id) }
+
+// The room can scroll under a pointer that's still, so this is done for every frame too.
+fn follow_drags() {
+  for drag in @drags { game.move_case(@camera.to_room(drag.pixel) + drag.offset) }
+}
+
+// With Ctrl, the wheel is left to zoom the page.
+fn tilt(event: PointerEvent) {
+  if event.ctrl { return }
+  event.prevent_default()
+  game.tilt_to(game.tilt_degrees - event.dy / 20.0)
 }
 
 fn animate(canvas: HTMLCanvasElement) {
@@ -29,8 +70,9 @@ fn animate(canvas: HTMLCanvasElement) {
     last_frame = now
     sharpness = min(window.device_pixel_ratio, 2.0)
     fit(canvas, sharpness)
+    follow_drags()
     game.advance(seconds)
-    @camera.follow(game.tape.pose.points, seconds, false)
+    @camera.follow(game.tape.pose.points, seconds, not @drags.is_empty())
     brush.begin(@camera.origin() * sharpness, @camera.scale * sharpness)
     scene.draw(brush, game.tape)
   }

@@ -3,6 +3,7 @@
 import math { pi, tau }
 import ../vector { Vector }
 import ./contact { Pad }
+import ./hand { Hand }
 import ./pose { tick }
 import ./step { Step }
 
@@ -18,8 +19,6 @@ const corner = Pad { radius: 0.045, stiffness: 30_000.0, friction: 0.22 }
 // blade.
 pub const balance_point = Vector(-0.095, 0.0)
 
-pub const steepest_tilt = 1.4
-
 // An arm is heavy, and its muscles are critically damped, so it never moves with a jerk.
 const arm_mass = 3.0
 const arm_rate = 13.0
@@ -29,18 +28,15 @@ const wrist_rate = 6.0
 // A hand that's further than this from where it's wanted pulls no harder.
 const longest_pull = 0.6
 
-// Where the player wants the case's balance point, and how far up they want it to point.
-pub data Hand { position: Vector, tilt: F64 = 0.0 }
-
 pub fn add_held_forces(edit step: Step, hand: Hand) {
   stiffness = arm_mass * arm_rate * arm_rate
-  gap = hand.position - step.guess.on_case(balance_point)
+  gap = hand.shaken_position() - step.guess.on_case(balance_point)
   step.add_mass(:on_case(balance_point), arm_mass, 0.0)
   step.add_drag(:on_case(balance_point), 2.0 * arm_mass * arm_rate)
   step.pull(:on_case(balance_point), gap.limited_to(longest_pull) * stiffness, stiffness)
 
   // The wrist takes the short way round, however often the case has tumbled.
-  turn = (hand.tilt - step.start.angle + pi).floor_mod(tau) - pi
+  turn = (hand.aim - step.start.angle + pi).floor_mod(tau) - pi
   add_spin(edit step, wrist_inertia, 2.0 * wrist_inertia * wrist_rate)
   step.turn_case(step.start.angle + turn, wrist_inertia * wrist_rate * wrist_rate)
 }

@@ -5,8 +5,9 @@ import ../rules/reel { Reel, full_tape }
 import ../rules/section { WayUp }
 import ../vector { Vector }
 import ./blade
-import ./case { Hand }
+import ./case
 import ./drive { Drive }
+import ./hand { Hand, Shake, steepest_tilt }
 import ./pose { Pose, marks_per_link, throat_depth, tick }
 import ./room
 import ./step { Step }
@@ -44,6 +45,7 @@ pub fn Tape.new(position: Vector) -> Tape {
   Tape { hand: Hand { position }, pose: closed, earlier: closed }
 }
 
+pub fn Tape.case_position(self) -> Vector { @pose.on_case(case.balance_point) }
 pub fn Tape.case_middle(self) -> Vector { @pose.on_case(case.middle(@uprightness)) }
 
 pub fn Tape.position_of(self, fold: Fold) -> Vector {
@@ -58,8 +60,10 @@ pub fn Tape.hold_at(edit self, position: Vector) {
 }
 
 pub fn Tape.tilt_to(edit self, angle: F64) {
-  @hand.tilt = angle.clamp(-case.steepest_tilt, case.steepest_tilt)
+  @hand.tilt = angle.clamp(-steepest_tilt, steepest_tilt)
 }
+
+pub fn Tape.shake(edit self, shake: Shake) { @hand.start(shake) }
 
 pub fn Tape.turn_over(edit self) {
   @way_up = if @way_up == :right_way_up { :upside_down } else { :right_way_up }
@@ -68,6 +72,7 @@ pub fn Tape.turn_over(edit self) {
 // Moves everything on by one tick.
 pub fn Tape.advance(edit self) {
   @roll()
+  @hand.advance()
   next = @next_pose()
   @feel_waggle(next)
   @earlier = replace(edit @pose, next)
