@@ -24,6 +24,7 @@ button:hover { filter: brightness(1.15) }
 button:active, button.held { box-shadow: none; translate: 0 2px }
 
 .feed { flex-grow: 3; background: var(--yellow); color: #1c1a14 }
+.release { flex-grow: 3; background: #d8392a; color: white }
 
 label {
   flex: 1 1 6.5rem;

@@ -12,6 +12,13 @@ pub view Controls() {
     <button on.click={game.shake(:bounce)}><Icon name={icons.move_vertical}/>"Bounce"</button>
     <button on.click={game.shake(:waggle)}><Icon name={icons.activity}/>"Waggle"</button>
     <TiltSlider/>
+    <button class="release" on.click={game.toggle_lock()}>
+      if game.tape.drive == :released {
+        <Icon name={icons.lock}/>"Lock"
+      } else {
+        <Icon name={icons.lock_open}/>"Release"
+      }
+    </button>
   </div>
 }
 

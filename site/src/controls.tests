@@ -85,3 +85,17 @@ test "the slider tilts the blade" {
   // This is 0.655 m from the balance point at 30° down. Tilting up would move the camera.
   expect tab.is_visible("Tilt -30°") and is_yellow_at(tab, 2.167, 0.75)
 }
+
+test "releasing the lock whips the blade home, unless it's locked again on the way" {
+  tab = open_room()
+  hold_button(tab, "Feed out", 2s)
+  tab.click("Release")
+  wait(200ms)
+  tab.click("Lock")
+  caught_at = figure(tab, "outside")
+  wait(1s)
+  expect 500 < caught_at < 1500 and figure(tab, "outside") == caught_at
+  tab.click("Release")
+  wait(1s)
+  expect figure(tab, "outside") == 0 and tab.is_visible("Release")
+}

@@ -69,3 +69,7 @@ pub fn turn_over() { @tape.turn_over() }
 pub fn shake(kind: Shake) { @tape.shake(kind) }
 pub fn move_case(position: Vector) { @tape.hold_at(position) }
 pub fn tilt_to(degrees: F64) { @tape.tilt_to(degrees.to_radians()) }
+
+pub fn toggle_lock() {
+  if @tape.drive == :released { @tape.lock() } else { @tape.release() }
+}

@@ -3,21 +3,26 @@ import ../rules/folds { Folds, Load }
 import ../rules/section { WayUp }
 import ../vector { Vector }
 import ./contact { Pad }
-import ./pose { Pose, gravity, link_length }
+import ./pose { Pose, gravity, link_length, tick }
 import ./step { Step }
 
 const kilograms_per_meter = 0.024
 const hook_mass = 0.002
-const air_drag_per_meter = 0.025
+const air_drag_per_meter = 0.022
 const stretch_stiffness = 50_000.0
 const steel = Pad { radius: 0.012, stiffness: 2000.0, friction: 0.2 }
 
 // In newton square meters.
 const bending_stiffness = 2.4
 
+// Even a flattened joint fights back past this angle, so a fold can make a U-turn but not a crease.
+const sharpest_bend = 1.6
+const crease_stiffness = 0.3
+
 pub fn add_forces(edit step: Step, folds: Folds, way_up: WayUp) {
   for joint in 0..step.guess.last_joint() {
     add_weight(edit step, joint)
+    add_air(edit step, joint)
     add_stretch(edit step, joint)
     add_bending(edit step, joint + 1, folds, way_up)
     contact.add_forces(edit step, :joint(joint), steel)
@@ -39,7 +44,13 @@ pub fn loads(pose: Pose, folds: Folds, way_up: WayUp) -> List<Load> {
 fn add_weight(edit step: Step, joint: Int) {
   mass = if joint == 0 { hook_mass } else { kilograms_per_meter * link_length }
   step.add_mass(:joint(joint), mass, gravity)
-  step.add_drag(:joint(joint), air_drag_per_meter * link_length)
+}
+
+// The air resists a blade far more when it's swung fast and broadside on.
+fn add_air(edit step: Step, joint: Int) {
+  along = (step.start.points[joint] - step.start.points[joint + 1]).unit()
+  broadside_speed = along.cross(step.coasting.points[joint] - step.start.points[joint]).abs() / tick
+  step.add_drag(:joint(joint), air_drag_per_meter * link_length * (1.0 + broadside_speed))
 }
 
 fn add_stretch(edit step: Step, joint: Int) {
@@ -98,7 +109,8 @@ fn Corner.resistance(self, folds: Folds, way_up: WayUp) -> Resistance {
   for fold in folds.all {
     if fold.covers(@joint) and (fold.bend == :down) == (droop > 0.0) {
       hinge = F64(fold.hinge_at(@joint - fold.joint, way_up, folds.waggle)) / 1000.0
-      stiffness = min(stiffness, hinge / droop.abs())
+      crease = max(droop.abs() - sharpest_bend, 0.0) * crease_stiffness
+      stiffness = min(stiffness, (hinge + crease) / droop.abs())
     }
   }
 

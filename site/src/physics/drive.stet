@@ -8,13 +8,25 @@ const lock_stiffness = 1e7
 const feed_speed = 0.5
 const feed_acceleration = 2.5
 
-pub type Drive = locked | feeding(to_mark: Int)
+// The return spring pulls evenly, and the reel's inertia counts as so much more blade.
+const spring_force = 3.0
+const reel_mass = 0.12
+const reel_drag = 0.5
+
+pub type Drive = locked | feeding(to_mark: Int) | released
 
 pub fn add_forces(edit step: Step, drive: Drive, marks_out: Int) {
   match drive {
     :locked => hold_at(edit step, F64(marks_out) / 1000.0)
     :feeding(mark) => hold_at(edit step, step.start.paid_out + thumb_speed(step, mark) * tick)
+    :released => spin(edit step, -spring_force)
   }
+}
+
+fn spin(edit step: Step, force: F64) {
+  (inertia, drag) = (reel_mass / (tick * tick), reel_drag / tick)
+  step.turn_reel((step.coasting.paid_out - step.guess.paid_out) * inertia, inertia)
+  step.turn_reel((step.start.paid_out - step.guess.paid_out) * drag + force, drag)
 }
 
 fn hold_at(edit step: Step, paid_out: F64) {

@@ -17,6 +17,10 @@ pub const throat_depth = 0.015
 // the meters of blade outside it.
 pub data Pose { points: List<Vector>, angle: F64 = 0.0, paid_out: F64 = 0.0 }
 
+pub fn Pose.closed(throat: Vector, angle: F64) -> Pose {
+  Pose { points: [throat + Vector.at_angle(angle) * throat_depth, throat], angle }
+}
+
 pub fn Pose.last_joint(self) -> Int { @points.size - 1 }
 pub fn Pose.tip(self) -> Vector { @points[0] }
 pub fn Pose.throat(self) -> Vector { @points[@last_joint()] }
@@ -49,12 +53,21 @@ pub fn Pose.shift(edit self, moves: [F64]) {
   @paid_out += moves[@paid_out_index()]
 }
 
-// Adds the joints that have come out of the case, or drops those that have gone in.
-pub fn Pose.set_last_joint(edit self, joint: Int) {
-  while @last_joint() > joint { _ = @points.remove(@last_joint() - 1) }
+// Adds the joints that have come out of the case, or drops those that have gone in. Returns the
+// length that was lost by cutting their corners.
+pub fn Pose.set_last_joint(edit self, joint: Int) -> F64 {
+  var lost = 0.0
+  while @last_joint() > joint {
+    gone = @points.remove(@last_joint() - 1)
+    next = @points[@last_joint() - 1]
+    lost += next.distance_to(gone) + gone.distance_to(@throat()) - next.distance_to(@throat())
+  }
+
   while @last_joint() < joint {
     newest = @last_joint() - 1
     point = @points[newest].toward(@throat(), link_length / @rest_length(newest))
     @points.insert(newest + 1, point)
   }
+
+  lost
 }

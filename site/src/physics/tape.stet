@@ -40,13 +40,15 @@ pub type Tape {
 
 // A closed tape, held level at a position.
 pub fn Tape.new(position: Vector) -> Tape {
-  throat = position - case.balance_point
-  closed = Pose { points: [throat + Vector(throat_depth, 0.0), throat] }
+  closed = Pose.closed(position - case.balance_point, 0.0)
   Tape { hand: Hand { position }, pose: closed, earlier: closed }
 }
 
 pub fn Tape.case_position(self) -> Vector { @pose.on_case(case.balance_point) }
 pub fn Tape.case_middle(self) -> Vector { @pose.on_case(case.middle(@uprightness)) }
+
+// In meters a second, and negative while the blade winds in.
+pub fn Tape.reel_speed(self) -> F64 { (@pose.paid_out - @earlier.paid_out) / tick }
 
 pub fn Tape.position_of(self, fold: Fold) -> Vector {
   @pose.points[fold.joint].toward(@pose.points[fold.joint + 1], 0.5)
@@ -54,6 +56,9 @@ pub fn Tape.position_of(self, fold: Fold) -> Vector {
 
 // Slides the blade out or in to a mark, and locks it there.
 pub fn Tape.feed_to(edit self, mark: Int) { @drive = :feeding(mark.clamp(0, full_tape)) }
+
+pub fn Tape.release(edit self) { @drive = :released }
+pub fn Tape.lock(edit self) { @drive = :locked }
 
 pub fn Tape.hold_at(edit self, position: Vector) {
   @hand.position = room.within_walls(position, 0.02)
@@ -78,7 +83,10 @@ pub fn Tape.advance(edit self) {
   @earlier = replace(edit @pose, next)
   @loads = blade.loads(@pose, @folds, @way_up)
   @folds.respond(@loads, @way_up)
-  @count_marks()
+  if @drive == :released and @pose.paid_out + @reel_speed() * tick <= 0.0 { @close() }
+  @pose.paid_out = @pose.paid_out.clamp(0.0, F64(full_tape) / 1000.0)
+  @match_joints()
+  @reel.turn(marks_in(@pose.paid_out) - @reel.outside)
   if @drive == :feeding(@reel.outside) { @drive = :locked }
 }
 
@@ -109,15 +117,31 @@ fn Tape.next_pose(self) -> Pose {
   step.guess
 }
 
-// Turns the reel by the marks that have passed the mouth, and gives the blade the joints to match.
-fn Tape.count_marks(edit self) {
-  @pose.paid_out = @pose.paid_out.clamp(0.0, F64(full_tape) / 1000.0)
-  @reel.turn((@pose.paid_out * 1000.0).round().to_int_clamped() - @reel.outside)
-  last_joint = @reel.outside / marks_per_link + 1
-  if last_joint == @pose.last_joint() { return }
+// The hook hits the mouth and stops dead, but the case keeps whatever speed it had.
+fn Tape.close(edit self) {
+  @pose = Pose.closed(@pose.throat(), @pose.angle)
+  @earlier = Pose.closed(@earlier.throat(), @earlier.angle)
+  @drive = :locked
+}
 
-  @pose.set_last_joint(last_joint)
-  @earlier.set_last_joint(last_joint)
+// Gives the blade a joint for every link that's outside the case.
+fn Tape.match_joints(edit self) {
+  // A joint that's rushing in is dropped a tick early, or it would overshoot the throat.
+  length = @pose.paid_out + min(@reel_speed() * tick, 0.0)
+  last_joint = marks_in(length) / marks_per_link + 1
+  if last_joint == @loads.size - 1 { return }
+
+  // A joint that goes in while it's bent cuts a corner. The reel takes up the difference, which
+  // would otherwise kick the blade.
+  slack = @pose.set_last_joint(last_joint)
+  _ = @earlier.set_last_joint(last_joint)
+  @pose.paid_out = max(@pose.paid_out - slack, 0.0)
+  @earlier.paid_out -= slack
+
   @folds.stop_at_mouth(last_joint)
   @loads = List.filled_by(last_joint + 1, joint => @loads[min(joint, @loads.size - 1)])
+}
+
+fn marks_in(meters: F64) -> Int {
+  (meters * 1000.0).round().to_int_clamped(low: 0, high: full_tape)
 }

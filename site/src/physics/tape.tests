@@ -89,3 +89,12 @@ test "waggling the case walks the fold along the blade, and it rolls back afterw
   expect tape.folds.all.map(fold => fold.joint) == [at_mouth]
   expect tape.reel.outside == 1300
 }
+
+test "a released blade whips home from any length, and arrives with no folds" {
+  var tape = fed_to(each(0, 1, 49, 600, 2000, 2400, 3333, 5000))
+  run(edit tape, 2.0)
+  tape.release()
+  run(edit tape, 1.6)
+  expect (tape.reel.outside, tape.reel.wound, tape.drive) == (0, 5000, :locked)
+  expect not is_folded(tape)
+}
