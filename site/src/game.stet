@@ -12,6 +12,9 @@ const starting_marks = 600
 // The blade slides on this far after a button is let go, so a tap moves it by just this much.
 const run_on_marks = 50
 
+// What a pointer can drag.
+pub type Part = case | blade
+
 // Something that goes on for as long as its button or its key is held.
 pub type Hold = feed_out | wind_in
 
@@ -67,9 +70,21 @@ task end_holds_on_leaving {
 
 pub fn turn_over() { @tape.turn_over() }
 pub fn shake(kind: Shake) { @tape.shake(kind) }
-pub fn move_case(position: Vector) { @tape.hold_at(position) }
 pub fn tilt_to(degrees: F64) { @tape.tilt_to(degrees.to_radians()) }
 
 pub fn toggle_lock() {
   if @tape.drive == :released { @tape.lock() } else { @tape.release() }
+}
+
+pub fn pinch(joint: Int) { @tape.pinch(joint) }
+
+pub fn drag(part: Part, position: Vector) {
+  match part {
+    :case => @tape.hold_at(position)
+    :blade => @tape.move_fingers(position)
+  }
+}
+
+pub fn let_go(part: Part) {
+  if part == :blade { @tape.open_fingers() }
 }

@@ -48,3 +48,11 @@ pub fn point_at(tab: BrowserTab, x: F64, y: F64) {
   pixel = pixel_of(tab, x, y)
   tab.point_at(css("canvas"), pixel.x, pixel.y)
 }
+
+// Takes the hook from where it starts to a point, and keeps hold of it.
+pub fn pull_hook_to(tab: BrowserTab, x: F64, y: F64) {
+  point_at(tab, 2.31, 1.077)
+  tab.pointer_down()
+  point_at(tab, x, y)
+  wait(1.5s)
+}

@@ -3,17 +3,17 @@ import browser
 import ./camera { Camera }
 import ./drawing/brush { Brush }
 import ./drawing/scene
-import ./game
+import ./game { Part }
 import ./vector { Vector }
 
 // A hidden tab gets no frames, so a longer gap than this isn't made up.
 const longest_frame_seconds = 0.1
+const reach_in_pixels = 22.0
 
 var camera = Camera(Vector(1.0, 1.0), [game.starting_place])
 
-// A pointer that's down. `offset` runs from it to the case, so the case can be dragged from
-// anywhere and needn't be under a finger.
-data Drag { id: Int, pixel: Vector, offset: Vector }
+// A pointer that's down. `offset` runs from it to the part that it holds.
+data Drag { id: Int, part: Part, pixel: Vector, offset: Vector }
 
 var drags: List<Drag> = []
 
@@ -31,11 +31,21 @@ pub view Stage() {
   ></canvas>
 }
 
+// A press that misses the blade takes the case, which so needn't be hidden under a finger.
 fn press(event: PointerEvent) {
-  if not @drags.is_empty() { return }
   pixel = Vector(event.x, event.y)
-  offset = game.tape.case_position() - @camera.to_room(pixel)
-  @drags.push(Drag { id: event.id, pixel, offset })
+  point = @camera.to_room(pixel)
+  found = game.tape.joint_near(point, reach_in_pixels / @camera.scale)
+  part: Part = if found is none { :case } else { :blade }
+  if @drags.any(drag => drag.part == part) { return }
+
+  var held = game.tape.case_position()
+  if found is some(joint) {
+    game.pinch(joint)
+    held = game.tape.pose.points[joint]
+  }
+
+  @drags.push(Drag { id: event.id, part, pixel, offset: held - point })
 }
 
 fn move(event: PointerEvent) {
@@ -46,11 +56,19 @@ fn move(event: PointerEvent) {
   follow_drags()
 }
 
-fn lift(event: PointerEvent) { @drags.retain(drag => drag.id != event.id) }
+fn lift(event: PointerEvent) {
+  for drag in @drags {
+    if drag.id == event.id { game.let_go(drag.part) }
+  }
+
+  @drags.retain(drag => drag.id != event.id)
+}
 
 // The room can scroll under a pointer that's still, so this is done for every frame too.
 fn follow_drags() {
-  for drag in @drags { game.move_case(@camera.to_room(drag.pixel) + drag.offset) }
+  for drag in @drags {
+    game.drag(drag.part, @camera.to_room(drag.pixel) + drag.offset)
+  }
 }
 
 // With Ctrl, the wheel is left to zoom the page.

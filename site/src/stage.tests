@@ -1,5 +1,5 @@
 import test_tabs { css, wait }
-import ./playing { figure, is_yellow_at, open_room, pixel_of, point_at }
+import ./playing { figure, is_yellow_at, open_room, pixel_of, point_at, pull_hook_to }
 
 with test_tabs
 
@@ -36,4 +36,26 @@ test "the wheel tilts the case, up to a point" {
   expect tab.is_visible("Tilt 10°")
   tab.scroll_by(css("canvas"), 0.0, 9000.0)
   expect tab.is_visible("Tilt -80°")
+}
+
+test "pulling the hook draws out as much blade as the distance, and the lock keeps it" {
+  tab = open_room()
+  pull_hook_to(tab, 3.21, 1.08)
+  tab.pointer_up()
+  wait(1s)
+
+  // The hook ends 1.5 m from where the mouth was, and the arm gives 1 cm under the pull.
+  expect 1485 <= figure(tab, "outside") <= 1495
+}
+
+test "a released blade waits for the fingers to let go" {
+  tab = open_room()
+  hook = pixel_of(tab, 2.31, 1.077)
+  tab.finger_down(css("canvas"), hook.x, hook.y)
+  tab.press_in("Release", "enter")
+  wait(1s)
+  expect figure(tab, "outside") > 590
+  tab.cancel_touch()
+  wait(1s)
+  expect figure(tab, "outside") == 0
 }

@@ -13,6 +13,7 @@ pub const height = 0.2
 // The middle of the case is this far from the line of the blade.
 const middle_height = 0.075
 
+const case_inertia = 0.0016
 const corner = Pad { radius: 0.045, stiffness: 30_000.0, friction: 0.22 }
 
 // The case is held, and balances, on the line of the blade. So turning it over doesn't move the
@@ -34,7 +35,12 @@ pub fn add_held_forces(edit step: Step, hand: Hand) {
   step.add_mass(:on_case(balance_point), arm_mass, 0.0)
   step.add_drag(:on_case(balance_point), 2.0 * arm_mass * arm_rate)
   step.pull(:on_case(balance_point), gap.limited_to(longest_pull) * stiffness, stiffness)
+}
 
+// A limp wrist lets the case swing to point along the blade.
+pub fn add_limp_wrist(edit step: Step) { add_spin(edit step, case_inertia, 0.02) }
+
+pub fn add_firm_wrist(edit step: Step, hand: Hand) {
   // The wrist takes the short way round, however often the case has tumbled.
   turn = (hand.aim - step.start.angle + pi).floor_mod(tau) - pi
   add_spin(edit step, wrist_inertia, 2.0 * wrist_inertia * wrist_rate)

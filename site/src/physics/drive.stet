@@ -1,4 +1,6 @@
 // What turns the reel, or stops it from turning.
+import ../rules/reel { full_tape }
+import ./grip { Grip }
 import ./pose { tick }
 import ./step { Step }
 
@@ -13,13 +15,26 @@ const spring_force = 3.0
 const reel_mass = 0.12
 const reel_drag = 0.5
 
+// A deliberate pull drags the blade out through the lock.
+const slipping_force = 3.5
+
 pub type Drive = locked | feeding(to_mark: Int) | released
 
-pub fn add_forces(edit step: Step, drive: Drive, marks_out: Int) {
+pub fn add_forces(edit step: Step, drive: Drive, marks_out: Int, grip: Grip) {
   match drive {
-    :locked => hold_at(edit step, F64(marks_out) / 1000.0)
+    :locked => lock(edit step, marks_out, grip)
     :feeding(mark) => hold_at(edit step, step.start.paid_out + thumb_speed(step, mark) * tick)
     :released => spin(edit step, -spring_force)
+  }
+}
+
+fn lock(edit step: Step, marks_out: Int, grip: Grip) {
+  locked_at = F64(marks_out) / 1000.0
+  pull = (step.guess.paid_out - locked_at) * lock_stiffness
+  if grip is not :free and pull > slipping_force and marks_out < full_tape {
+    spin(edit step, -slipping_force)
+  } else {
+    hold_at(edit step, locked_at)
   }
 }
 

@@ -1,5 +1,5 @@
 // What the player's hand is trying to do with the case.
-import math { tau }
+import math { pi, tau }
 import ../vector { Vector }
 import ./pose { tick }
 
@@ -28,6 +28,9 @@ pub fn Hand.advance(edit self) {
   @aim += (@tilt - @aim).clamp(-tilt_speed * tick, tilt_speed * tick)
   @shake_seconds_left = max(@shake_seconds_left - tick, 0.0)
 }
+
+// A limp wrist goes where the case takes it, and eases back from there once it firms up.
+pub fn Hand.give_way(edit self, angle: F64) { @aim = (angle + pi).floor_mod(tau) - pi }
 
 // Asking for more of a shake that's under way keeps its rhythm.
 pub fn Hand.start(edit self, shake: Shake) {

@@ -7,6 +7,7 @@ import ../vector { Vector }
 import ./blade
 import ./case
 import ./drive { Drive }
+import ./grip { Fingers, Grip }
 import ./hand { Hand, Shake, steepest_tilt }
 import ./pose { Pose, marks_per_link, throat_depth, tick }
 import ./room
@@ -31,6 +32,7 @@ pub type Tape {
   pub readonly uprightness: F64 = 1.0,
   pub readonly drive: Drive = :locked,
   pub readonly hand: Hand,
+  pub readonly grip: Grip = :free,
   pub readonly pose: Pose,
   // The pose one tick ago, from which everything's speed follows.
   earlier: Pose,
@@ -46,6 +48,16 @@ pub fn Tape.new(position: Vector) -> Tape {
 
 pub fn Tape.case_position(self) -> Vector { @pose.on_case(case.balance_point) }
 pub fn Tape.case_middle(self) -> Vector { @pose.on_case(case.middle(@uprightness)) }
+
+// The joint that fingers at a point would take hold of. They favor the hook, and leave the case
+// alone.
+pub fn Tape.joint_near(self, point: Vector, reach: F64) -> Int? {
+  if point.distance_to(@case_middle()) < case.width / 2.0 { return none }
+  if point.distance_to(@pose.tip()) < 1.5 * reach { return 0 }
+  distances = @pose.points[..@pose.last_joint()].map(joint => joint.distance_to(point))
+  nearest = try distances.min()
+  if nearest < reach { distances.find(nearest) } else { none }
+}
 
 // In meters a second, and negative while the blade winds in.
 pub fn Tape.reel_speed(self) -> F64 { (@pose.paid_out - @earlier.paid_out) / tick }
@@ -74,10 +86,20 @@ pub fn Tape.turn_over(edit self) {
   @way_up = if @way_up == :right_way_up { :upside_down } else { :right_way_up }
 }
 
+pub fn Tape.pinch(edit self, joint: Int) { @grip = :pinched(Fingers(joint, @pose.points[joint])) }
+
+pub fn Tape.move_fingers(edit self, position: Vector) {
+  if edit @grip is :pinched(fingers) { fingers.wanted = room.within_walls(position, 0.02) }
+}
+
+pub fn Tape.open_fingers(edit self) { @grip = :free }
+
 // Moves everything on by one tick.
 pub fn Tape.advance(edit self) {
   @roll()
   @hand.advance()
+  @advance_grip()
+  if @is_wrist_limp() { @hand.give_way(@pose.angle) }
   next = @next_pose()
   @feel_waggle(next)
   @earlier = replace(edit @pose, next)
@@ -89,6 +111,17 @@ pub fn Tape.advance(edit self) {
   @reel.turn(marks_in(@pose.paid_out) - @reel.outside)
   if @drive == :feeding(@reel.outside) { @drive = :locked }
 }
+
+fn Tape.advance_grip(edit self) {
+  if edit @grip is :pinched(fingers) {
+    fingers.advance()
+    if fingers.joint >= @pose.last_joint() { @grip = :free }
+  }
+}
+
+// The wrist follows a straight blade that's being pulled. It holds firm against a folded one, so
+// that the fold can be rolled along.
+fn Tape.is_wrist_limp(self) -> Bool { @grip is :pinched(_) and @folds.all.is_empty() }
 
 fn Tape.roll(edit self) {
   direction = if @way_up == :right_way_up { 1.0 } else { -1.0 }
@@ -109,8 +142,15 @@ fn Tape.next_pose(self) -> Pose {
   for _ in 0..most_rounds {
     blade.add_forces(edit step, @folds, @way_up)
     case.add_held_forces(edit step, @hand)
+    if @is_wrist_limp() {
+      case.add_limp_wrist(edit step)
+    } else {
+      case.add_firm_wrist(edit step, @hand)
+    }
+
     case.add_contact_forces(edit step, @uprightness)
-    drive.add_forces(edit step, @drive, @reel.outside)
+    drive.add_forces(edit step, @drive, @reel.outside, @grip)
+    @grip.add_forces(edit step)
     if step.settle() { break }
   }
 

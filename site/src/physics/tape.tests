@@ -98,3 +98,12 @@ test "a released blade whips home from any length, and arrives with no folds" {
   expect (tape.reel.outside, tape.reel.wound, tape.drive) == (0, 5000, :locked)
   expect not is_folded(tape)
 }
+
+test "no pull gets more than the full tape out" {
+  var tape = fed_to(600)
+  tape.pinch(0)
+  tape.move_fingers(Vector(7.1, 2.5))
+  run(edit tape, 3.0)
+  expect (tape.reel.outside, tape.reel.wound) == (5000, 0)
+  expect tape.pose.tip().distance_to(tape.pose.throat()) < 5.05
+}
