@@ -12,6 +12,7 @@ pub view Controls() {
     <button on.click={game.shake(:bounce)}><Icon name={icons.move_vertical}/>"Bounce"</button>
     <button on.click={game.shake(:waggle)}><Icon name={icons.activity}/>"Waggle"</button>
     <TiltSlider/>
+    <HookButton/>
     <button class="release" on.click={game.toggle_lock()}>
       if game.tape.drive == :released {
         <Icon name={icons.lock}/>"Lock"
@@ -20,6 +21,18 @@ pub view Controls() {
       }
     </button>
   </div>
+}
+
+view HookButton() {
+  <button on.click={if game.tape.is_held { game.toggle_hook() } else { game.fetch() }}>
+    if not game.tape.is_held {
+      <Icon name={icons.hand}/>"Fetch it"
+    } else if game.tape.grip.is_hooking() {
+      <Icon name={icons.unlink}/>"Unhook"
+    } else {
+      <Icon name={icons.anchor}/>"Hook on"
+    }
+  </button>
 }
 
 view TiltSlider() {

@@ -99,3 +99,27 @@ test "releasing the lock whips the blade home, unless it's locked again on the w
   wait(1s)
   expect figure(tab, "outside") == 0 and tab.is_visible("Release")
 }
+
+test "the case skates away on its hook, and can be fetched back" {
+  tab = open_room()
+  tab.click("Hook on")
+  wait(2s)
+
+  // The hand is 2.68 m across from the table's leg and 1.04 m above it, and the mouth is 11 cm on.
+  expect 2745 < figure(tab, "outside") < 2785
+  tab.click("Release")
+  wait(2s)
+  expect figure(tab, "outside") == 0
+  tab.click("Fetch it")
+  expect tab.is_visible("Hook on")
+}
+
+test "after unhooking, a release leaves the case in the hand" {
+  tab = open_room()
+  tab.click("Hook on")
+  wait(each(300ms, 2s))
+  tab.click("Unhook")
+  tab.click("Release")
+  wait(1.5s)
+  expect figure(tab, "outside") == 0 and tab.is_visible("Hook on")
+}

@@ -43,6 +43,7 @@ pub fn advance(seconds: F64) {
 pub fn begin(hold: Hold) {
   if @holds.has(hold) { return }
   @holds.add(hold)
+  @tape.pick_up()
   match hold {
     :feed_out => @tape.feed_to(full_tape)
     :wind_in => @tape.feed_to(0)
@@ -68,14 +69,34 @@ task end_holds_on_leaving {
   }
 }
 
-pub fn turn_over() { @tape.turn_over() }
-pub fn shake(kind: Shake) { @tape.shake(kind) }
+pub fn turn_over() {
+  @tape.pick_up()
+  @tape.turn_over()
+}
+
+pub fn shake(kind: Shake) {
+  @tape.pick_up()
+  @tape.shake(kind)
+}
+
 pub fn tilt_to(degrees: F64) { @tape.tilt_to(degrees.to_radians()) }
 
 pub fn toggle_lock() {
   if @tape.drive == :released { @tape.lock() } else { @tape.release() }
 }
 
+pub fn toggle_hook() {
+  @tape.pick_up()
+  if @tape.grip.is_hooking() { @tape.unhook() } else { @tape.hook_on(@tape.handiest_catch()) }
+}
+
+// Brings the case back from wherever it has skated to.
+pub fn fetch() {
+  @tape.pick_up()
+  @tape.hold_at(starting_place)
+}
+
+pub fn pick_up() { @tape.pick_up() }
 pub fn pinch(joint: Int) { @tape.pinch(joint) }
 
 pub fn drag(part: Part, position: Vector) {

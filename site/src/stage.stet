@@ -39,6 +39,7 @@ fn press(event: PointerEvent) {
   part: Part = if found is none { :case } else { :blade }
   if @drags.any(drag => drag.part == part) { return }
 
+  game.pick_up()
   var held = game.tape.case_position()
   if found is some(joint) {
     game.pinch(joint)

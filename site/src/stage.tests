@@ -59,3 +59,12 @@ test "a released blade waits for the fingers to let go" {
   wait(1s)
   expect figure(tab, "outside") == 0
 }
+
+test "a hook that's dropped by a ring holds there, and elsewhere it doesn't" {
+  tab = open_room()
+  (x, button) = each((4.15, "Unhook"), (3.7, "Hook on"))
+  pull_hook_to(tab, x, 0.8)
+  tab.pointer_up()
+  wait(500ms)
+  expect tab.is_visible(button)
+}

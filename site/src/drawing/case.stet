@@ -15,19 +15,24 @@ const middle = Vector(0.0, 0.0)
 
 pub fn draw(brush: Brush, tape: Tape) {
   brush.placed(tape.case_middle(), tape.pose.angle, () => {
-    draw_arm(brush)
+    if tape.is_held { draw_arm(brush) }
 
     // Seen edge on, the case is still as tall as it is thick.
     brush.pen.scale(1.0, max(tape.uprightness.abs(), 0.35).copysign(tape.uprightness))
-    draw_fingers(brush)
+    if tape.is_held { draw_fingers(brush) }
+    draw_lock(brush, tape.drive == :released)
     draw_shell(brush)
     draw_coil(brush, tape.reel)
-    draw_thumb(brush)
+    if tape.is_held { draw_thumb(brush, tape.drive != :locked) }
   })
 }
 
+fn draw_lock(brush: Brush, is_pressed: Bool) {
+  base = if is_pressed { 0.085 } else { 0.097 }
+  brush.placed(middle, -0.72, () => brush.box("#ffc914", -0.026, base, 0.052, 0.04, radius: 0.01))
+}
+
 fn draw_shell(brush: Brush) {
-  brush.placed(middle, -0.72, () => brush.box("#f0452e", -0.026, 0.09, 0.052, 0.04, radius: 0.01))
   for (color, inset) in [("#101214", 0.0), ("#d8392a", 0.012)] {
     brush.pen.begin_path()
     (across, up) = (width - 2.0 * inset, height - 2.0 * inset)
@@ -79,7 +84,21 @@ fn draw_fingers(brush: Brush) {
   }
 }
 
-fn draw_thumb(brush: Brush) {
-  bones = [Vector(-0.14, 0.04), Vector(-0.075, 0.102), Vector(0.015, 0.116)]
+fn draw_thumb(brush: Brush, is_working: Bool) {
+  tip = if is_working { Vector(0.065, 0.114) } else { Vector(0.015, 0.116) }
+  bones = [Vector(-0.14, 0.04), Vector(-0.075, 0.102), tip]
   brush.line(leather, bones, 0.046)
+}
+
+// The other glove, with its finger and thumb closed on a point.
+pub fn draw_pinch(brush: Brush, point: Vector) {
+  brush.placed(point, 0.7, () => {
+    for side in [-1.0, 1.0] {
+      bones = [Vector(0.01, side * 0.016), Vector(0.06, side * 0.045), Vector(0.13, side * 0.035)]
+      brush.line(leather, bones, 0.034)
+    }
+
+    brush.oval(leather, 0.145, 0.0, 0.06, 0.058)
+    brush.box(dark_leather, 0.19, -0.052, 0.04, 0.104, radius: 0.015)
+  })
 }

@@ -4,7 +4,7 @@ import math { pi, tau }
 import ../vector { Vector }
 import ./contact { Pad }
 import ./hand { Hand }
-import ./pose { tick }
+import ./pose { gravity, tick }
 import ./step { Step }
 
 pub const width = 0.22
@@ -13,6 +13,7 @@ pub const height = 0.2
 // The middle of the case is this far from the line of the blade.
 const middle_height = 0.075
 
+const case_mass = 0.22
 const case_inertia = 0.0016
 const corner = Pad { radius: 0.045, stiffness: 30_000.0, friction: 0.22 }
 
@@ -35,6 +36,11 @@ pub fn add_held_forces(edit step: Step, hand: Hand) {
   step.add_mass(:on_case(balance_point), arm_mass, 0.0)
   step.add_drag(:on_case(balance_point), 2.0 * arm_mass * arm_rate)
   step.pull(:on_case(balance_point), gap.limited_to(longest_pull) * stiffness, stiffness)
+}
+
+pub fn add_loose_forces(edit step: Step) {
+  step.add_mass(:on_case(balance_point), case_mass, gravity)
+  add_spin(edit step, case_inertia, 0.003)
 }
 
 // A limp wrist lets the case swing to point along the blade.

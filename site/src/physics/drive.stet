@@ -15,8 +15,10 @@ const spring_force = 3.0
 const reel_mass = 0.12
 const reel_drag = 0.5
 
-// A deliberate pull drags the blade out through the lock.
+// A deliberate pull drags the blade out through the lock. A hooked blade also slides back in, or
+// walking toward the hook would crumple it.
 const slipping_force = 3.5
+const slack_force = 2.0
 
 pub type Drive = locked | feeding(to_mark: Int) | released
 
@@ -33,6 +35,8 @@ fn lock(edit step: Step, marks_out: Int, grip: Grip) {
   pull = (step.guess.paid_out - locked_at) * lock_stiffness
   if grip is not :free and pull > slipping_force and marks_out < full_tape {
     spin(edit step, -slipping_force)
+  } else if grip.is_hooking() and pull < slack_force and marks_out > 0 {
+    spin(edit step, -slack_force)
   } else {
     hold_at(edit step, locked_at)
   }

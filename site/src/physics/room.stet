@@ -15,6 +15,21 @@ pub const sideboard = Block { left: 6.3, right: 7.3, bottom: -0.1, top: 0.9 }
 pub const shelf = Block { left: 6.1, right: 7.3, bottom: 1.65, top: 1.7 }
 pub const furniture: List<Block> = [table_top, sideboard, shelf]
 
+// The places where the hook will hold.
+pub table Catch  | x: F64 | y: F64 | label: Str {
+  table_leg      | 4.28   | 0.04   | "the table's leg"
+  table_edge     | 4.21   | 0.755  | "the table's edge"
+  sideboard_foot | 6.285  | 0.04   | "the sideboard's foot"
+  sideboard_edge | 6.31   | 0.915  | "the sideboard's edge"
+  shelf_edge     | 6.085  | 1.675  | "the shelf"
+}
+
+pub fn Catch.position(self) -> Vector { Vector(@x, @y) }
+
+pub fn catch_near(point: Vector) -> Catch? {
+  Catch.all.first_where(place => place.position().distance_to(point) < 0.18)
+}
+
 // How far a point is from a surface, which is negative inside it, and which way leads out.
 pub data Clearance { distance: F64, outward: Vector }
 

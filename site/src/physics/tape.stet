@@ -10,7 +10,7 @@ import ./drive { Drive }
 import ./grip { Fingers, Grip }
 import ./hand { Hand, Shake, steepest_tilt }
 import ./pose { Pose, marks_per_link, throat_depth, tick }
-import ./room
+import ./room { Catch }
 import ./step { Step }
 
 // A step nearly always settles in two or three rounds. This bounds the work of a crash.
@@ -31,6 +31,7 @@ pub type Tape {
   // This follows `way_up` as the case rolls over, from 1 the right way up to -1 upside down.
   pub readonly uprightness: F64 = 1.0,
   pub readonly drive: Drive = :locked,
+  pub readonly is_held: Bool = true,
   pub readonly hand: Hand,
   pub readonly grip: Grip = :free,
   pub readonly pose: Pose,
@@ -57,6 +58,12 @@ pub fn Tape.joint_near(self, point: Vector, reach: F64) -> Int? {
   distances = @pose.points[..@pose.last_joint()].map(joint => joint.distance_to(point))
   nearest = try distances.min()
   if nearest < reach { distances.find(nearest) } else { none }
+}
+
+// The catch that the hook is beside, or else a low one that gives the case a good run.
+pub fn Tape.handiest_catch(self) -> Catch {
+  is_by_table = (@case_position().x - Catch.table_leg.x).abs() < 1.0
+  room.catch_near(@pose.tip()) else if is_by_table { Catch.sideboard_foot } else { Catch.table_leg }
 }
 
 // In meters a second, and negative while the blade winds in.
@@ -92,13 +99,37 @@ pub fn Tape.move_fingers(edit self, position: Vector) {
   if edit @grip is :pinched(fingers) { fingers.wanted = room.within_walls(position, 0.02) }
 }
 
-pub fn Tape.open_fingers(edit self) { @grip = :free }
+// A hook that's let go by a catch is put on it.
+pub fn Tape.open_fingers(edit self) {
+  :pinched(fingers) = @grip else return
+  found = if fingers.joint == 0 { room.catch_near(fingers.wanted) } else { none }
+  @grip = if found is some(place) { :carried(fingers, place, 0.0) } else { :free }
+}
+
+pub fn Tape.hook_on(edit self, place: Catch) {
+  @grip = :carried(Fingers(0, @pose.tip()), place, 0.0)
+}
+
+pub fn Tape.unhook(edit self) { @grip = :free }
+
+// Picking the case up locks it, or the spring would snatch it away again.
+pub fn Tape.pick_up(edit self) {
+  if @is_held { return }
+  @is_held = true
+  @drive = :locked
+  @hand = Hand { position: @case_position(), tilt: @hand.tilt }
+  @hand.give_way(@pose.angle)
+
+  // The hand is far heavier than the case, and mustn't inherit its speed.
+  @earlier = @pose
+}
 
 // Moves everything on by one tick.
 pub fn Tape.advance(edit self) {
   @roll()
   @hand.advance()
-  @advance_grip()
+  @grip.advance(@pose)
+  if @drive == :released and @grip is :hooked(_) { @is_held = false }
   if @is_wrist_limp() { @hand.give_way(@pose.angle) }
   next = @next_pose()
   @feel_waggle(next)
@@ -112,16 +143,11 @@ pub fn Tape.advance(edit self) {
   if @drive == :feeding(@reel.outside) { @drive = :locked }
 }
 
-fn Tape.advance_grip(edit self) {
-  if edit @grip is :pinched(fingers) {
-    fingers.advance()
-    if fingers.joint >= @pose.last_joint() { @grip = :free }
-  }
+// The wrist follows a blade that's being pulled. But it holds firm against fingers on a folded one,
+// so that the fold can be rolled along.
+fn Tape.is_wrist_limp(self) -> Bool {
+  @grip.is_hooking() or (@grip is :pinched(_) and @folds.all.is_empty())
 }
-
-// The wrist follows a straight blade that's being pulled. It holds firm against a folded one, so
-// that the fold can be rolled along.
-fn Tape.is_wrist_limp(self) -> Bool { @grip is :pinched(_) and @folds.all.is_empty() }
 
 fn Tape.roll(edit self) {
   direction = if @way_up == :right_way_up { 1.0 } else { -1.0 }
@@ -133,6 +159,7 @@ fn Tape.feel_waggle(edit self, next: Pose) {
 
   // The cap keeps one sharp knock from counting as a waggle.
   @shaking += (min(acceleration, 1.5 * full_shaking) - @shaking) * tick / shaking_memory_seconds
+  if not @is_held { @shaking = 0.0 }
   share = (@shaking - least_shaking) / (full_shaking - least_shaking)
   @folds.waggle = (share * 100.0).to_int_clamped(low: 0, high: 100)
 }
@@ -141,14 +168,7 @@ fn Tape.next_pose(self) -> Pose {
   var step = Step(@earlier, @pose)
   for _ in 0..most_rounds {
     blade.add_forces(edit step, @folds, @way_up)
-    case.add_held_forces(edit step, @hand)
-    if @is_wrist_limp() {
-      case.add_limp_wrist(edit step)
-    } else {
-      case.add_firm_wrist(edit step, @hand)
-    }
-
-    case.add_contact_forces(edit step, @uprightness)
+    @add_case_forces(edit step)
     drive.add_forces(edit step, @drive, @reel.outside, @grip)
     @grip.add_forces(edit step)
     if step.settle() { break }
@@ -157,11 +177,24 @@ fn Tape.next_pose(self) -> Pose {
   step.guess
 }
 
-// The hook hits the mouth and stops dead, but the case keeps whatever speed it had.
+fn Tape.add_case_forces(self, edit step: Step) {
+  case.add_contact_forces(edit step, @uprightness)
+  if not @is_held { return case.add_loose_forces(edit step) }
+
+  case.add_held_forces(edit step, @hand)
+  if @is_wrist_limp() {
+    case.add_limp_wrist(edit step)
+  } else {
+    case.add_firm_wrist(edit step, @hand)
+  }
+}
+
+// The hook hits the mouth and is knocked off whatever held it. The case keeps its speed.
 fn Tape.close(edit self) {
   @pose = Pose.closed(@pose.throat(), @pose.angle)
   @earlier = Pose.closed(@earlier.throat(), @earlier.angle)
   @drive = :locked
+  @grip = :free
 }
 
 // Gives the blade a joint for every link that's outside the case.
