@@ -92,6 +92,7 @@ test "releasing the lock whips the blade home, unless it's locked again on the w
   tab.click("Release")
   wait(200ms)
   tab.click("Lock")
+  wait(100ms)
   caught_at = figure(tab, "outside")
   wait(1s)
   expect 500 < caught_at < 1500 and figure(tab, "outside") == caught_at

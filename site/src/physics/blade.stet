@@ -9,11 +9,14 @@ import ./step { Step }
 const kilograms_per_meter = 0.024
 const hook_mass = 0.002
 const air_drag_per_meter = 0.022
-const stretch_stiffness = 50_000.0
+const stretch_stiffness = 200_000.0
 const steel = Pad { radius: 0.012, stiffness: 2000.0, friction: 0.2 }
 
 // In newton square meters.
 const bending_stiffness = 2.4
+
+// No joint pushes back harder than this in the tick before it folds, or a crash would catapult it.
+const crushing_moment = 1.0
 
 // Even a flattened joint fights back past this angle, so a fold can make a U-turn but not a crease.
 const sharpest_bend = 1.6
@@ -105,7 +108,7 @@ fn Corner.new(pose: Pose, joint: Int) -> Corner {
 // A curved section bends like a stiff spring. A flattened one gives way at its hinge load.
 fn Corner.resistance(self, folds: Folds, way_up: WayUp) -> Resistance {
   droop = @outer.cross(@inner).atan2(@outer.dot(@inner))
-  var stiffness = bending_stiffness / @span
+  var stiffness = min(bending_stiffness / @span, crushing_moment / droop.abs())
   for fold in folds.all {
     if fold.covers(@joint) and (fold.bend == :down) == (droop > 0.0) {
       hinge = F64(fold.hinge_at(@joint - fold.joint, way_up, folds.waggle)) / 1000.0

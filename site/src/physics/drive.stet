@@ -20,25 +20,26 @@ const reel_drag = 0.5
 const slipping_force = 3.5
 const slack_force = 2.0
 
+// A blade that's rammed into something is pushed back into its case.
+const ramming_force = 10.0
+
 pub type Drive = locked | feeding(to_mark: Int) | released
 
 pub fn add_forces(edit step: Step, drive: Drive, marks_out: Int, grip: Grip) {
-  match drive {
-    :locked => lock(edit step, marks_out, grip)
-    :feeding(mark) => hold_at(edit step, step.start.paid_out + thumb_speed(step, mark) * tick)
-    :released => spin(edit step, -spring_force)
+  wanted = match drive {
+    :locked => F64(marks_out) / 1000.0
+    :feeding(mark) => step.start.paid_out + thumb_speed(step, mark) * tick
+    :released => return spin(edit step, -spring_force)
   }
-}
 
-fn lock(edit step: Step, marks_out: Int, grip: Grip) {
-  locked_at = F64(marks_out) / 1000.0
-  pull = (step.guess.paid_out - locked_at) * lock_stiffness
-  if grip is not :free and pull > slipping_force and marks_out < full_tape {
+  pull = (step.guess.paid_out - wanted) * lock_stiffness
+  least_pull = if grip.is_hooking() { slack_force } else { -ramming_force }
+  if pull > slipping_force and grip is not :free and marks_out < full_tape {
     spin(edit step, -slipping_force)
-  } else if grip.is_hooking() and pull < slack_force and marks_out > 0 {
-    spin(edit step, -slack_force)
+  } else if pull < least_pull and marks_out > 0 {
+    spin(edit step, -least_pull)
   } else {
-    hold_at(edit step, locked_at)
+    step.turn_reel(-pull, lock_stiffness)
   }
 }
 
@@ -46,10 +47,6 @@ fn spin(edit step: Step, force: F64) {
   (inertia, drag) = (reel_mass / (tick * tick), reel_drag / tick)
   step.turn_reel((step.coasting.paid_out - step.guess.paid_out) * inertia, inertia)
   step.turn_reel((step.start.paid_out - step.guess.paid_out) * drag + force, drag)
-}
-
-fn hold_at(edit step: Step, paid_out: F64) {
-  step.turn_reel((paid_out - step.guess.paid_out) * lock_stiffness, lock_stiffness)
 }
 
 fn thumb_speed(step: Step, mark: Int) -> F64 {

@@ -7,6 +7,7 @@ import ./step { Step }
 const stiffness = 2000.0
 const finger_strength = 14.0
 const finger_rate = 12.0
+const finger_speed = 5.0
 
 // The hook takes hold within this distance of a catch, and comes off if it's pulled twice as far.
 const seated = 0.012
@@ -24,7 +25,7 @@ pub fn Fingers.new(joint: Int, position: Vector) -> Fingers {
 
 fn Fingers.advanced(self) -> Fingers {
   acceleration = ((@wanted - @position) * finger_rate - @velocity * 2.0) * finger_rate
-  velocity = @velocity + acceleration * tick
+  velocity = (@velocity + acceleration * tick).limited_to(finger_speed)
   Fingers { ..self, velocity, position: @position + velocity * tick }
 }
 

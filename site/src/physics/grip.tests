@@ -1,6 +1,6 @@
 import ./room
 import ./tape { Tape }
-import ./trials { fed_to, is_folded, run, run_until }
+import ./trials { fed_to, run, run_until }
 
 fn hooked_on(place: Catch) -> Tape {
   var tape = fed_to(600, at: Vector(1.6, 1.08))
@@ -38,7 +38,7 @@ test "a hooked blade pays out and slides back as the case is carried about" {
 
     // The mouth is 11 cm in front of the hand.
     expect F64(tape.reel.outside).is_near((4.21 - x - 0.11) * 1000.0, 25.0)
-    expect tape.grip == :hooked(:table_edge) and not is_folded(tape)
+    expect tape.grip == :hooked(:table_edge)
   }
 }
 

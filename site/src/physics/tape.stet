@@ -211,7 +211,7 @@ fn Tape.match_joints(edit self) {
   @pose.paid_out = max(@pose.paid_out - slack, 0.0)
   @earlier.paid_out -= slack
 
-  @folds.stop_at_mouth(last_joint)
+  @folds.follow_mouth(@loads, last_joint)
   @loads = List.filled_by(last_joint + 1, joint => @loads[min(joint, @loads.size - 1)])
 }
 

@@ -107,3 +107,86 @@ test "no pull gets more than the full tape out" {
   expect (tape.reel.outside, tape.reel.wound) == (5000, 0)
   expect tape.pose.tip().distance_to(tape.pose.throat()) < 5.05
 }
+
+test "a blade that's rammed into the sideboard slides back into the case" {
+  var tape = fed_to(600, at: Vector(4.0, 0.4))
+  tape.hold_at(Vector(7.2, 0.4))
+  expect not run_until(edit tape, 2.0, it => it.pose.tip().x > room.sideboard.left + 0.05)
+  expect tape.reel.outside < 600
+}
+
+type Tenths = Int where 0 <= it <= 10
+
+type Move =
+  | feed(Tenths)
+  | carry(Tenths, Tenths)
+  | tilt(Tenths)
+  | pull(Tenths, Tenths, Tenths)
+  | hook(Catch)
+  | shake(Shake)
+  | let_go
+  | turn_over
+  | release
+  | lock
+
+fn in_room(x: Tenths, y: Tenths) -> Vector {
+  Vector(F64(x) * room.width, F64(y) * room.height) / 10.0
+}
+
+fn make(edit tape: Tape, move: Move) {
+  match move {
+    :feed(length) => tape.feed_to(length * 500)
+    :carry(x, y) => {
+      tape.pick_up()
+      tape.hold_at(in_room(x, y))
+    }
+    :tilt(angle) => tape.tilt_to(F64(angle - 5) * 0.3)
+    :pull(along, x, y) => {
+      tape.pinch((tape.pose.last_joint() - 1) * along / 10)
+      tape.move_fingers(in_room(x, y))
+    }
+    :hook(place) => tape.hook_on(place)
+    :shake(kind) => tape.shake(kind)
+    :let_go => tape.open_fingers()
+    :turn_over => tape.turn_over()
+    :release => tape.release()
+    :lock => tape.lock()
+  }
+}
+
+// The blade that's drawn is as long as the marks that are counted, and it's all in the room.
+fn expect_sound(tape: Tape) {
+  points = tape.pose.points
+  var length = -throat_depth
+  for i in 1..points.size { length += points[i].distance_to(points[i - 1]) }
+  counted = F64(tape.reel.outside) / 1000.0
+  expect length.is_near(counted, 0.01 + 0.02 * counted)
+  expect points.all(point => room.within_walls(point, -0.05) == point)
+  expect tape.loads.size == points.size
+  expect tape.folds.all.all(fold => 0 <= fold.joint < tape.pose.last_joint())
+}
+
+// Each move is followed by a pause, in fifths of a second.
+fn handle(moves: [(Move, Tenths)]) {
+  var tape = fed_to(600)
+  for (move, pause) in moves {
+    make(edit tape, move)
+    for _ in 0..pause * 72 {
+      tape.advance()
+      expect_sound(tape)
+    }
+  }
+}
+
+test "however it's handled, the tape stays whole and in the room" (moves: [(Move, Tenths); 8]) {
+  set_time_limit(10m)
+  handle(moves)
+}
+
+test "rough handling that once crushed the blade, or threw it through the ceiling" {
+  handle([(:pull(0, 9, 0), 3)])
+  handle([
+    (:let_go, 7), (:hook(:sideboard_edge), 3), (:carry(4, 10), 4), (:pull(2, 5, 9), 1),
+    (:pull(8, 1, 7), 10), (:hook(:sideboard_edge), 1),
+  ])
+}

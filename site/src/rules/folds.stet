@@ -70,15 +70,24 @@ pub fn Folds.respond(edit self, loads: [Load], way_up: WayUp) {
   if new_fold(loads, way_up) is some(fold) { @all.push(fold) }
 }
 
-// Tape has passed the mouth, which is now at this joint. A fold can't enter the case, so the blade
-// runs through it. That isn't the fold's own travel, which is counted afresh.
-pub fn Folds.stop_at_mouth(edit self, mouth: Size) {
+// Tape has passed the mouth, which was at the last of `loads` and is now at joint `mouth`. The
+// blade runs through a fold that's hinged there, in either direction, so that fold stays at the
+// mouth. That isn't the fold's own travel, which is counted afresh.
+pub fn Folds.follow_mouth(edit self, loads: [Load], mouth: Size) {
   claim @all.size == old @all.size
+  claim every i in 0..@all.size { @all[i].bend == (old @all)[i].bend and @all[i].joint < mouth }
   claim every i in 0..@all.size {
-    @all[i].bend == (old @all)[i].bend and @all[i].joint == min((old @all)[i].joint, mouth - 1)
+    @all[i].joint == min((old @all)[i].joint, mouth - 1)
+      or (@all[i].joint == mouth - 1 and (old @all)[i].joint == loads.size - 2)
   }
 
-  @all = @all.map(fold => Fold { joint: min(fold.joint, mouth - 1), bend: fold.bend })
+  @all = @all.map(fold => {
+    is_at_mouth = fold.joint == loads.size - 2 and fold.load_at(1, loads) >= fold.load_at(0, loads)
+    Fold {
+      joint: if is_at_mouth { mouth - 1 } else { min(fold.joint, mouth - 1) },
+      bend: fold.bend,
+    }
+  })
 }
 
 // The folds that stay folded, each where it has rolled to. Two that meet become one.

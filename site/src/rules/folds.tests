@@ -45,7 +45,7 @@ test "two folds that meet become one" {
 
 test "a fold waits at the mouth while the blade is wound through it" {
   var folds = Folds { all: [sag, Fold { joint: 7, bend: :up, travel: 3 }] }
-  folds.stop_at_mouth(6)
+  folds.follow_mouth([0, 0, 55, 55, 0, 0, 0, -35, -35], 6)
   expect folds.all == [sag, Fold { joint: 5, bend: :up }]
 }
 
@@ -54,4 +54,11 @@ test "a waggle rolls a fold toward the hook, against a load that would leave it 
   folds.respond([0, 52, 55, 58, 61], :right_way_up)
   expect folds.all == [Fold { joint: 1, bend: :down, travel: -1 }]
   expect after([sag], [0, 52, 55, 58, 61]) == [sag]
+}
+
+test "as blade is fed out, a fold stays at the mouth only if it's hinged there" {
+  var hinged = Folds { all: [sag] }, leaving = Folds { all: [sag] }
+  hinged.follow_mouth([0, 20, 50, 55], 4)
+  leaving.follow_mouth([0, 20, 55, 50], 4)
+  expect hinged.all == [Fold { joint: 3, bend: :down }] and leaving.all == [sag]
 }
