@@ -4,6 +4,7 @@ import ../rules/section { WayUp }
 import ../vector { Vector }
 import ./contact { Pad }
 import ./pose { Pose, gravity, link_length, tick }
+import ./room
 import ./step { Step }
 
 const kilograms_per_meter = 0.024
@@ -42,6 +43,10 @@ pub fn loads(pose: Pose, folds: Folds, way_up: WayUp) -> List<Load> {
   }
 
   found
+}
+
+pub fn is_touching_room(pose: Pose) -> Bool {
+  pose.points.any(point => room.is_solid_within(point, steel.radius + 0.002))
 }
 
 fn add_weight(edit step: Step, joint: Int) {

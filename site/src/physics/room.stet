@@ -52,6 +52,13 @@ pub fn within_walls(point: Vector, margin: F64) -> Vector {
   Vector(point.x.clamp(margin, width - margin), point.y.clamp(margin, height - margin))
 }
 
+pub fn is_solid_within(point: Vector, distance: F64) -> Bool {
+  within_walls(point, distance) != point
+    or furniture.any(
+      block => block.is_near(point, distance) and block.clearance(point).distance < distance
+    )
+}
+
 pub fn Block.is_near(self, point: Vector, margin: F64) -> Bool {
   @left - margin < point.x < @right + margin and @bottom - margin < point.y < @top + margin
 }

@@ -69,6 +69,15 @@ pub fn Tape.handiest_catch(self) -> Catch {
 // In meters a second, and negative while the blade winds in.
 pub fn Tape.reel_speed(self) -> F64 { (@pose.paid_out - @earlier.paid_out) / tick }
 
+pub fn Tape.case_velocity(self) -> Vector {
+  (@case_position() - @earlier.on_case(case.balance_point)) / tick
+}
+
+// Whether nothing but the hand on the case is holding the blade up.
+pub fn Tape.is_in_midair(self) -> Bool {
+  @is_held and @grip == :free and not blade.is_touching_room(@pose)
+}
+
 pub fn Tape.position_of(self, fold: Fold) -> Vector {
   @pose.points[fold.joint].toward(@pose.points[fold.joint + 1], 0.5)
 }

@@ -1,0 +1,88 @@
+// Watches a tape tick by tick, and keeps the score.
+import ./feats { Feat, Score }
+import ./physics/pose { tick }
+import ./physics/tape { Tape }
+
+pub type Referee {
+  pub readonly score: Score = Score {},
+  // How long the blade has stood by itself in this spell, and the shortest that it has been.
+  standing_seconds: F64 = 0.0,
+  standing_marks: Int = 0,
+  was_standing: Bool = false,
+  has_fold_to_mend: Bool = false,
+  released_marks: Int = 0,
+  skated_meters: F64 = 0.0,
+}
+
+pub fn Referee.new() -> Referee { Referee {} }
+
+pub fn Referee.watch(edit self, tape: Tape) {
+  @watch_folds(tape)
+  @watch_standout(tape)
+  @watch_whip(tape)
+  @watch_skate(tape)
+}
+
+fn Referee.watch_folds(edit self, tape: Tape) {
+  if tape.reel.outside < 100 { @has_fold_to_mend = false }
+  if tape.folds.all.is_empty() { return }
+
+  // A blade that pops straight and buckles again at once hasn't made a new fold.
+  is_new = @was_standing and not @has_fold_to_mend
+  @has_fold_to_mend = true
+  if tape.folds.waggle > 0 and tape.folds.all.any(fold => fold.travel <= -6) { @award(:waggle) }
+  if not is_new or tape.drive == :released { return }
+
+  // Under 2 m, a blade that's the right way up can't have folded by its weight alone.
+  if tape.way_up == :upside_down {
+    @award(:upside_down)
+  } else if tape.reel.outside >= 2000 {
+    @award(:fold)
+  } else if tape.is_in_midair() {
+    @award(:bounce)
+  }
+}
+
+// A length only counts once the blade has stood at least that far out for a whole second.
+fn Referee.watch_standout(edit self, tape: Tape) {
+  @was_standing = tape.folds.all.is_empty() and tape.is_in_midair()
+  if not @was_standing {
+    @standing_seconds = 0.0
+    return
+  }
+
+  marks = tape.reel.outside
+  @standing_marks = if @standing_seconds == 0.0 { marks } else { min(@standing_marks, marks) }
+  @standing_seconds += tick
+  if @standing_seconds < 1.0 { return }
+
+  @standing_seconds = 0.0
+  @score.standout = max(@score.standout, @standing_marks)
+  if @standing_marks >= 2500 { @award(:long_shot) }
+  if @has_fold_to_mend { @award(:pop) }
+  @has_fold_to_mend = false
+}
+
+fn Referee.watch_whip(edit self, tape: Tape) {
+  if tape.reel.outside == 0 and @released_marks > 1000 and tape.is_held { @award(:whip) }
+  @released_marks = if tape.drive == :released {
+    max(@released_marks, tape.reel.outside)
+  } else {
+    0
+  }
+}
+
+// Only the ground that's covered on the floor counts, and not the flight down to it.
+fn Referee.watch_skate(edit self, tape: Tape) {
+  if tape.is_held {
+    @skated_meters = 0.0
+  } else if tape.case_middle().y < 0.15 {
+    @skated_meters += tape.case_velocity().x.abs() * tick
+    @score.skate = max(@score.skate, (@skated_meters * 1000.0).to_int_clamped())
+    if @skated_meters >= 1.0 { @award(:skate) }
+  }
+}
+
+fn Referee.award(edit self, feat: Feat) {
+  if not @score.done.has(feat) { @score.done.push(feat) }
+}
