@@ -23,6 +23,7 @@ main {
 
 main > header {
   display: flex;
+  flex-wrap: wrap;
   align-items: center;
   gap: 0.25rem;
   padding: 0.5rem 1rem 0.5rem 0;
@@ -55,6 +56,8 @@ canvas {
 
 canvas.dragging { cursor: grabbing }
 
+.toasts { --toasts-inset: 7.5rem 1rem auto auto }
+
 .dock {
   display: grid;
   grid-template-columns: 3fr 2fr;
@@ -65,5 +68,9 @@ canvas.dragging { cursor: grabbing }
 }
 
 @media (width < 44rem) {
+  main > header { gap: 0.25rem 0; padding-right: 0.75rem }
+  main > header > button { width: auto; min-width: 0; padding-inline: 0.5rem }
+  h1 { padding-inline: 0.75rem 0.5rem; font-size: 0.9rem }
+  .toasts { --toasts-inset: 9.5rem 1rem auto auto }
   .dock { grid-template-columns: 1fr; gap: 0.6rem; padding-inline: 0.75rem }
 }

@@ -1,21 +1,28 @@
 // How Far the Tape Goes: a steel tape measure to feed out, fold and let fly.
+import widgets/toasts
 import ./controls { Controls }
 import ./game
 import ./gauges { BendGauge, MarksGauge }
+import ./scoreboard { Hint, Records }
 import ./stage { Stage }
+import ./toolbar { Toolbar }
 
 view Page() {
   <main class="dark">
     <header>
       <h1>"How Far the Tape Goes"</h1>
+      <Records/>
+      <Toolbar/>
     </header>
     <div class="stage">
       <Stage/>
+      <Hint/>
     </div>
     <div class="dock">
       <MarksGauge reel={game.tape.reel}/>
       <BendGauge spot={game.weakest} uprightness={game.tape.uprightness}/>
       <Controls/>
     </div>
+    <toasts.ToastList/>
   </main>
 }

@@ -19,7 +19,7 @@ pub data Score { done: List<Feat> = [], standout: Int = 0, skate: Int = 0 }
 pub Score is Json
 
 // Keeps the best of both, and returns the feats that are new.
-pub fn Score.absorb(edit self, other: Score) -> ignorable List<Feat> {
+pub fn Score.absorb(edit self, other: Score) -> List<Feat> {
   claim every feat: Feat {
     @done.has(feat) == ((old @done).has(feat) or other.done.has(feat))
   }

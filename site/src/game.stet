@@ -2,6 +2,7 @@
 import ./physics/hand { Shake }
 import ./physics/pose { tick }
 import ./physics/tape { Tape }
+import ./referee { Referee }
 import ./rules/reel { full_tape }
 import ./rules/weak_spot { WeakSpot }
 import ./vector { Vector }
@@ -22,6 +23,10 @@ pub var tape = fresh_tape()
 pub live weakest = WeakSpot(@tape.folds.all, @tape.loads, @tape.way_up)
 pub live tilt_degrees = @tape.hand.tilt.to_degrees()
 pub var holds = Set<Hold>()
+pub var is_slow = false
+
+var judge = Referee()
+pub live score = @judge.score
 
 // Time that has passed, but is too short to make up a tick.
 var spare_seconds = 0.0
@@ -33,10 +38,11 @@ fn fresh_tape() -> Tape {
 }
 
 pub fn advance(seconds: F64) {
-  @spare_seconds += seconds
+  @spare_seconds += if @is_slow { seconds / 5.0 } else { seconds }
   while @spare_seconds >= tick {
     @spare_seconds -= tick
     @tape.advance()
+    @judge.watch(@tape)
   }
 }
 
@@ -108,4 +114,12 @@ pub fn drag(part: Part, position: Vector) {
 
 pub fn let_go(part: Part) {
   if part == :blade { @tape.open_fingers() }
+}
+
+pub fn toggle_slow_motion() { @is_slow = not @is_slow }
+
+// The records are saved apart from the referee, so they stay.
+pub fn start_over() {
+  @tape = fresh_tape()
+  @judge = Referee()
 }

@@ -1,0 +1,28 @@
+.records { display: flex; gap: 1.5rem; margin: 0 1rem }
+.records div { display: flex; align-items: baseline; gap: 0.5rem }
+dt { color: var(--dim); white-space: nowrap }
+dd { margin: 0; font-weight: 700; font-variant-numeric: tabular-nums; white-space: nowrap }
+
+.hint {
+  position: absolute;
+  inset: 0.75rem 0.75rem auto;
+  width: fit-content;
+  margin: 0 auto;
+  padding: 0.5rem 1.1rem;
+  border-radius: 1.25rem;
+  background: rgb(20 24 27 / 0.82);
+  font-size: 1rem;
+  text-align: center;
+  pointer-events: none;
+}
+
+.hint strong, .done { color: var(--yellow) }
+
+.feats { display: grid; gap: 0.7rem; margin: 0; padding: 0 }
+.feats li { display: grid; grid-template-columns: auto 1fr; align-items: center; gap: 0.75rem; margin: 0 }
+.feats small { display: block; color: var(--dim) }
+
+@media (width < 56rem) {
+  .records { order: 1; flex-basis: 100%; justify-content: space-between; margin: 0 0 0 0.75rem }
+  .hint { font-size: 0.875rem }
+}

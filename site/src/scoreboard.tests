@@ -1,0 +1,43 @@
+import test_tabs { css, wait }
+import ./playing { figure, hold_button, open_room }
+
+with test_tabs
+
+test "a feat is announced, ticked off and remembered, and the hint moves on" {
+  tab = open_room()
+  expect tab.has_text(css(".hint"), "Find the limit")
+  hold_button(tab, "Feed out", 3.6s)
+  expect tab.is_visible("Find the limit: done!")
+  tab.reload()
+  expect tab.has_text(css(".hint"), "Walk the kink") and tab.has_text(css("#feats"), "1/8")
+  tab.click(css("#feats"))
+  expect tab.texts(css(".done strong")) == ["Find the limit"]
+}
+
+test "starting over resets the tape, and keeps the records" {
+  tab = open_room()
+  tab.click("Feed out")
+  wait(2.5s)
+  tab.click("Start over")
+  wait(3s)
+  expect figure(tab, "outside") == 600
+  expect tab.texts(css(".records dd")) == ["0.65 m", "0.00 m"]
+}
+
+test "a record from another tab isn't beaten by a worse one here" {
+  tab = open_room()
+  tab.store(:local, "score", `{"done":["whip"],"standout":2499,"skate":3105}`)
+  hold_button(tab, "Feed out", 1.2s)
+  tab.click("Release")
+  wait(1s)
+  expect tab.texts(css(".records dd")) == ["2.49 m", "3.10 m"]
+  expect tab.count(css(".toast")) == 0 and tab.has_text(css("#feats"), "1/8")
+}
+
+test "slow motion runs at a fifth of the speed" {
+  tab = open_room()
+  tab.click("Slow motion")
+  hold_button(tab, "Feed out", 3s)
+  wait(1s)
+  expect 880 < figure(tab, "outside") < 920
+}

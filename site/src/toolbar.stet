@@ -1,0 +1,37 @@
+// The buttons in the header, and the dialogs that they open.
+import icons { Icon }
+import widgets/dialog
+import widgets/tooltips
+import ./feats { Feat }
+import ./game
+import ./scoreboard { FeatList }
+
+pub view Toolbar() {
+  var shows_feats = false
+
+  <button class="ghost" data-tip="Feats" id="feats" on.click={@shows_feats = true}>
+    <Icon name={icons.trophy}/>
+    <span class="sr-only">"Feats "</span>
+    "{scoreboard.feats_done}/{Feat.all.size}"
+  </button>
+  <Tool label="Slow motion" aria-pressed={game.is_slow} on.click={game.toggle_slow_motion()}>
+    <Icon name={icons.snail}/>
+  </Tool>
+  <Tool label="Start over" on.click={game.start_over()}><Icon name={icons.rotate_ccw}/></Tool>
+  <tooltips.Tooltips/>
+  if @shows_feats {
+    <Panel title="Feats" on.close={@shows_feats = false}><FeatList/></Panel>
+  }
+}
+
+view Tool(label: Str, children: view(), ...button) {
+  <button ... class="ghost icon" aria-label={label} data-tip={label}>children()</button>
+}
+
+view Panel(title: Str, children: view(), on.close) {
+  <dialog.Dialog aria-label={title} on.close={on.close()}>
+    <h2>{title}</h2>
+    children()
+    <footer><button class="primary" on.click={on.close()}>"Back to the tape"</button></footer>
+  </dialog.Dialog>
+}
