@@ -3,12 +3,13 @@ import widgets/toasts
 import ./controls { Controls }
 import ./game
 import ./gauges { BendGauge, MarksGauge }
+import ./keys
 import ./scoreboard { Hint, Records }
 import ./stage { Stage }
 import ./toolbar { Toolbar }
 
 view Page() {
-  <main class="dark">
+  <main class="dark" on.keydown={keys.press(event)} on.keyup={keys.lift(event)}>
     <header>
       <h1>"How Far the Tape Goes"</h1>
       <Records/>

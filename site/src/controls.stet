@@ -24,7 +24,7 @@ pub view Controls() {
 }
 
 view HookButton() {
-  <button on.click={if game.tape.is_held { game.toggle_hook() } else { game.fetch() }}>
+  <button on.click={game.hook_or_fetch()}>
     if not game.tape.is_held {
       <Icon name={icons.hand}/>"Fetch it"
     } else if game.tape.grip.is_hooking() {
@@ -35,6 +35,7 @@ view HookButton() {
   </button>
 }
 
+// While it has the focus, it keeps the arrow keys from moving the case.
 view TiltSlider() {
   live degrees = game.tilt_degrees.round().to_int_clamped()
 
@@ -47,6 +48,7 @@ view TiltSlider() {
       max="80"
       step="5"
       value={@degrees}
+      on.keydown={if event.key.starts_with("Arrow") { event.stop_propagation() }}
       on.input={game.tilt_to(F64(value))}
     />
   </label>

@@ -13,11 +13,23 @@ const starting_marks = 600
 // The blade slides on this far after a button is let go, so a tap moves it by just this much.
 const run_on_marks = 50
 
+// How fast the keys move and tilt the case, in meters and radians a second.
+const walking_speed = 0.9
+const tilting_speed = 0.7
+
 // What a pointer can drag.
 pub type Part = case | blade
 
 // Something that goes on for as long as its button or its key is held.
-pub type Hold = feed_out | wind_in
+pub type Hold =
+  | feed_out
+  | wind_in
+  | tilt_up
+  | tilt_down
+  | move_left
+  | move_right
+  | move_up
+  | move_down
 
 pub var tape = fresh_tape()
 pub live weakest = WeakSpot(@tape.folds.all, @tape.loads, @tape.way_up)
@@ -38,12 +50,26 @@ fn fresh_tape() -> Tape {
 }
 
 pub fn advance(seconds: F64) {
+  steer(seconds)
   @spare_seconds += if @is_slow { seconds / 5.0 } else { seconds }
   while @spare_seconds >= tick {
     @spare_seconds -= tick
     @tape.advance()
     @judge.watch(@tape)
   }
+}
+
+fn steer(seconds: F64) {
+  heading = Vector(axis(:move_left, :move_right), axis(:move_down, :move_up))
+  if heading != Vector(0.0, 0.0) {
+    @tape.hold_at(@tape.hand.position + heading * (walking_speed * seconds))
+  }
+
+  @tape.tilt_to(@tape.hand.tilt + axis(:tilt_down, :tilt_up) * tilting_speed * seconds)
+}
+
+fn axis(backward: Hold, forward: Hold) -> F64 {
+  (if @holds.has(forward) { 1.0 } else { 0.0 }) - (if @holds.has(backward) { 1.0 } else { 0.0 })
 }
 
 pub fn begin(hold: Hold) {
@@ -53,6 +79,7 @@ pub fn begin(hold: Hold) {
   match hold {
     :feed_out => @tape.feed_to(full_tape)
     :wind_in => @tape.feed_to(0)
+    else => return
   }
 }
 
@@ -91,15 +118,15 @@ pub fn toggle_lock() {
   if @tape.drive == :released { @tape.lock() } else { @tape.release() }
 }
 
-pub fn toggle_hook() {
-  @tape.pick_up()
-  if @tape.grip.is_hooking() { @tape.unhook() } else { @tape.hook_on(@tape.handiest_catch()) }
-}
-
-// Brings the case back from wherever it has skated to.
-pub fn fetch() {
-  @tape.pick_up()
-  @tape.hold_at(starting_place)
+pub fn hook_or_fetch() {
+  if not @tape.is_held {
+    @tape.pick_up()
+    @tape.hold_at(starting_place)
+  } else if @tape.grip.is_hooking() {
+    @tape.unhook()
+  } else {
+    @tape.hook_on(@tape.handiest_catch())
+  }
 }
 
 pub fn pick_up() { @tape.pick_up() }

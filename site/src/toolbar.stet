@@ -1,13 +1,16 @@
 // The buttons in the header, and the dialogs that they open.
 import icons { Icon }
 import widgets/dialog
+import widgets/shortcuts
 import widgets/tooltips
 import ./feats { Feat }
 import ./game
+import ./keys
 import ./scoreboard { FeatList }
 
 pub view Toolbar() {
   var shows_feats = false
+  var shows_help = false
 
   <button class="ghost" data-tip="Feats" id="feats" on.click={@shows_feats = true}>
     <Icon name={icons.trophy}/>
@@ -18,10 +21,26 @@ pub view Toolbar() {
     <Icon name={icons.snail}/>
   </Tool>
   <Tool label="Start over" on.click={game.start_over()}><Icon name={icons.rotate_ccw}/></Tool>
+  <Tool label="How to play" on.click={@shows_help = true}><Icon name={icons.info}/></Tool>
   <tooltips.Tooltips/>
+  if @shows_help {
+    <Panel title="How to play" on.close={@shows_help = false}><Help/></Panel>
+  }
   if @shows_feats {
     <Panel title="Feats" on.close={@shows_feats = false}><FeatList/></Panel>
   }
+}
+
+view Help() {
+  <p>
+    "Drag the blade to pull it, or drop its hook on a green ring. "
+    "Drag anywhere else to move the case, and scroll to tilt it."
+  </p>
+  <p>
+    "The blade is stiff because it's curved. It turns red near its limit, and then one spot snaps "
+    "flat into a blue hinge, which stays until nearly all of the load is gone."
+  </p>
+  <shortcuts.Sheet commands={keys.commands}/>
 }
 
 view Tool(label: Str, children: view(), ...button) {

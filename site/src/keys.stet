@@ -1,0 +1,46 @@
+// The keyboard. One list feeds both the handlers and the help sheet.
+import widgets/shortcuts { Command }
+import ./game { Hold }
+
+pub type Action = hold(Hold) | turn_over | bounce | waggle | hook | release | slow_motion
+
+pub const commands: List<Command<Action>> = [
+  Command { id: :hold(:feed_out), label: "Feed out", keys: "d" },
+  Command { id: :hold(:wind_in), label: "Wind in", keys: "a" },
+  Command { id: :hold(:tilt_up), label: "Tilt up", keys: "w" },
+  Command { id: :hold(:tilt_down), label: "Tilt down", keys: "s" },
+  Command { id: :hold(:move_left), label: "Move left", keys: "left" },
+  Command { id: :hold(:move_right), label: "Move right", keys: "right" },
+  Command { id: :hold(:move_up), label: "Move up", keys: "up" },
+  Command { id: :hold(:move_down), label: "Move down", keys: "down" },
+  Command { id: :turn_over, label: "Turn over", keys: "t" },
+  Command { id: :bounce, label: "Bounce", keys: "b" },
+  Command { id: :waggle, label: "Waggle", keys: "g" },
+  Command { id: :hook, label: "Hook or fetch", keys: "h" },
+  Command { id: :release, label: "Release or lock", keys: "r" },
+  Command { id: :slow_motion, label: "Slow motion", keys: "z" },
+]
+
+var listener = shortcuts.Listener()
+
+pub fn press(event: KeyEvent) {
+  action = @listener.press(event, commands) else return
+  if event.repeat { return }
+  match action {
+    :hold(hold) => game.begin(hold)
+    :turn_over => game.turn_over()
+    :bounce => game.shake(:bounce)
+    :waggle => game.shake(:waggle)
+    :hook => game.hook_or_fetch()
+    :release => game.toggle_lock()
+    :slow_motion => game.toggle_slow_motion()
+  }
+}
+
+// A hold ends even if a modifier has gone down since it began.
+pub fn lift(event: KeyEvent) {
+  lifted = shortcuts.keys_of(KeyEvent { key: event.key, code: event.code }) else return
+  for command in commands {
+    if command.keys == lifted and command.id is :hold(hold) { game.end(hold) }
+  }
+}

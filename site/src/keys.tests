@@ -1,0 +1,51 @@
+import test_tabs { wait }
+import ./playing { figure, is_yellow_at, open_room, threshold }
+
+with test_tabs
+
+test "a held key feeds until it's let go, even with Shift down by then" {
+  tab = open_room()
+  tab.key_down("d")
+  wait(1s)
+  tab.key_down("shift")
+  tab.key_up("d")
+  wait(1s)
+  expect 1050 < figure(tab, "outside") < 1150
+}
+
+test "letting go of the feed key doesn't lock a blade that has been released" {
+  tab = open_room()
+  tab.key_down("d")
+  tab.press("r")
+  tab.key_repeat("d")
+  tab.key_up("d")
+  wait(1s)
+  expect figure(tab, "outside") == 0
+}
+
+test "a key that repeats only turns the blade over once" {
+  tab = open_room()
+  tab.key_down("t")
+  tab.key_repeat("t")
+  expect threshold(tab) == "Folds over 180"
+}
+
+test "the arrows move the case, unless the slider has them" {
+  tab = open_room()
+  tab.key_down("right")
+  wait(1s)
+  tab.key_up("right")
+  wait(1s)
+  expect is_yellow_at(tab, 2.9, 1.075) or is_yellow_at(tab, 2.95, 1.075)
+  expect not is_yellow_at(tab, 1.78, 1.075)
+  tab.press_in("Tilt", "right")
+  expect tab.is_visible("Tilt 5°")
+}
+
+test "keys do nothing behind the help" {
+  tab = open_room()
+  tab.click("How to play")
+  tab.press("t")
+  tab.click("Back to the tape")
+  expect threshold(tab) == "Folds over 580"
+}
