@@ -5,11 +5,21 @@ import ./game
 import ./gauges { BendGauge, MarksGauge }
 import ./keys
 import ./scoreboard { Hint, Records }
+import ./sound
 import ./stage { Stage }
 import ./toolbar { Toolbar }
 
 view Page() {
-  <main class="dark" on.keydown={keys.press(event)} on.keyup={keys.lift(event)}>
+  <main
+    class="dark"
+    on.pointerdown={sound.wake()}
+    on.pointerup={sound.wake()}
+    on.keydown={
+      sound.wake()
+      keys.press(event)
+    }
+    on.keyup={keys.lift(event)}
+  >
     <header>
       <h1>"How Far the Tape Goes"</h1>
       <Records/>

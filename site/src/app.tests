@@ -22,3 +22,11 @@ test "the gauges give the marks and the load" {
   expect (fills[0].width / bars[0].width).is_near(600.0 / 5000.0, 0.003)
   expect (fills[1].width / bars[1].width).is_near(53.0 / 580.0, 0.003)
 }
+
+test "muting is remembered" {
+  tab = open_room()
+  expect tab.attribute("Mute", "aria-pressed") == "false"
+  tab.click("Mute")
+  tab.reload()
+  expect tab.attribute("Mute", "aria-pressed") == "true"
+}

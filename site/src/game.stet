@@ -1,10 +1,12 @@
 // The page's state, and everything that the player can do to it.
+import ./noises { Ear }
 import ./physics/hand { Shake }
 import ./physics/pose { tick }
 import ./physics/tape { Tape }
 import ./referee { Referee }
 import ./rules/reel { full_tape }
 import ./rules/weak_spot { WeakSpot }
+import ./sound
 import ./vector { Vector }
 
 pub const starting_place = Vector(1.6, 1.08)
@@ -36,6 +38,7 @@ pub live weakest = WeakSpot(@tape.folds.all, @tape.loads, @tape.way_up)
 pub live tilt_degrees = @tape.hand.tilt.to_degrees()
 pub var holds = Set<Hold>()
 pub var is_slow = false
+pub var ear = Ear()
 
 var judge = Referee()
 pub live score = @judge.score
@@ -51,12 +54,16 @@ fn fresh_tape() -> Tape {
 
 pub fn advance(seconds: F64) {
   steer(seconds)
+  joints = @tape.pose.points.size
   @spare_seconds += if @is_slow { seconds / 5.0 } else { seconds }
   while @spare_seconds >= tick {
     @spare_seconds -= tick
     @tape.advance()
     @judge.watch(@tape)
+    if @ear.listen(@tape) is some(noise) { sound.play(noise) }
   }
+
+  if @tape.pose.points.size != joints { sound.rattle(@tape.reel_speed().abs()) }
 }
 
 fn steer(seconds: F64) {
@@ -149,4 +156,5 @@ pub fn toggle_slow_motion() { @is_slow = not @is_slow }
 pub fn start_over() {
   @tape = fresh_tape()
   @judge = Referee()
+  @ear = Ear()
 }

@@ -93,7 +93,7 @@ fn animate(canvas: HTMLCanvasElement) {
     game.advance(seconds)
     @camera.follow(game.tape.pose.points, seconds, not @drags.is_empty())
     brush.begin(@camera.origin() * sharpness, @camera.scale * sharpness)
-    scene.draw(brush, game.tape)
+    scene.draw(brush, game.tape, game.ear.recent)
   }
 }
 

@@ -7,6 +7,7 @@ import ./feats { Feat }
 import ./game
 import ./keys
 import ./scoreboard { FeatList }
+import ./sound
 
 pub view Toolbar() {
   var shows_feats = false
@@ -19,6 +20,9 @@ pub view Toolbar() {
   </button>
   <Tool label="Slow motion" aria-pressed={game.is_slow} on.click={game.toggle_slow_motion()}>
     <Icon name={icons.snail}/>
+  </Tool>
+  <Tool label="Mute" aria-pressed={sound.is_muted} on.click={sound.toggle_mute()}>
+    <Icon name={if sound.is_muted { icons.volume_x } else { icons.volume_2 }}/>
   </Tool>
   <Tool label="Start over" on.click={game.start_over()}><Icon name={icons.rotate_ccw}/></Tool>
   <Tool label="How to play" on.click={@shows_help = true}><Icon name={icons.info}/></Tool>

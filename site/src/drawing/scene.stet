@@ -1,15 +1,17 @@
 // One whole picture, from the back to the front.
+import ../noises { Noise }
 import ../physics/grip { Grip }
 import ../physics/room { Catch }
 import ../physics/tape { Tape }
 import ../vector { Vector }
 import ./blade
 import ./brush { Brush }
+import ./bursts
 import ./case
 import ./furniture
 import ./scenery
 
-pub fn draw(brush: Brush, tape: Tape) {
+pub fn draw(brush: Brush, tape: Tape, heard: [Noise]) {
   scenery.draw(brush)
   draw_shadow(brush, tape)
   furniture.draw(brush)
@@ -22,6 +24,7 @@ pub fn draw(brush: Brush, tape: Tape) {
   }
 
   scenery.draw_surround(brush)
+  for noise in heard { bursts.draw(brush, noise) }
 }
 
 fn draw_shadow(brush: Brush, tape: Tape) {
