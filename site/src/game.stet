@@ -1,5 +1,6 @@
 // The page's state, and everything that the player can do to it.
 import ./noises { Ear }
+import ./physics/cups { Cups }
 import ./physics/hand { Shake }
 import ./physics/pose { tick }
 import ./physics/tape { Tape }
@@ -39,6 +40,7 @@ pub live tilt_degrees = @tape.hand.tilt.to_degrees()
 pub var holds = Set<Hold>()
 pub var is_slow = false
 pub var ear = Ear()
+pub var pyramid = Cups()
 
 var judge = Referee()
 pub live score = @judge.score
@@ -59,11 +61,27 @@ pub fn advance(seconds: F64) {
   while @spare_seconds >= tick {
     @spare_seconds -= tick
     @tape.advance()
+    move_cups()
     @judge.watch(@tape)
     if @ear.listen(@tape) is some(noise) { sound.play(noise) }
   }
 
   if @tape.pose.points.size != joints { sound.rattle(@tape.reel_speed().abs()) }
+}
+
+// The cups are stacked again for each new run, once the case is clear of them.
+fn move_cups() {
+  is_lined_up =
+    @tape.is_held and @tape.grip.is_hooking() and @tape.case_middle().distance_to(cups.place) > 1.0
+  if is_lined_up and @pyramid.is_toppled { @pyramid = Cups() }
+  @pyramid.advance(@tape.case_middle(), @tape.case_velocity())
+}
+
+// The points for the camera to keep in view. Once the case is loose, that includes where it's
+// going.
+pub fn worth_seeing() -> List<Vector> {
+  if @tape.is_held { return @tape.pose.points }
+  @tape.pose.points + [cups.place - Vector(0.5, 0.0), cups.place + Vector(0.7, 0.0)]
 }
 
 fn steer(seconds: F64) {
@@ -157,4 +175,5 @@ pub fn start_over() {
   @tape = fresh_tape()
   @judge = Referee()
   @ear = Ear()
+  @pyramid = Cups()
 }

@@ -91,16 +91,16 @@ fn animate(canvas: HTMLCanvasElement) {
     fit(canvas, sharpness)
     follow_drags()
     game.advance(seconds)
-    @camera.follow(game.tape.pose.points, seconds, not @drags.is_empty())
+    @camera.follow(game.worth_seeing(), seconds, not @drags.is_empty())
     brush.begin(@camera.origin() * sharpness, @camera.scale * sharpness)
-    scene.draw(brush, game.tape, game.ear.recent)
+    scene.draw(brush, game.tape, game.pyramid, game.ear.recent)
   }
 }
 
 // Matches the canvas's pixels, and the camera, to the size that the page has given it.
 fn fit(canvas: HTMLCanvasElement, sharpness: F64) {
   size = Vector(F64(max(canvas.client_width, 1)), F64(max(canvas.client_height, 1)))
-  if size != @camera.size { @camera = Camera(size, game.tape.pose.points) }
+  if size != @camera.size { @camera = Camera(size, game.worth_seeing()) }
   (width, height) = ((size.x * sharpness).to_int_clamped(), (size.y * sharpness).to_int_clamped())
   if canvas.width != width or canvas.height != height {
     canvas.width = width

@@ -1,4 +1,5 @@
 // The furniture that the tape can touch, drawn where the physics has it.
+import ../physics/cups { Cup }
 import ../physics/room { Block }
 import ../vector { Vector }
 import ./brush { Brush }
@@ -65,4 +66,12 @@ fn draw_shelf(brush: Brush, board: Block) {
 fn draw_board(brush: Brush, board: Block) {
   Block { left, right, bottom, top } = board
   brush.box(light_wood, left, bottom, right - left, top - bottom, radius: 0.015)
+}
+
+pub fn draw_cup(brush: Brush, cup: Cup) {
+  end = cups.height / 2.0
+  brush.placed(cup.position, cup.angle, () => {
+    brush.shape("#f1efe6", [(-0.04, -end), (0.04, -end), (0.028, end), (-0.028, end)])
+    brush.shape("#d8392a", [(-0.036, -0.018), (0.036, -0.018), (0.032, 0.018), (-0.032, 0.018)])
+  })
 }

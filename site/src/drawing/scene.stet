@@ -1,5 +1,6 @@
 // One whole picture, from the back to the front.
 import ../noises { Noise }
+import ../physics/cups { Cups }
 import ../physics/grip { Grip }
 import ../physics/room { Catch }
 import ../physics/tape { Tape }
@@ -11,10 +12,11 @@ import ./case
 import ./furniture
 import ./scenery
 
-pub fn draw(brush: Brush, tape: Tape, heard: [Noise]) {
+pub fn draw(brush: Brush, tape: Tape, pyramid: Cups, heard: [Noise]) {
   scenery.draw(brush)
   draw_shadow(brush, tape)
   furniture.draw(brush)
+  for cup in pyramid.all { furniture.draw_cup(brush, cup) }
   draw_catches(brush, tape.grip)
   blade.draw(brush, tape)
   case.draw(brush, tape)

@@ -18,7 +18,7 @@ pub fn draw(brush: Brush) {
   brush.placed(Vector(2.05, 0.86), 0.0, () => draw_window(brush))
   brush.placed(Vector(4.5, 1.2), 0.0, () => draw_painting(brush))
   brush.placed(Vector(0.5, 0.07), 0.0, () => draw_plant(brush))
-  brush.placed(Vector(5.85, 0.07), 0.0, () => draw_plant(brush))
+  brush.placed(Vector(6.07, 0.09), 0.0, () => draw_plant(brush))
   brush.placed(Vector(3.92, 0.08), 0.0, () => draw_lamp(brush))
   brush.placed(Vector(3.25, 0.06), 0.0, () => draw_armchair(brush))
 }
