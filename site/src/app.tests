@@ -1,5 +1,5 @@
-import test_tabs { css }
-import ./playing { figure, is_yellow_at, open_room, threshold }
+import test_tabs { css, wait }
+import ./playing { color_of, figure, is_yellow_at, open_room, threshold }
 
 with test_tabs
 
@@ -29,4 +29,16 @@ test "muting is remembered" {
   tab.click("Mute")
   tab.reload()
   expect tab.attribute("Mute", "aria-pressed") == "true"
+}
+
+test "the cat jumps when the blade clacks home" {
+  tab = open_room()
+
+  // This is the red of the armchair, just above the cat's head.
+  expect color_of(tab, 3.25, 0.82).r > 100
+  tab.click("Release")
+  wait(500ms)
+  expect color_of(tab, 3.25, 0.82).r < 40
+  wait(1s)
+  expect color_of(tab, 3.25, 0.82).r > 100
 }

@@ -9,11 +9,13 @@ import ./blade
 import ./brush { Brush }
 import ./bursts
 import ./case
+import ./cat
 import ./furniture
 import ./scenery
 
 pub fn draw(brush: Brush, tape: Tape, pyramid: Cups, heard: [Noise]) {
   scenery.draw(brush)
+  cat.draw(brush, tape.pose.tip(), heard)
   draw_shadow(brush, tape)
   furniture.draw(brush)
   for cup in pyramid.all { furniture.draw_cup(brush, cup) }
