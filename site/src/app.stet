@@ -12,7 +12,7 @@ import ./toolbar { Toolbar }
 view Page() {
   <main
     class="dark"
-    on.pointerdown={sound.wake()}
+    on.pointerdown={if not event.touch { sound.wake() }}
     on.pointerup={sound.wake()}
     on.keydown={
       sound.wake()

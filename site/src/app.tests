@@ -1,5 +1,5 @@
 import test_tabs { css, wait }
-import ./playing { color_of, figure, is_yellow_at, open_room, threshold }
+import ./playing { color_of, figure, hold_button, is_yellow_at, open_room, threshold }
 
 with test_tabs
 
@@ -41,4 +41,13 @@ test "the cat jumps when the blade clacks home" {
   expect color_of(tab, 3.25, 0.82).r < 40
   wait(1s)
   expect color_of(tab, 3.25, 0.82).r > 100
+}
+
+test "the whole tape can be fed out and waggled" {
+  tab = open_room()
+  hold_button(tab, "Feed out", 9s)
+  tab.click("Waggle")
+  tab.set_frame_rate(60)
+  wait(1s)
+  expect tab.texts(css(".marks span")) == ["5,000 mm out", "0 wound"]
 }

@@ -10,13 +10,9 @@ var audio: AudioContext? = none
 
 pub fn toggle_mute() { @muting.set(not @is_muted) }
 
-// A browser allows sound only once the player has touched the page.
-pub action wake() {
-  restart if running
-
+// A browser allows sound only after a key or a mouse button goes down, or a finger lifts.
+pub fn wake() {
   if @audio is none and window.supports("AudioContext") { @audio = AudioContext() }
-  context = @audio else return
-  await context.resume() catch _ { return }
 }
 
 // Steel rings at pitches that aren't multiples of each other.
@@ -37,7 +33,7 @@ pub fn rattle(speed: F64) {
 // `glide` is what each pitch is multiplied by as it fades.
 fn strike(pitches: [F64], loudness: F64, seconds: F64, glide: F64) {
   context = @audio else return
-  if @is_muted or context.state != :running { return }
+  if @is_muted { return }
 
   (start, end) = (context.current_time, context.current_time + seconds)
   volume = GainNode(context)
