@@ -9,7 +9,7 @@ pub table Feat | title: Str        | hint: Str {
   skate        | "Go skating"      | "Drag the hook to a low green ring, or press Hook on. Then release the lock."
   upside_down  | "The weak way"    | "Turn the blade over, and feed it out until it folds."
   bounce       | "Bounce it off"   | "The right way up, feed out 1.8 m and bounce the case."
-  long_shot    | "Beat the limit"  | "Stand out 2.5 m for a second. Try starting low and tilting up."
+  long_shot    | "Beat the limit"  | "Stand out 2.5 m. Try starting low and tilting up."
 }
 
 Feat is Json

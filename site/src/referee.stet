@@ -5,9 +5,7 @@ import ./physics/tape { Tape }
 
 pub type Referee {
   pub readonly score: Score = Score {},
-  // How long the blade has stood by itself in this spell, and the shortest that it has been.
   standing_seconds: F64 = 0.0,
-  standing_marks: Int = 0,
   was_standing: Bool = false,
   has_fold_to_mend: Bool = false,
   released_marks: Int = 0,
@@ -43,22 +41,14 @@ fn Referee.watch_folds(edit self, tape: Tape) {
   }
 }
 
-// A length only counts once the blade has stood at least that far out for a whole second.
+// A blade only counts once it has stood by itself for a second, so one that's falling doesn't.
 fn Referee.watch_standout(edit self, tape: Tape) {
   @was_standing = tape.folds.all.is_empty() and tape.is_in_midair()
-  if not @was_standing {
-    @standing_seconds = 0.0
-    return
-  }
-
-  marks = tape.reel.outside
-  @standing_marks = if @standing_seconds == 0.0 { marks } else { min(@standing_marks, marks) }
-  @standing_seconds += tick
+  @standing_seconds = if @was_standing { @standing_seconds + tick } else { 0.0 }
   if @standing_seconds < 1.0 { return }
 
-  @standing_seconds = 0.0
-  @score.standout = max(@score.standout, @standing_marks)
-  if @standing_marks >= 2500 { @award(:long_shot) }
+  @score.standout = max(@score.standout, tape.reel.outside)
+  if tape.reel.outside >= 2500 { @award(:long_shot) }
   if @has_fold_to_mend { @award(:pop) }
   @has_fold_to_mend = false
 }

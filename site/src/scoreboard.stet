@@ -8,10 +8,15 @@ import ./game
 live saved = storage.slot("score", Score {})
 pub live feats_done = Feat.all.count(feat => @saved.value.done.has(feat))
 
-// The referee's score only ever grows, so nothing is lost if this misses a change.
+// A record can grow in every frame, so this looks a few times a second and not at each change.
 task keep_score {
-  restart on game.score
+  loop {
+    await sleep(200ms)
+    save_score()
+  }
+}
 
+fn save_score() {
   latest = game.score
   var best = copy @saved.value
   for feat in best.absorb(latest) {

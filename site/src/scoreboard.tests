@@ -9,6 +9,7 @@ test "a feat is announced, ticked off and remembered, and the hint moves on" {
   hold_button(tab, "Feed out", 3.6s)
   expect tab.is_visible("Find the limit: done!")
   tab.reload()
+  expect "2.15 m" <= tab.texts(css(".records dd"))[0] <= "2.25 m"
   expect tab.has_text(css(".hint"), "Walk the kink") and tab.has_text(css("#feats"), "1/8")
   tab.click(css("#feats"))
   expect tab.texts(css(".done strong")) == ["Find the limit"]
