@@ -57,26 +57,39 @@ view TiltSlider() {
 // It works for as long as it's held, by a pointer or a key. A screen reader can only click it,
 // which counts as the briefest of holds.
 view HoldButton(hold: Hold, children: view(), ...button) {
+  var is_pressed = false
+
+  fn press() {
+    @is_pressed = true
+    game.begin(hold)
+  }
+
+  // The same hold may have been begun by its shortcut, which this button mustn't end.
+  fn lift() {
+    if @is_pressed { game.end(hold) }
+    @is_pressed = false
+  }
+
   <button
     ...
     class.held={game.holds.has(hold)}
-    on.pointerdown={if event.button == 0 { game.begin(hold) }}
-    on.pointerup={game.end(hold)}
-    on.pointerleave={game.end(hold)}
-    on.pointercancel={game.end(hold)}
+    on.pointerdown={if event.button == 0 { press() }}
+    on.pointerup={lift()}
+    on.pointerleave={lift()}
+    on.pointercancel={lift()}
     on.keydown={
       if event.key is " " | "Enter" {
         event.prevent_default()
-        game.begin(hold)
+        press()
       }
     }
-    on.keyup={if event.key is " " | "Enter" { game.end(hold) }}
-    on.blur={game.end(hold)}
+    on.keyup={if event.key is " " | "Enter" { lift() }}
+    on.blur={lift()}
     on.contextmenu={event.prevent_default()}
     on.click={
       if event.click_count == 0 {
-        game.begin(hold)
-        game.end(hold)
+        press()
+        lift()
       }
     }
   >

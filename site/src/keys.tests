@@ -49,3 +49,12 @@ test "keys do nothing behind the help" {
   tab.click("Back to the tape")
   expect threshold(tab) == "Folds over 580"
 }
+
+test "a mouse that wanders over the button doesn't stop its key" {
+  tab = open_room()
+  tab.key_down("d")
+  tab.hover("Feed out")
+  tab.hover("Bounce")
+  wait(1s)
+  expect figure(tab, "outside") > 950
+}
