@@ -15,7 +15,7 @@
 
 main {
   display: grid;
-  grid-template: auto minmax(14rem, 1fr) auto / minmax(0, 1fr);
+  grid-template: auto minmax(10rem, 1fr) auto / minmax(0, 1fr);
   min-height: 100dvh;
   background: var(--night);
   color: var(--chalk);
@@ -56,7 +56,11 @@ canvas {
 
 canvas.dragging { cursor: grabbing }
 
-.toasts { --toasts-inset: 7.5rem 1rem auto auto }
+.toasts { --toasts-inset: 7rem 1rem auto auto }
+.toast { border-color: var(--yellow); color: var(--yellow); font-weight: 700 }
+
+dialog p { color: var(--dim) }
+dl.shortcuts { display: grid; grid-template-columns: 1fr 1fr; column-gap: 1.5rem }
 
 .dock {
   display: grid;
@@ -71,6 +75,6 @@ canvas.dragging { cursor: grabbing }
   main > header { gap: 0.25rem 0; padding-right: 0.75rem }
   main > header > button { width: auto; min-width: 0; padding-inline: 0.5rem }
   h1 { padding-inline: 0.75rem 0.5rem; font-size: 0.9rem }
-  .toasts { --toasts-inset: 9.5rem 1rem auto auto }
+  .toasts { --toasts-inset: 0.25rem 1rem auto auto }
   .dock { grid-template-columns: 1fr; gap: 0.6rem; padding-inline: 0.75rem }
 }

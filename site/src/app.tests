@@ -51,3 +51,12 @@ test "the whole tape can be fed out and waggled" {
   wait(1s)
   expect tab.texts(css(".marks span")) == ["5,000 mm out", "0 wound"]
 }
+
+test "the room and the controls fit a phone, either way round" {
+  tab = open_room()
+  (width, height) = each((360, 700), (844, 390))
+  tab.resize(width, height)
+  release = tab.bounding_box("Release")
+  expect release.y + release.height <= F64(height) and not tab.overflows_horizontally(css("html"))
+  expect tab.bounding_box(css("canvas")).height > 200.0
+}

@@ -38,3 +38,7 @@ label {
 }
 
 input { width: 100%; min-height: 0 }
+
+@media (height < 30rem) {
+  button, label { flex-basis: 4rem; min-height: 2.4rem }
+}

@@ -26,3 +26,8 @@ dd { margin: 0; font-weight: 700; font-variant-numeric: tabular-nums; white-spac
   .records { order: 1; flex-basis: 100%; justify-content: space-between; margin: 0 0 0 0.75rem }
   .hint { font-size: 0.875rem }
 }
+
+@media (height < 30rem) {
+  .records { display: none }
+  .hint { top: 0.2rem; padding-block: 0.15rem; font-size: 0.8rem }
+}
