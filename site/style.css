@@ -73,8 +73,8 @@ dl.shortcuts { display: grid; grid-template-columns: 1fr 1fr; column-gap: 1.5rem
 
 @media (width < 44rem) {
   main > header { gap: 0.25rem 0; padding-right: 0.75rem }
-  main > header > button { width: auto; min-width: 0; padding-inline: 0.5rem }
-  h1 { padding-inline: 0.75rem 0.5rem; font-size: 0.9rem }
+  main > header > button { width: auto; min-width: 0; padding-inline: 0.4rem }
+  h1 { padding-inline: 0.75rem 0.5rem; font-size: min(3.7vw, 1.2rem) }
   .toasts { --toasts-inset: 0.25rem 1rem auto auto }
   .dock { grid-template-columns: 1fr; gap: 0.6rem; padding-inline: 0.75rem }
 }

@@ -2,7 +2,7 @@
 import json { Json }
 
 pub table Feat | title: Str        | hint: Str {
-  fold         | "Find the limit"  | "Hold Feed out. How far will the blade stand?"
+  fold         | "Find the limit"  | "Hold Feed out. How far will it stand, the right way up?"
   waggle       | "Walk the kink"   | "Shake the case from side to side, or press Waggle, to walk a kink 30 cm."
   pop          | "Pop it straight" | "Wind a folded blade in until it pops straight, and stop there."
   whip         | "Whip it home"    | "With over a meter out, press Release."

@@ -17,7 +17,7 @@ pub const commands: List<Command<Action>> = [
   Command { id: :bounce, label: "Bounce", keys: "b" },
   Command { id: :waggle, label: "Waggle", keys: "g" },
   Command { id: :hook, label: "Hook or fetch", keys: "h" },
-  Command { id: :release, label: "Release or lock", keys: "r" },
+  Command { id: :release, label: "Release", keys: "r" },
   Command { id: :slow_motion, label: "Slow motion", keys: "z" },
 ]
 
