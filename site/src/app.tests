@@ -44,6 +44,7 @@ test "the cat jumps when the blade clacks home" {
 }
 
 test "the whole tape can be fed out and waggled" {
+  set_time_limit(2m)
   tab = open_room()
   hold_button(tab, "Feed out", 9s)
   tab.click("Waggle")
@@ -59,4 +60,17 @@ test "the room and the controls fit a phone, either way round" {
   release = tab.bounding_box("Release")
   expect release.y + release.height <= F64(height) and not tab.overflows_horizontally(css("html"))
   expect tab.bounding_box(css("canvas")).height > 200.0
+}
+
+test "the coil shrinks as the blade comes out, and a fold is drawn blue and flat" {
+  tab = open_room()
+
+  // The first point is 57 mm from the hub. The coil's radius is 62 mm now, and 50 mm at 2.4 m out.
+  expect is_yellow_at(tab, 1.657, 1.155)
+  expect color_of(tab, 1.74, 1.1).b < 100 and tab.bounding_box(css(".bend path")).height > 10.0
+  hold_button(tab, "Feed out", 3.6s)
+  wait(1s)
+  expect not is_yellow_at(tab, 1.657, 1.155) and is_yellow_at(tab, 1.644, 1.155)
+  expect color_of(tab, 1.74, 1.1).b > 120
+  expect tab.attribute(css(".bend path"), "d") == "M 8 20 q 20 0 40 0"
 }

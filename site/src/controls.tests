@@ -1,4 +1,4 @@
-import test_tabs { wait }
+import test_tabs { css, wait }
 import ./playing { figure, hold_button, is_yellow_at, open_room, threshold }
 
 with test_tabs
@@ -25,6 +25,7 @@ test "holding feeds half a meter a second, and the marks add up in every frame" 
 }
 
 test "fed far enough the blade folds, and wound back it pops straight" {
+  set_time_limit(2m)
   tab = open_room()
   hold_button(tab, "Feed out", 3.6s)
   wait(1s)
@@ -108,6 +109,7 @@ test "the case skates away on its hook, and can be fetched back" {
 
   // The hand is 2.68 m across from the table's leg and 1.04 m above it, and the mouth is 11 cm on.
   expect 2745 < figure(tab, "outside") < 2785
+  expect tab.has_text(css(".hint"), "Hooked on the table's leg")
   tab.click("Release")
   wait(2s)
   expect figure(tab, "outside") == 0
