@@ -126,3 +126,19 @@ test "after unhooking, a release leaves the case in the hand" {
   wait(1.5s)
   expect figure(tab, "outside") == 0 and tab.is_visible("Hook on")
 }
+
+test "waggling carries the kink away, so the blade stands out from the mouth again" {
+  tab = open_room()
+  hold_button(tab, "Feed out", 3.5s)
+
+  // A shaken blade sways, so this looks over a few heights, 14 cm in front of the mouth.
+  heights = [1.04, 1.06, 1.08, 1.1]
+  wait(1s)
+  expect not heights.any(y => is_yellow_at(tab, 1.85, y))
+  tab.click("Waggle")
+
+  // Much later, the kink has gone so far that this overlong blade folds at the mouth again.
+  wait(1.2s)
+  expect heights.any(y => is_yellow_at(tab, 1.85, y))
+  expect tab.is_visible("Walk the kink: done!")
+}
