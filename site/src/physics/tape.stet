@@ -27,6 +27,8 @@ pub type Tape {
   pub readonly reel: Reel = Reel(),
   pub readonly folds: Folds = Folds(),
   pub readonly loads: List<Load> = [0, 0],
+  // The loads that the folds last answered, before any joint passed the mouth.
+  pub readonly answered_loads: List<Load> = [0, 0],
   pub readonly way_up: WayUp = :right_way_up,
   // This follows `way_up` as the case rolls over, from 1 the right way up to -1 upside down.
   pub readonly uprightness: F64 = 1.0,
@@ -40,9 +42,15 @@ pub type Tape {
   // The case's acceleration, averaged over the last moments.
   shaking: F64 = 0.0,
 }
+  // Only a tick changes the folds or the marks. No control does, including one that's added later.
+  claim every method except [advance, match_joints] {
+    @folds.all == old @folds.all and @reel == old @reel
+  }
 
 // A closed tape, held level at a position.
 pub fn Tape.new(position: Vector) -> Tape {
+  claim result.folds.all.is_empty() and result.reel.outside == 0
+
   closed = Pose.closed(position - case.balance_point, 0.0)
   Tape { hand: Hand { position }, pose: closed, earlier: closed }
 }
@@ -133,8 +141,33 @@ pub fn Tape.pick_up(edit self) {
   @earlier = @pose
 }
 
+// The folds went from `before` to `answer` by the rules, and then kept their places as tape passed
+// the mouth.
+spec fn Tape.has_answered(self, before: [Fold], answer: [Fold]) -> Bool {
+  (was, mouth) = (@answered_loads.size - 1, @loads.size - 1)
+  folds.start_over_limit(before, answer, @answered_loads, @way_up)
+    and folds.end_under_release(before, answer, @answered_loads, @way_up)
+    and folds.count_suits_load(before.size, answer.size, @answered_loads, @way_up)
+    and (if mouth == was {
+      @folds.all == answer
+    } else {
+      folds.keep_places(answer, @folds.all, was, mouth)
+    })
+}
+
 // Moves everything on by one tick.
 pub fn Tape.advance(edit self) {
+  claim any answer: List<Fold> { @has_answered(old @folds.all, answer) }
+
+  // The loads that are shown are those that were answered, at every joint that's still out.
+  claim every joint in 0..min(@loads.size, @answered_loads.size) {
+    @loads[joint] == @answered_loads[joint]
+  }
+
+  // The marks that are out are the length that's paid out, to the nearest millimeter.
+  claim @reel.outside == marks_in(@pose.paid_out)
+  claim @way_up == old @way_up
+
   @roll()
   @hand.advance()
   @grip.advance(@pose)
@@ -144,6 +177,7 @@ pub fn Tape.advance(edit self) {
   @feel_waggle(next)
   @earlier = replace(edit @pose, next)
   @loads = blade.loads(@pose, @folds, @way_up)
+  @answered_loads = @loads
   @folds.respond(@loads, @way_up)
   if @drive == :released and @pose.paid_out + @reel_speed() * tick <= 0.0 { @close() }
   @pose.paid_out = @pose.paid_out.clamp(0.0, F64(full_tape) / 1000.0)

@@ -43,28 +43,46 @@ spec fn continues(earlier: Fold, later: Fold) -> Bool {
   earlier.bend == later.bend and earlier.joint - 1 <= later.joint <= earlier.joint + 1
 }
 
-// Lets the folds answer one instant's loads.
-pub fn Folds.respond(edit self, loads: [Load], way_up: WayUp) {
-  // A fold starts only where bending exceeds the limit for that direction.
-  claim every fold in @all {
-    (any earlier in old @all { continues(earlier, fold) })
+// A fold starts only where bending exceeds the limit for that direction.
+pub spec fn start_over_limit(before: [Fold], after: [Fold], loads: [Load], way_up: WayUp) -> Bool {
+  every fold in after {
+    (any earlier in before { continues(earlier, fold) })
       or bears(fold, loads, strength(way_up, fold.bend).limit + 1)
   }
+}
 
-  // A fold straightens only below its release load.
-  claim every earlier in old @all {
+// A fold straightens only below its release load.
+pub spec fn end_under_release(before: [Fold], after: [Fold], loads: [Load], way_up: WayUp) -> Bool {
+  every earlier in before {
     if bears(earlier, loads, strength(way_up, earlier.bend).release) {
-      any fold in @all { continues(earlier, fold) }
+      any fold in after { continues(earlier, fold) }
     }
   }
+}
 
-  // An overloaded blade never stays straight, and folds never multiply on one that isn't.
-  spec is_overloaded = any load in loads { exceeds_limit(load, way_up) }
+// An overloaded blade never stays straight, and folds never multiply on one that isn't. A blade
+// with no load on it never stays folded.
+pub spec fn count_suits_load(before: Int, after: Int, loads: [Load], way_up: WayUp) -> Bool {
+  is_overloaded = any load in loads { exceeds_limit(load, way_up) }
+  (if is_overloaded { after > 0 } else { after <= before })
+    and (if (every load in loads { load == 0 }) { after == 0 })
+}
 
-  claim if is_overloaded { @all.size > 0 } else { @all.size <= old @all.size }
+// The mouth has moved from joint `was` to joint `mouth`. Each fold has kept its place on the blade,
+// unless it was at the mouth or the mouth has reached it. Then it's at the mouth.
+pub spec fn keep_places(before: [Fold], after: [Fold], was: Int, mouth: Int) -> Bool {
+  after.size == before.size and every i in 0..after.size {
+    after[i].bend == before[i].bend
+      and (after[i].joint == min(before[i].joint, mouth - 1)
+        or (after[i].joint == mouth - 1 and before[i].joint == was - 1))
+  }
+}
 
-  // A blade with no load on it never stays folded.
-  claim if (every load in loads { load == 0 }) { @all.is_empty() }
+// Lets the folds answer one instant's loads.
+pub fn Folds.respond(edit self, loads: [Load], way_up: WayUp) {
+  claim start_over_limit(old @all, @all, loads, way_up)
+  claim end_under_release(old @all, @all, loads, way_up)
+  claim count_suits_load(old @all.size, @all.size, loads, way_up)
 
   @all = survivors(@all, loads, way_up, @waggle)
   if new_fold(loads, way_up) is some(fold) { @all.push(fold) }
@@ -74,12 +92,7 @@ pub fn Folds.respond(edit self, loads: [Load], way_up: WayUp) {
 // blade runs through a fold that's hinged there, in either direction, so that fold stays at the
 // mouth. That isn't the fold's own travel, which is counted afresh.
 pub fn Folds.follow_mouth(edit self, loads: [Load], mouth: Size) {
-  claim @all.size == old @all.size
-  claim every i in 0..@all.size { @all[i].bend == (old @all)[i].bend and @all[i].joint < mouth }
-  claim every i in 0..@all.size {
-    @all[i].joint == min((old @all)[i].joint, mouth - 1)
-      or (@all[i].joint == mouth - 1 and (old @all)[i].joint == loads.size - 2)
-  }
+  claim keep_places(old @all, @all, loads.size - 1, mouth)
 
   @all = @all.map(fold => {
     is_at_mouth = fold.joint == loads.size - 2 and fold.load_at(1, loads) >= fold.load_at(0, loads)
