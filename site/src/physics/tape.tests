@@ -1,3 +1,4 @@
+import ./audit { advance_and_audit }
 import ./trials { fed_to, is_folded, run, run_until }
 
 // The blade weighs 0.235 N a meter, and the hook adds 0.014 N to the end of it. The expected
@@ -125,6 +126,7 @@ type Move =
   | hook(Catch)
   | shake(Shake)
   | let_go
+  | unhook
   | turn_over
   | release
   | lock
@@ -148,39 +150,51 @@ fn make(edit tape: Tape, move: Move) {
     :hook(place) => tape.hook_on(place)
     :shake(kind) => tape.shake(kind)
     :let_go => tape.open_fingers()
+    :unhook => tape.unhook()
     :turn_over => tape.turn_over()
     :release => tape.release()
     :lock => tape.lock()
   }
 }
 
-// The blade that's drawn is as long as the marks that are counted, and it's all in the room.
-fn expect_sound(tape: Tape) {
-  points = tape.pose.points
-  var length = -throat_depth
-  for i in 1..points.size { length += points[i].distance_to(points[i - 1]) }
-  counted = F64(tape.reel.outside) / 1000.0
-  expect length.is_near(counted, 0.01 + 0.02 * counted)
-  expect points.all(point => room.within_walls(point, -0.05) == point)
-  expect tape.loads.size == points.size
-  expect tape.folds.all.all(fold => 0 <= fold.joint < tape.pose.last_joint())
-}
-
 // Each move is followed by a pause, in fifths of a second.
-fn handle(moves: [(Move, Tenths)]) {
-  var tape = fed_to(600)
+fn handle(moves: [(Move, Tenths)], from_mark: Int = 600) {
+  var tape = fed_to(from_mark)
   for (move, pause) in moves {
+    before = copy tape.folds.all
     make(edit tape, move)
-    for _ in 0..pause * 72 {
-      tape.advance()
-      expect_sound(tape)
-    }
+    expect tape.folds.all == before
+    for _ in 0..pause * 72 { advance_and_audit(edit tape) }
   }
 }
 
-test "however it's handled, the tape stays whole and in the room" (moves: [(Move, Tenths); 8]) {
+test "however it's handled, the tape stays whole, and folds by the rules" (
+  moves: [(Move, Tenths); 8],
+) {
   set_time_limit(10m)
   handle(moves)
+}
+
+// Random handling starts from a short blade, and can't be counted on to try each move on a fold.
+test "whatever is done to a folded blade, it folds and straightens by the rules" {
+  set_time_limit(2m)
+  move: Move = each(
+    :feed(0),
+    :feed(10),
+    :carry(2, 0),
+    :carry(9, 9),
+    :tilt(0),
+    :tilt(10),
+    :pull(0, 6, 7),
+    :hook(:table_edge),
+    :shake(:bounce),
+    :shake(:waggle),
+    :let_go,
+    :unhook,
+    :turn_over,
+    :lock,
+  )
+  handle([(move, 10), (:release, 8)], from_mark: 2400)
 }
 
 test "rough handling that once crushed the blade, or threw it through the ceiling" {
