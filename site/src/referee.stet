@@ -1,5 +1,6 @@
 // Watches a tape tick by tick, and keeps the score.
 import ./feats { Feat, Score }
+import ./kink_walk { KinkWalk }
 import ./physics/pose { tick }
 import ./physics/tape { Tape }
 
@@ -8,6 +9,7 @@ pub type Referee {
   standing_seconds: F64 = 0.0,
   was_standing: Bool = false,
   has_fold_to_mend: Bool = false,
+  walk: KinkWalk = KinkWalk(),
   released_marks: Int = 0,
   skated_meters: F64 = 0.0,
 }
@@ -16,6 +18,7 @@ pub fn Referee.new() -> Referee { Referee {} }
 
 pub fn Referee.watch(edit self, tape: Tape) {
   @watch_folds(tape)
+  @watch_walk(tape)
   @watch_standout(tape)
   @watch_whip(tape)
   @watch_skate(tape)
@@ -28,7 +31,6 @@ fn Referee.watch_folds(edit self, tape: Tape) {
   // A blade that pops straight and buckles again at once hasn't made a new fold.
   is_new = @was_standing and not @has_fold_to_mend
   @has_fold_to_mend = true
-  if tape.folds.waggle > 0 and tape.folds.all.any(fold => fold.travel <= -6) { @award(:waggle) }
   if not is_new or tape.drive == :released { return }
 
   // Under 2 m, a blade that's the right way up can't have folded by its weight alone.
@@ -39,6 +41,12 @@ fn Referee.watch_folds(edit self, tape: Tape) {
   } else if tape.is_in_midair() {
     @award(:bounce)
   }
+}
+
+// Six joints are 30 cm. The waggle has to be hard enough for the folds to feel it.
+fn Referee.watch_walk(edit self, tape: Tape) {
+  @walk.watch(tape.hand.shaken_position(), tape.folds.all)
+  if tape.folds.waggle > 0 and @walk.joints() >= 6 { @award(:waggle) }
 }
 
 // A blade only counts once it has stood by itself for a second, so one that's falling doesn't.

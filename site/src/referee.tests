@@ -14,45 +14,100 @@ fn Session.feed_to(edit self, mark: Int) {
   @run(8.0)
 }
 
-test "each hint earns its own feat, and no other" {
+// Does what a feat's hint says, with a fresh tape and referee.
+fn after_hint(feat: Feat) -> Score {
+  var session = Session {}
+  session.feed_to(600)
+  match feat {
+    :fold => session.feed_to(2400)
+    :waggle => {
+      session.feed_to(2400)
+      session.tape.shake(:waggle)
+    }
+    :pop => {
+      session.feed_to(2400)
+      session.feed_to(300)
+    }
+    :whip => {
+      session.feed_to(1100)
+      session.tape.release()
+    }
+    :skate => {
+      session.tape.hook_on(:table_leg)
+      session.run(2.0)
+      session.tape.release()
+    }
+    :upside_down => {
+      session.tape.turn_over()
+      session.feed_to(1300)
+    }
+    :bounce => {
+      session.feed_to(1800)
+      session.tape.shake(:bounce)
+    }
+    :long_shot => {
+      // This is about as fast as the arrow keys. One sudden drop would bounce the blade into a
+      // fold.
+      for centimeters in reverse 40..108 {
+        session.tape.hold_at(Vector(1.6, F64(centimeters) / 100.0))
+        session.run(0.012)
+      }
+
+      session.tape.tilt_to(1.0)
+      session.run(2.0)
+      session.feed_to(2500)
+    }
+  }
+
+  session.run(5.0)
+  session.referee.score
+}
+
+test "each hint earns its own feat, and no other but the fold that it may need first" {
+  feat = each(Feat.all)
+  expected: List<Feat> = if feat is :waggle | :pop { [:fold, feat] } else { [feat] }
+  expect after_hint(feat).done == expected
+}
+
+test "the long shot sets a record of its own length" {
+  expect after_hint(:long_shot).standout == 2500
+}
+
+test "a kink that rolls as the case is lowered, lifted or carried hasn't been walked" {
+  var session = Session {}
+  session.feed_to(2300)
+  session.tape.hold_at(
+    each(Vector(1.6, 0.02), Vector(1.6, 2.0), Vector(0.5, 1.08), Vector(2.6, 1.08))
+  )
+  session.run(5.0)
+  expect session.referee.score.done == [:fold]
+}
+
+test "at any length, Waggle walks a kink and Bounce doesn't" {
+  set_time_limit(2m)
+  var session = Session {}
+  session.tape.feed_to(each(2200, 3000, 5000))
+  session.run(12.0)
+  session.tape.shake(:bounce)
+  session.run(5.0)
+  expect session.referee.score.done == [:fold]
+  session.tape.shake(:waggle)
+  session.run(3.0)
+  expect session.referee.score.done == [:fold, :waggle]
+}
+
+test "shaking the case by hand walks a kink, but only from side to side" {
+  (stroke, expected): (Vector, List<Feat>) =
+    each((Vector(0.15, 0.02), [:fold, :waggle]), (Vector(0.04, 0.15), [:fold]))
+  seconds = each(0.1, 0.2)
   var session = Session {}
   session.feed_to(2400)
-  expect session.referee.score.done == [:fold]
+  for i in 1..=16 {
+    session.tape.hold_at(Vector(1.6, 1.08) + stroke * F64(i % 2))
+    session.run(seconds)
+  }
 
-  session.tape.shake(:waggle)
-  session.run(5.0)
-  expect session.referee.score.done == Feat.all[..2]
-
-  session.feed_to(300)
-  expect session.referee.score.done == Feat.all[..3]
-
-  session.feed_to(1100)
-  session.tape.release()
-  session.run(1.0)
-  expect session.referee.score.done == Feat.all[..4]
-
-  session.tape.hook_on(:table_leg)
-  session.run(2.0)
-  session.tape.release()
-  session.run(3.0)
-  expect session.referee.score.done == Feat.all[..5]
-
-  session.tape = Tape(Vector(1.6, 1.08))
-  session.tape.turn_over()
-  session.feed_to(1300)
-  expect session.referee.score.done == Feat.all[..6]
-
-  session.tape = Tape(Vector(1.6, 1.08))
-  session.feed_to(1800)
-  session.tape.shake(:bounce)
-  session.run(2.0)
-  expect session.referee.score.done == Feat.all[..7]
-
-  session.tape = Tape(Vector(1.6, 0.4))
-  session.tape.tilt_to(1.0)
-  session.feed_to(2500)
-  expect session.referee.score.done == Feat.all
-  expect session.referee.score.standout == 2500
+  expect session.referee.score.done == expected
 }
 
 test "a short whip earns nothing" {
