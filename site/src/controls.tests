@@ -1,5 +1,5 @@
 import test_tabs { css, wait }
-import ./playing { figure, hold_button, is_yellow_at, open_room, threshold }
+import ./playing { feats_done, figure, hold_button, is_yellow_at, open_room, threshold }
 
 with test_tabs
 
@@ -76,6 +76,7 @@ test "a bounce folds a long blade, but not a short one" {
   tab.click("Bounce")
   wait(3s)
   expect threshold(tab) == "Straightens under 25"
+  expect feats_done(tab) == ["Bounce it off"]
 }
 
 test "the slider tilts the blade" {
@@ -141,4 +142,35 @@ test "waggling carries the kink away, so the blade stands out from the mouth aga
   wait(1.2s)
   expect heights.any(y => is_yellow_at(tab, 1.85, y))
   expect tab.is_visible("Walk the kink: done!")
+}
+
+test "Waggle leaves a blade standing that Bounce folds, and then it's Waggle that walks the kink" {
+  set_time_limit(2m)
+  tab = open_room()
+  by_key = each(false, true)
+  hold_button(tab, "Feed out", 2.4s)
+  if by_key { tab.press("g") } else { tab.click("Waggle") }
+  always(() => threshold(tab).starts_with("Folds"), () => wait(2.5s))
+  expect feats_done(tab) == []
+
+  if by_key { tab.press("b") } else { tab.click("Bounce") }
+  wait(3s)
+  expect feats_done(tab) == ["Bounce it off"]
+
+  if by_key { tab.press("g") } else { tab.click("Waggle") }
+  wait(2.5s)
+  expect feats_done(tab) == ["Walk the kink", "Bounce it off"]
+}
+
+test "no button mends a fold just by being pressed" {
+  set_time_limit(2m)
+  tab = open_room()
+  hold_button(tab, "Feed out", 3.6s)
+  wait(1s)
+  for label in [
+    "Bounce", "Waggle", "Release", "Lock", "Hook on", "Unhook", "Wind in", "Feed out", "Turn over",
+  ] {
+    tab.click(label)
+    expect threshold(tab).starts_with("Straightens") and figure(tab, "outside") > 2300
+  }
 }

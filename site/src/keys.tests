@@ -58,3 +58,23 @@ test "a mouse that wanders over the button doesn't stop its key" {
   wait(1s)
   expect figure(tab, "outside") > 950
 }
+
+test "S and W tilt the case, Down lowers it, H hooks on and Z slows time" {
+  tab = open_room()
+  for (key, tilt) in [("s", "-40"), ("w", "0")] {
+    tab.key_down(key)
+    wait(1s)
+    tab.key_up(key)
+    expect tab.value("Tilt") == tilt
+  }
+
+  tab.key_down("down")
+  wait(500ms)
+  tab.key_up("down")
+  wait(1s)
+  expect is_yellow_at(tab, 1.78, 0.625)
+  tab.press("h")
+  expect tab.is_visible("Unhook")
+  tab.press("z")
+  expect tab.attribute("Slow motion", "aria-pressed") == "true"
+}

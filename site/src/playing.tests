@@ -36,6 +36,14 @@ pub fn figure(tab: BrowserTab, id: Str) -> Int {
 
 pub fn threshold(tab: BrowserTab) -> Text { tab.texts(css("#threshold"))[0] }
 
+// The titles that are ticked off in the list of feats.
+pub fn feats_done(tab: BrowserTab) -> List<Text> {
+  tab.click(css("#feats"))
+  titles = tab.texts(css(".done strong"))
+  tab.click("Back to the tape")
+  titles
+}
+
 pub fn hold_button(tab: BrowserTab, label: Str, time: Duration) {
   tab.hover(label)
   tab.pointer_down()

@@ -1,5 +1,7 @@
 import test_tabs { css, wait }
-import ./playing { figure, is_yellow_at, open_room, pixel_of, point_at, pull_hook_to }
+import ./playing {
+  feats_done, figure, hold_button, is_yellow_at, open_room, pixel_of, point_at, pull_hook_to,
+}
 
 with test_tabs
 
@@ -67,4 +69,29 @@ test "a hook that's dropped by a ring holds there, and elsewhere it doesn't" {
   tab.pointer_up()
   wait(500ms)
   expect tab.is_visible(button)
+}
+
+test "dragging a folded blade's case to the floor doesn't walk the kink, but shaking it does" {
+  set_time_limit(2m)
+  tab = open_room()
+  hold_button(tab, "Feed out", 3.4s)
+  wait(1s)
+  point_at(tab, 1.6, 1.15)
+  tab.pointer_down()
+  point_at(tab, 1.6, 0.1)
+  wait(2s)
+  point_at(tab, 1.6, 1.15)
+  wait(2s)
+  tab.pointer_up()
+  expect feats_done(tab) == ["Find the limit"]
+
+  point_at(tab, 1.6, 1.15)
+  tab.pointer_down()
+  for stroke in 1..=16 {
+    point_at(tab, 1.6 + 0.15 * F64(stroke % 2), 1.15)
+    wait(170ms)
+  }
+
+  tab.pointer_up()
+  expect feats_done(tab) == ["Find the limit", "Walk the kink"]
 }
