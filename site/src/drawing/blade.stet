@@ -64,6 +64,9 @@ fn draw_flats(brush: Brush, tape: Tape) {
 
 // One link has a tick at each centimeter. Every other link has a number, which is red at a meter.
 fn draw_marks(brush: Brush, tape: Tape, joint: Int) {
+  // A number is its joint's distance from the hook in centimeters, and the joints are 5 cm apart.
+  claim before Brush.write(_, _, words, _, _) { words == "{5 * joint}" }
+
   link = tape.pose.points[joint] - tape.pose.points[joint + 1]
   mark = joint * marks_per_link
   brush.placed(tape.pose.points[joint], link.angle(), () => {
