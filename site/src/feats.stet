@@ -24,6 +24,10 @@ pub fn Score.absorb(edit self, other: Score) -> List<Feat> {
     @done.has(feat) == ((old @done).has(feat) or other.done.has(feat))
   }
 
+  claim every feat: Feat {
+    result.has(feat) == (other.done.has(feat) and not (old @done).has(feat))
+  }
+
   claim @standout == max(old @standout, other.standout) and @skate == max(old @skate, other.skate)
 
   new = other.done.filter(feat => not @done.has(feat))

@@ -13,6 +13,12 @@ pub type Referee {
   released_marks: Int = 0,
   skated_meters: F64 = 0.0,
 }
+  // No feat is ever taken back, and no record gets worse.
+  claim every method {
+    (every feat in old @score.done { @score.done.has(feat) })
+      and @score.standout >= old @score.standout
+      and @score.skate >= old @score.skate
+  }
 
 pub fn Referee.new() -> Referee { Referee {} }
 

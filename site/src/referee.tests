@@ -110,6 +110,53 @@ test "shaking the case by hand walks a kink, but only from side to side" {
   expect session.referee.score.done == expected
 }
 
+test "a kink has been walked once it's 30 cm from where it was, and no sooner" {
+  var session = Session { tape: Tape(Vector(1.6, 1.6)) }
+  session.tape.turn_over()
+  session.feed_to(1300)
+  expect session.tape.folds.all.size == 1
+  start = session.tape.folds.all[0].joint
+  session.tape.shake(:waggle)
+  for _ in 0..720 {
+    session.run(1.5 * tick)
+    if session.referee.score.done.has(:waggle) { break }
+  }
+
+  // This overlong blade can fold again behind the kink.
+  expect session.tape.folds.all.map(fold => (start - fold.joint) * 5).max() == 30
+}
+
+test "a blade has to stand for a second to count, and a long shot has to be 2.5 m" {
+  var session = Session { tape: Tape(Vector(1.6, 0.4)) }
+  session.tape.tilt_to(1.0)
+  session.tape.feed_to(2499)
+  session.run(0.95)
+  expect session.referee.score.standout == 0
+  session.run(8.0)
+  expect session.referee.score == Score { standout: 2499 }
+}
+
+test "a folded blade that's whipped home hasn't popped straight" {
+  var session = Session {}
+  session.feed_to(2400)
+  session.tape.release()
+  session.run(4.0)
+  expect session.referee.score.done == [:fold, :whip]
+}
+
+test "a skate earns its feat as it reaches a meter" {
+  var session = Session {}
+  session.tape.hook_on(:table_leg)
+  session.run(2.0)
+  session.tape.release()
+  for _ in 0..200 {
+    session.run(0.01)
+    expect session.referee.score.done.has(:skate) == (session.referee.score.skate >= 1000)
+  }
+
+  expect session.referee.score.done == [:skate]
+}
+
 test "a short whip earns nothing" {
   var session = Session {}
   session.feed_to(900)
