@@ -29,6 +29,13 @@ test "a fold outlasts the load that made it" {
   expect after([sag], []) == []
 }
 
+test "a fold the weak way has its own release load" {
+  kink = Fold { joint: 2, bend: :up }
+  expect after([kink], [0, 0, -15, 0]) == [kink] and after([kink], [0, 0, -14, -14]) == []
+  expect after([sag], [0, 0, 15, 0], way_up: :upside_down) == [sag]
+  expect after([sag], [0, 0, 14, 14], way_up: :upside_down) == []
+}
+
 test "a fold rolls toward the greater load" {
   expect after([sag], [0, 20, 40, 55, 70]) == [Fold { joint: 3, bend: :down, travel: 1 }]
   expect after([sag], [0, 70, 55, 40, 20]) == [Fold { joint: 1, bend: :down, travel: -1 }]

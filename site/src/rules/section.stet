@@ -18,6 +18,12 @@ pub table strength(way_up: WayUp, bend: Bend) -> Strength {
   _             | _     => Strength { limit: 180, hinge: 35, release: 15 }
 }
 
+// The other claims take their limits from this table, so these say which direction has which. The
+// right way up is the strong way to carry the blade's weight, and turning it over swaps the two.
+claim strength(:right_way_up, :down).limit > strength(:right_way_up, :up).limit
+claim strength(:upside_down, :up) == strength(:right_way_up, :down)
+claim strength(:upside_down, :down) == strength(:right_way_up, :up)
+
 // "A much lower load" means less than a tenth of what it took to start the fold.
 claim every way_up: WayUp {
   every bend: Bend {
