@@ -54,7 +54,8 @@ fn elastic_load(tape: Tape, joint: Int) -> F64 {
   outer = (points[joint - 1] - points[joint]).angle()
   inner = if is_last { tape.pose.angle } else { (points[joint] - points[joint + 1]).angle() }
   droop = (inner - outer).sin().atan2((inner - outer).cos())
-  links = tape.pose.rest_length(joint - 1) + (if is_last { 0.0 } else { tape.pose.rest_length(joint) })
+  links =
+    tape.pose.rest_length(joint - 1) + (if is_last { 0.0 } else { tape.pose.rest_length(joint) })
   (2400.0 * droop / (links / 2.0)).clamp(-1000.0, 1000.0)
 }
 
@@ -86,7 +87,8 @@ fn has_become(earlier: Fold, fold: Fold, tape: Tape) -> Bool {
   earlier.bend == fold.bend and first - 1 <= earlier.joint <= last + 1
 }
 
-// The first and last joints that a fold can have been at, before tape passed the mouth in this tick.
+// The first and last joints that a fold can have been at, before tape passed the mouth in this
+// tick.
 fn places_before(fold: Fold, tape: Tape) -> (Int, Int) {
   if fold.joint < tape.pose.last_joint() - 1 { return (fold.joint, fold.joint) }
   at_old_mouth = tape.answered_loads.size - 2
