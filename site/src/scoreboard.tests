@@ -1,5 +1,5 @@
-import test_tabs { css, wait }
-import ./playing { figure, hold_button, open_room }
+import test_tabs { becomes_true, css, wait }
+import ./playing { feats_done, figure, hold_button, open_room, threshold }
 
 with test_tabs
 
@@ -23,6 +23,16 @@ test "starting over resets the tape, and keeps the records" {
   wait(3s)
   expect figure(tab, "outside") == 600
   expect tab.texts(css(".records dd")) == ["0.65 m", "0.00 m"]
+}
+
+test "a feat outlasts a restart or a reload that comes in the very next moment" {
+  tab = open_room()
+  tab.key_down("d")
+  expect becomes_true(6s, () => threshold(tab).starts_with("Straightens"))
+  tab.key_up("d")
+  if each(true, false) { tab.click("Start over") } else { tab.reload() }
+  wait(1s)
+  expect feats_done(tab) == ["Find the limit"]
 }
 
 test "a record from another tab isn't beaten by a worse one here" {
