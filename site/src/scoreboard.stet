@@ -8,6 +8,11 @@ import ./game
 live saved = storage.slot("score", Score {})
 pub live feats_done = Feat.all.count(feat => @saved.value.done.has(feat))
 
+// Whatever has been earned is saved already, so there's no bad moment to start over or to leave.
+tested claim game.score.done.all(feat => @saved.value.done.has(feat))
+  and @saved.value.standout >= game.score.standout
+  and @saved.value.skate >= game.score.skate
+
 // A record can grow in every frame, so this looks a few times a second and not at each change.
 task keep_score {
   loop {
