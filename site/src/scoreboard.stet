@@ -13,15 +13,10 @@ tested claim game.score.done.all(feat => @saved.value.done.has(feat))
   and @saved.value.standout >= game.score.standout
   and @saved.value.skate >= game.score.skate
 
-// A record can grow in every frame, so this looks a few times a second and not at each change.
+// This also runs when another tab saves, in case its save has replaced one of ours.
 task keep_score {
-  loop {
-    await sleep(200ms)
-    save_score()
-  }
-}
+  restart on game.score, @saved.value
 
-fn save_score() {
   latest = game.score
   var best = copy @saved.value
   for feat in best.absorb(latest) {

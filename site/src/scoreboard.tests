@@ -52,3 +52,17 @@ test "slow motion runs at a fifth of the speed" {
   wait(1s)
   expect 880 < figure(tab, "outside") < 920
 }
+
+test "a feat that couldn't be saved is saved with the next record" {
+  tab = open_room()
+  tab.set_storage_full(true)
+  hold_button(tab, "Feed out", 1.2s)
+  tab.click("Release")
+  wait(1s)
+  tab.click("Start over")
+  tab.set_storage_full(false)
+  wait(2s)
+  hold_button(tab, "Feed out", 1.6s)
+  tab.reload()
+  expect feats_done(tab) == ["Whip it home"]
+}
