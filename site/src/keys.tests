@@ -1,5 +1,5 @@
 import test_tabs { wait }
-import ./playing { figure, is_yellow_at, open_room, threshold }
+import ./playing { figure, hold_button, is_yellow_at, open_room, threshold }
 
 with test_tabs
 
@@ -77,4 +77,14 @@ test "S and W tilt the case, Down lowers it, H hooks on and Z slows time" {
   expect tab.is_visible("Unhook")
   tab.press("z")
   expect tab.attribute("Slow motion", "aria-pressed") == "true"
+}
+
+test "a lift that a blade can take doesn't fold it in slow motion" {
+  tab = open_room()
+  tab.set_frame_rate(30)
+  hold_button(tab, "Feed out", 1.2s)
+  wait(1s)
+  tab.press("z")
+  tab.key_down("up")
+  always(() => threshold(tab).starts_with("Folds"), () => wait(3s))
 }
