@@ -1,4 +1,4 @@
-import test_tabs { wait }
+import test_tabs { open_blank_tab, wait }
 import ./playing { figure, hold_button, is_yellow_at, open_room, threshold }
 
 with test_tabs
@@ -87,4 +87,34 @@ test "a lift that a blade can take doesn't fold it in slow motion" {
   tab.press("z")
   tab.key_down("up")
   always(() => threshold(tab).starts_with("Folds"), () => wait(3s))
+}
+
+// The marks that are out and the tilt after a key is held for half a second of the tape's time, and
+// then the marks that it takes to reach the table's leg, which say where the case has got to.
+fn outcome_of(key: Str, is_slow: Bool) -> List<Int> {
+  // A small canvas is quicker to draw.
+  tab = open_blank_tab()
+  tab.resize(360, 500)
+  tab.set_frame_rate(12)
+  tab.visit("/")
+  wait(2s)
+  if is_slow { tab.press("z") }
+  tab.key_down(key)
+  wait(if is_slow { 2500ms } else { 500ms })
+  tab.key_up(key)
+  if is_slow { tab.press("z") }
+  wait(500ms)
+  var outcome: List<Int> = [figure(tab, "outside"), tab.value("Tilt").to_int() else panic("a tilt")]
+  tab.press("h")
+  wait(2s)
+  outcome.push(figure(tab, "outside"))
+  tab.close()
+  outcome
+}
+
+test "in slow motion, every held key does just what it would, and takes five times as long" {
+  set_time_limit(3m)
+  key = each(commands.filter(command => command.id is :hold(_)).map(command => command.keys))
+  (slow, normal) = (outcome_of(key, true), outcome_of(key, false))
+  for i in 0..normal.size { expect (slow[i] - normal[i]).abs() <= 2 }
 }
