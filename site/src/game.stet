@@ -54,10 +54,11 @@ fn fresh_tape() -> Tape {
   fresh
 }
 
-pub fn advance(seconds: F64) {
+pub fn advance(real_seconds: F64) {
+  seconds = if @is_slow { real_seconds / 5.0 } else { real_seconds }
   steer(seconds)
   joints = @tape.pose.points.size
-  @spare_seconds += if @is_slow { seconds / 5.0 } else { seconds }
+  @spare_seconds += seconds
   while @spare_seconds >= tick {
     @spare_seconds -= tick
     @tape.advance()

@@ -1,4 +1,4 @@
-import test_tabs { open_blank_tab, wait }
+import test_tabs { wait }
 import ./playing { figure, hold_button, is_yellow_at, open_room, threshold }
 
 with test_tabs
@@ -92,12 +92,7 @@ test "a lift that a blade can take doesn't fold it in slow motion" {
 // The marks that are out and the tilt after a key is held for half a second of the tape's time, and
 // then the marks that it takes to reach the table's leg, which say where the case has got to.
 fn outcome_of(key: Str, is_slow: Bool) -> List<Int> {
-  // A small canvas is quicker to draw.
-  tab = open_blank_tab()
-  tab.resize(360, 500)
-  tab.set_frame_rate(12)
-  tab.visit("/")
-  wait(2s)
+  tab = open_room()
   if is_slow { tab.press("z") }
   tab.key_down(key)
   wait(if is_slow { 2500ms } else { 500ms })
