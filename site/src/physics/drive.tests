@@ -21,3 +21,24 @@ test "a locked blade doesn't creep out while its hook is held still" {
   run(edit tape, 5.0)
   expect tape.reel.outside <= 1000
 }
+
+type Tenths = Int where 0 <= it <= 10
+
+test "wherever fingers hold the blade still, the reel only turns the way that it's told to" (
+  along: Tenths,
+  across: Tenths,
+  up: Tenths,
+) {
+  set_time_limit(2m)
+  var tape = pinched_at(along)
+  tape.move_fingers(Vector(2.0 + 0.15 * F64(across), 0.3 + 0.15 * F64(up)))
+  run(edit tape, 2.0)
+  settled = tape.reel.outside
+  order = each(-1, 0, 1)
+  if order != 0 { tape.feed_to(settled + 200 * order) }
+  run(edit tape, 1.0)
+
+  // The blade may be too taut or too cramped to move at all.
+  moved = tape.reel.outside - settled
+  expect moved * order >= -1 and moved.abs() <= 200 * order.abs() + 1
+}
