@@ -25,28 +25,40 @@ const ramming_force = 10.0
 
 pub type Drive = locked | feeding(to_mark: Int) | released
 
-pub fn add_forces(edit step: Step, drive: Drive, marks_out: Int, grip: Grip) {
+// Whether the blade is being forced past the lock or the thumb, and which way.
+pub type Slip = holding | outward | inward
+
+// `last` is the answer from the step's round before this one. A slip that has overshot is held for
+// a round, or the rounds would swing from one slip to the other and never settle.
+pub fn add_forces(edit step: Step, drive: Drive, marks_out: Int, grip: Grip, last: Slip) -> Slip {
+  add_reel(edit step)
   wanted = match drive {
     :locked => F64(marks_out) / 1000.0
     :feeding(mark) => step.start.paid_out + thumb_speed(step, mark) * tick
-    :released => return spin(edit step, -spring_force)
+    :released => {
+      step.turn_reel(-spring_force, 0.0)
+      return :holding
+    }
   }
 
   pull = (step.guess.paid_out - wanted) * lock_stiffness
   least_pull = if grip.is_hooking() { slack_force } else { -ramming_force }
-  if pull > slipping_force and grip is not :free and marks_out < full_tape {
-    spin(edit step, -slipping_force)
-  } else if pull < least_pull and marks_out > 0 {
-    spin(edit step, -least_pull)
+  if pull > slipping_force and grip is not :free and marks_out < full_tape and last != :inward {
+    step.turn_reel(-slipping_force, 0.0)
+    :outward
+  } else if pull < least_pull and marks_out > 0 and last != :outward {
+    step.turn_reel(-least_pull, 0.0)
+    :inward
   } else {
     step.turn_reel(-pull, lock_stiffness)
+    :holding
   }
 }
 
-fn spin(edit step: Step, force: F64) {
+fn add_reel(edit step: Step) {
   (inertia, drag) = (reel_mass / (tick * tick), reel_drag / tick)
   step.turn_reel((step.coasting.paid_out - step.guess.paid_out) * inertia, inertia)
-  step.turn_reel((step.start.paid_out - step.guess.paid_out) * drag + force, drag)
+  step.turn_reel((step.start.paid_out - step.guess.paid_out) * drag, drag)
 }
 
 fn thumb_speed(step: Step, mark: Int) -> F64 {

@@ -6,7 +6,7 @@ import ../rules/section { WayUp }
 import ../vector { Vector }
 import ./blade
 import ./case
-import ./drive { Drive }
+import ./drive { Drive, Slip }
 import ./grip { Fingers, Grip }
 import ./hand { Hand, Shake, steepest_tilt }
 import ./pose { Pose, marks_per_link, throat_depth, tick }
@@ -208,11 +208,11 @@ fn Tape.feel_waggle(edit self, next: Pose) {
 }
 
 fn Tape.next_pose(self) -> Pose {
-  var step = Step(@earlier, @pose)
+  var step = Step(@earlier, @pose), slip = Slip.holding
   for _ in 0..most_rounds {
     blade.add_forces(edit step, @folds, @way_up)
     @add_case_forces(edit step)
-    drive.add_forces(edit step, @drive, @reel.outside, @grip)
+    slip = drive.add_forces(edit step, @drive, @reel.outside, @grip, slip)
     @grip.add_forces(edit step)
     if step.settle() { break }
   }
