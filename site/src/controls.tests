@@ -174,3 +174,17 @@ test "no button mends a fold just by being pressed" {
     expect threshold(tab).starts_with("Straightens") and figure(tab, "outside") > 2300
   }
 }
+
+test "a tap that the hook held back isn't carried out after unhooking" {
+  tab = open_room()
+  tab.click("Hook on")
+  wait(2s)
+  tab.click("Wind in")
+  tab.key_down("left")
+  wait(1.2s)
+  tab.key_up("left")
+  wait(1s)
+  tab.click("Unhook")
+  wait(3s)
+  expect figure(tab, "outside") > 3700
+}
