@@ -95,3 +95,25 @@ test "dragging a folded blade's case to the floor doesn't walk the kink, but sha
   tab.pointer_up()
   expect feats_done(tab) == ["Find the limit", "Walk the kink"]
 }
+
+test "however a feed began, a blade that's drawn out stays out once no button is down" {
+  set_time_limit(3m)
+  tab = open_room()
+  button = each("Feed out", "Wind in", "Start over")
+  tab.click(button)
+
+  // After starting over, the hook has to come out far enough to be taken.
+  if button == "Start over" { wait(1.1s) }
+  if each(true, false) {
+    pull_hook_to(tab, 3.5, 1.08)
+    tab.pointer_up()
+  } else {
+    tab.click("Hook on")
+    wait(2s)
+    tab.click("Unhook")
+  }
+
+  drawn_out = figure(tab, "outside")
+  wait(2s)
+  expect drawn_out > 1500 and (figure(tab, "outside") - drawn_out).abs() <= 1
+}
