@@ -50,7 +50,7 @@ var spare_seconds = 0.0
 
 fn fresh_tape() -> Tape {
   var fresh = Tape(starting_place)
-  fresh.feed_to(starting_marks)
+  fresh.run_on_to(starting_marks)
   fresh
 }
 
@@ -114,9 +114,9 @@ pub fn end(hold: Hold) {
   if not @holds.has(hold) { return }
   @holds.swap_remove(hold)
   if hold == :feed_out and @tape.drive == :feeding(full_tape) {
-    @tape.feed_to(@tape.reel.outside + run_on_marks)
+    @tape.run_on_to(@tape.reel.outside + run_on_marks)
   } else if hold == :wind_in and @tape.drive == :feeding(0) {
-    @tape.feed_to(@tape.reel.outside - run_on_marks)
+    @tape.run_on_to(@tape.reel.outside - run_on_marks)
   }
 }
 

@@ -103,7 +103,7 @@ test "however a feed began, a blade that's drawn out stays out once no button is
   tab.click(button)
 
   // After starting over, the hook has to come out far enough to be taken.
-  if button == "Start over" { wait(1.1s) }
+  if button == "Start over" { wait(1.2s) }
   if each(true, false) {
     pull_hook_to(tab, 3.5, 1.08)
     tab.pointer_up()

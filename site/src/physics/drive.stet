@@ -23,10 +23,21 @@ const slack_force = 2.0
 // A blade that's rammed into something is pushed back into its case.
 const ramming_force = 10.0
 
-pub type Drive = locked | feeding(to_mark: Int) | released
+// A thumb that's feeding keeps trying until it gets to its mark. One that's only running on, with
+// no button down, gives up as soon as the blade slips under it.
+pub type Drive = locked | feeding(to_mark: Int) | running_on(to_mark: Int) | released
 
 // Whether the blade is being forced past the lock or the thumb, and which way.
 pub type Slip = holding | outward | inward
+
+// What the drive becomes at the end of a tick.
+pub fn Drive.after(self, marks_out: Int, slip: Slip) -> Drive {
+  match self {
+    :feeding(mark) if mark == marks_out => :locked
+    :running_on(mark) if mark == marks_out or slip != :holding => :locked
+    else => self
+  }
+}
 
 // `last` is the answer from the step's round before this one. A slip that has overshot is held for
 // a round, or the rounds would swing from one slip to the other and never settle.
@@ -34,7 +45,7 @@ pub fn add_forces(edit step: Step, drive: Drive, marks_out: Int, grip: Grip, las
   add_reel(edit step)
   wanted = match drive {
     :locked => F64(marks_out) / 1000.0
-    :feeding(mark) => step.start.paid_out + thumb_speed(step, mark) * tick
+    :feeding(mark) | :running_on(mark) => step.start.paid_out + thumb_speed(step, mark) * tick
     :released => {
       step.turn_reel(-spring_force, 0.0)
       return :holding

@@ -42,3 +42,15 @@ test "wherever fingers hold the blade still, the reel only turns the way that it
   moved = tape.reel.outside - settled
   expect moved * order >= -1 and moved.abs() <= 200 * order.abs() + 1
 }
+
+test "once a rammed blade is clear again, a feed carries on and a run-on doesn't" {
+  var tape = fed_to(600, at: Vector(5.5, 0.4))
+  is_feeding = each(true, false)
+  if is_feeding { tape.feed_to(900) } else { tape.run_on_to(900) }
+  tape.hold_at(Vector(5.9, 0.4))
+  run(edit tape, 1.5)
+  tape.hold_at(Vector(4.5, 0.4))
+  run(edit tape, 3.0)
+  expect tape.drive == :locked
+  expect if is_feeding { tape.reel.outside == 900 } else { tape.reel.outside < 600 }
+}

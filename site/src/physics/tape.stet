@@ -93,6 +93,9 @@ pub fn Tape.position_of(self, fold: Fold) -> Vector {
 // Slides the blade out or in to a mark, and locks it there.
 pub fn Tape.feed_to(edit self, mark: Int) { @drive = :feeding(mark.clamp(0, full_tape)) }
 
+// The same, but it's locked where it is if anything holds it back or drags it on.
+pub fn Tape.run_on_to(edit self, mark: Int) { @drive = :running_on(mark.clamp(0, full_tape)) }
+
 pub fn Tape.release(edit self) { @drive = :released }
 pub fn Tape.lock(edit self) { @drive = :locked }
 
@@ -173,7 +176,7 @@ pub fn Tape.advance(edit self) {
   @grip.advance(@pose)
   if @drive == :released and @grip is :hooked(_) { @is_held = false }
   if @is_wrist_limp() { @hand.give_way(@pose.angle) }
-  next = @next_pose()
+  (next, slip) = @next_pose()
   @feel_waggle(next)
   @earlier = replace(edit @pose, next)
   @loads = blade.loads(@pose, @folds, @way_up)
@@ -183,7 +186,7 @@ pub fn Tape.advance(edit self) {
   @pose.paid_out = @pose.paid_out.clamp(0.0, F64(full_tape) / 1000.0)
   @match_joints()
   @reel.turn(marks_in(@pose.paid_out) - @reel.outside)
-  if @drive == :feeding(@reel.outside) { @drive = :locked }
+  @drive = @drive.after(@reel.outside, slip)
 }
 
 // The wrist follows a blade that's being pulled. But it holds firm against fingers on a folded one,
@@ -207,7 +210,7 @@ fn Tape.feel_waggle(edit self, next: Pose) {
   @folds.waggle = (share * 100.0).to_int_clamped(low: 0, high: 100)
 }
 
-fn Tape.next_pose(self) -> Pose {
+fn Tape.next_pose(self) -> (Pose, Slip) {
   var step = Step(@earlier, @pose), slip = Slip.holding
   for _ in 0..most_rounds {
     blade.add_forces(edit step, @folds, @way_up)
@@ -217,7 +220,7 @@ fn Tape.next_pose(self) -> Pose {
     if step.settle() { break }
   }
 
-  step.guess
+  (step.guess, slip)
 }
 
 fn Tape.add_case_forces(self, edit step: Step) {

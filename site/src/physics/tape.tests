@@ -120,6 +120,7 @@ type Tenths = Int where 0 <= it <= 10
 
 type Move =
   | feed(Tenths)
+  | run_on(Tenths)
   | carry(Tenths, Tenths)
   | tilt(Tenths)
   | pull(Tenths, Tenths, Tenths)
@@ -138,6 +139,7 @@ fn in_room(x: Tenths, y: Tenths) -> Vector {
 fn make(edit tape: Tape, move: Move) {
   match move {
     :feed(length) => tape.feed_to(length * 500)
+    :run_on(length) => tape.run_on_to(length * 500)
     :carry(x, y) => {
       tape.pick_up()
       tape.hold_at(in_room(x, y))
