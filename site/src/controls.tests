@@ -188,3 +188,14 @@ test "a tap that the hook held back isn't carried out after unhooking" {
   wait(3s)
   expect figure(tab, "outside") > 3700
 }
+
+test "Lock stops a case that's skating" {
+  tab = open_room()
+  tab.click("Hook on")
+  wait(2s)
+  tab.click("Release")
+  wait(200ms)
+  tab.click("Lock")
+  wait(3s)
+  expect figure(tab, "outside") > 2000
+}
