@@ -30,6 +30,20 @@ test "the case gets home from every catch" {
   expect run_until(edit tape, 8.0, it => it.reel.outside == 0)
 }
 
+type Twentieths = Int where 1 <= it <= 20
+
+test "only a released spring winds a loose case in" (place: Catch, flight: Twentieths) {
+  set_time_limit(2m)
+  var tape = hooked_on(place)
+  tape.release()
+  run(edit tape, F64(flight) / 20.0)
+  tape.lock()
+  locked_at = tape.reel.outside
+
+  // A case at full speed rams some blade in before it stops.
+  expect not run_until(edit tape, 3.0, it => it.reel.outside < locked_at - 400)
+}
+
 test "a hooked blade pays out and slides back as the case is carried about" {
   var tape = hooked_on(:table_edge)
   for x in [0.6, 2.2] {
