@@ -15,8 +15,8 @@ const spring_force = 3.0
 const reel_mass = 0.12
 const reel_drag = 0.5
 
-// A deliberate pull drags the blade out through the lock. A hooked blade also slides back in, or
-// walking toward the hook would crumple it.
+// A deliberate pull drags the blade out through the lock. While the case is held, a hooked blade
+// also slides back in, or walking toward the hook would crumple it.
 const slipping_force = 3.5
 const slack_force = 2.0
 
@@ -41,7 +41,7 @@ pub fn Drive.after(self, marks_out: Int, slip: Slip) -> Drive {
 
 // `last` is the answer from the step's round before this one. A slip that has overshot is held for
 // a round, or the rounds would swing from one slip to the other and never settle.
-pub fn add_forces(edit step: Step, drive: Drive, marks_out: Int, grip: Grip, last: Slip) -> Slip {
+pub fn add_forces(edit step: Step, drive: Drive, marks_out: Int, grip: Grip, is_held: Bool, last: Slip) -> Slip {
   add_reel(edit step)
   wanted = match drive {
     :locked => F64(marks_out) / 1000.0
@@ -53,7 +53,7 @@ pub fn add_forces(edit step: Step, drive: Drive, marks_out: Int, grip: Grip, las
   }
 
   pull = (step.guess.paid_out - wanted) * lock_stiffness
-  least_pull = if grip.is_hooking() { slack_force } else { -ramming_force }
+  least_pull = if is_held and grip.is_hooking() { slack_force } else { -ramming_force }
   if pull > slipping_force and grip is not :free and marks_out < full_tape and last != :inward {
     step.turn_reel(-slipping_force, 0.0)
     :outward

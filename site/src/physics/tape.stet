@@ -215,7 +215,7 @@ fn Tape.next_pose(self) -> (Pose, Slip) {
   for _ in 0..most_rounds {
     blade.add_forces(edit step, @folds, @way_up)
     @add_case_forces(edit step)
-    slip = drive.add_forces(edit step, @drive, @reel.outside, @grip, slip)
+    slip = drive.add_forces(edit step, @drive, @reel.outside, @grip, @is_held, slip)
     @grip.add_forces(edit step)
     if step.settle() { break }
   }
