@@ -182,3 +182,12 @@ test "a skate is as long as the floor that the case covers" {
     .is_near((session.tape.case_position().x - 3.7) * 1000.0, 20.0)
   expect session.referee.score.done == [:skate]
 }
+
+test "a blade that leans on the table's corner isn't standing out" {
+  var session = Session { tape: Tape(Vector(2.61, 0.5)) }
+  session.tape.tilt_to(0.22)
+  session.run(1.5)
+  session.feed_to(2600)
+  expect session.tape.folds.all.is_empty()
+  expect session.referee.score.done == [] and session.referee.score.standout < 2200
+}
