@@ -10,6 +10,7 @@ pub fn advance_and_audit(edit tape: Tape) {
   before = copy tape.folds.all
   tape.advance()
   expect_sound(tape)
+  if tape.is_in_midair() { expect_clear_of_room(tape) }
   expect_loads_match_shape(tape, before)
   expect_folds_keep_rules(tape, before)
 }
@@ -24,6 +25,16 @@ fn expect_sound(tape: Tape) {
   expect points.all(point => room.within_walls(point, -0.05) == point)
   expect tape.loads.size == points.size
   expect tape.folds.all.all(fold => 0 <= fold.joint < tape.pose.last_joint())
+}
+
+// Records and feats need a blade that's in midair. The room pushes on any steel within 12 mm of it.
+fn expect_clear_of_room(tape: Tape) {
+  points = tape.pose.points
+  for i in 1..points.size {
+    for fifth in 0..=5 {
+      expect not room.is_solid_within(points[i].toward(points[i - 1], F64(fifth) / 5.0), 0.012)
+    }
+  }
 }
 
 // The proofs take the loads on trust, so this works them out again from the blade's shape.
