@@ -46,7 +46,12 @@ pub fn loads(pose: Pose, folds: Folds, way_up: WayUp) -> List<Load> {
 }
 
 pub fn is_touching_room(pose: Pose) -> Bool {
-  pose.points.any(point => room.is_solid_within(point, steel.radius + 0.002))
+  margin = steel.radius + 0.002
+  for joint in 0..pose.last_joint() {
+    if room.is_solid_along(pose.points[joint], pose.points[joint + 1], margin) { return true }
+  }
+
+  false
 }
 
 fn add_weight(edit step: Step, joint: Int) {

@@ -59,6 +59,15 @@ pub fn is_solid_within(point: Vector, distance: F64) -> Bool {
     )
 }
 
+// The same for a line no longer than a link, whose middle may be by a corner that its ends aren't.
+pub fn is_solid_along(start: Vector, end: Vector, distance: F64) -> Bool {
+  line = end - start
+  is_solid_within(start, distance) or is_solid_within(end, distance) or furniture.any(block => {
+    share = (block.nearest_corner(start) - start).dot(line) / line.dot(line)
+    0.0 < share < 1.0 and is_solid_within(start + line * share, distance)
+  })
+}
+
 pub fn Block.is_near(self, point: Vector, margin: F64) -> Bool {
   @left - margin < point.x < @right + margin and @bottom - margin < point.y < @top + margin
 }
