@@ -191,3 +191,21 @@ test "a blade that leans on the table's corner isn't standing out" {
   expect session.tape.folds.all.is_empty()
   expect session.referee.score.done == [] and session.referee.score.standout < 2200
 }
+
+test "bouncing a blade that's just short of its limit doesn't find the limit" {
+  var session = Session {}
+  session.feed_to(2050)
+  session.tape.shake(:bounce)
+  session.run(3.0)
+  expect session.referee.score.done == [:bounce]
+}
+
+test "an upside-down blade that's jerked into folding the strong way hasn't folded the weak way" {
+  var session = Session {}
+  session.tape.turn_over()
+  session.feed_to(900)
+  session.tape.hold_at(Vector(1.6, 0.3))
+  while session.tape.folds.all.is_empty() { session.run(1.5 * tick) }
+  expect session.tape.folds.all.map(fold => fold.bend) == [:up]
+  expect session.referee.score.done == []
+}
