@@ -1,3 +1,4 @@
+import ./rules/section { Bend }
 import ./vector { Vector }
 
 data Session { tape: Tape = Tape(Vector(1.6, 1.08)), referee: Referee = Referee() }
@@ -208,4 +209,73 @@ test "an upside-down blade that's jerked into folding the strong way hasn't fold
   while session.tape.folds.all.is_empty() { session.run(1.5 * tick) }
   expect session.tape.folds.all.map(fold => fold.bend) == [:up]
   expect session.referee.score.done == []
+}
+
+type Tenths = Int where 0 <= it <= 10
+type Jolt = bounce | drop | lift | tilt
+
+// Returns the way that the blade folded, if it did.
+fn Session.run_until_fold(edit self, seconds: F64) -> Bend? {
+  for _ in 0..(seconds / tick).to_int_clamped() {
+    @run(1.5 * tick)
+    if @tape.folds.all.first() is some(fold) { return fold.bend }
+  }
+
+  none
+}
+
+fn tilted_by(angle: F64) -> Session {
+  var session = Session {}
+  session.tape.tilt_to(angle)
+  session.run(2.0)
+  session
+}
+
+test "a jolt that folds a standing blade earns the feat for just that" (
+  jolt: Jolt,
+  shortness: Tenths,
+  steepness: Tenths,
+  is_turned: Bool,
+) {
+  set_time_limit(2m)
+  var session = tilted_by(0.06 * F64(steepness))
+  if is_turned { session.tape.turn_over() }
+  session.feed_to((if is_turned { 1100 } else { 2060 }) - 30 * shortness)
+  expect session.tape.folds.all.is_empty()
+  match jolt {
+    :bounce => session.tape.shake(:bounce)
+    :drop => session.tape.hold_at(Vector(1.6, 0.6))
+    :lift => session.tape.hold_at(Vector(1.6, 1.4))
+    :tilt => session.tape.tilt_to(0.7)
+  }
+
+  expected: List<Feat> = match (is_turned, session.run_until_fold(2.0)) {
+    (false, some(_)) => [:bounce]
+    (true, some(:down)) => [:upside_down]
+    else => []
+  }
+
+  expect session.referee.score.done == expected
+}
+
+test "feeding finds the limit, in any rhythm and at any slope" (pause: Tenths, steepness: Tenths) {
+  set_time_limit(2m)
+  var session = tilted_by(0.05 * F64(steepness))
+  session.feed_to(1900)
+  while session.tape.folds.all.is_empty() {
+    session.tape.run_on_to(session.tape.reel.outside + 50)
+    _ = session.run_until_fold(0.02 + 0.1 * F64(pause))
+  }
+
+  expect session.referee.score.done == [:fold]
+}
+
+test "feeding finds the limit while the case is being carried" {
+  var session = Session {}
+  session.tape.feed_to(5000)
+  while session.run_until_fold(0.02) is none {
+    session.tape.hold_at(session.tape.hand.position - Vector(0.004, 0.0))
+  }
+
+  expect session.referee.score.done == [:fold]
 }
