@@ -3,9 +3,13 @@ import ./feats { Feat, Score }
 import ./kink_walk { KinkWalk }
 import ./physics/pose { tick }
 import ./physics/tape { Tape }
+import ./vector { Vector }
 
 pub type Referee {
   pub readonly score: Score = Score {},
+  // Where the hand is and how it's aimed, and how long that has been so.
+  hand: (Vector, F64)? = none,
+  still_seconds: F64 = 0.0,
   standing_seconds: F64 = 0.0,
   was_standing: Bool = false,
   has_fold_to_mend: Bool = false,
@@ -23,11 +27,18 @@ pub type Referee {
 pub fn Referee.new() -> Referee { Referee {} }
 
 pub fn Referee.watch(edit self, tape: Tape) {
+  @watch_hand(tape)
   @watch_folds(tape)
   @watch_walk(tape)
   @watch_standout(tape)
   @watch_whip(tape)
   @watch_skate(tape)
+}
+
+fn Referee.watch_hand(edit self, tape: Tape) {
+  hand = (tape.hand.shaken_position(), tape.hand.aim)
+  @still_seconds = if @hand == hand { @still_seconds + tick } else { 0.0 }
+  @hand = hand
 }
 
 fn Referee.watch_folds(edit self, tape: Tape) {
@@ -39,10 +50,12 @@ fn Referee.watch_folds(edit self, tape: Tape) {
   @has_fold_to_mend = true
   if not is_new or tape.drive == :released { return }
 
-  // Under 2 m, a blade that's the right way up can't have folded by its weight alone.
+  // The thumb's own stops and starts fold a blade a little before its weight would, but not under
+  // 2 m.
+  is_at_limit = tape.is_too_heavy() or (@still_seconds >= 1.0 and tape.reel.outside >= 2000)
   if tape.way_up == :upside_down {
-    @award(:upside_down)
-  } else if tape.reel.outside >= 2000 {
+    if tape.folds.all.any(fold => fold.bend == :down) { @award(:upside_down) }
+  } else if is_at_limit {
     @award(:fold)
   } else if tape.is_in_midair() {
     @award(:bounce)

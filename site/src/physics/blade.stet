@@ -25,7 +25,7 @@ const crease_stiffness = 0.3
 
 pub fn add_forces(edit step: Step, folds: Folds, way_up: WayUp) {
   for joint in 0..step.guess.last_joint() {
-    add_weight(edit step, joint)
+    step.add_mass(:joint(joint), mass_at(joint), gravity)
     add_air(edit step, joint)
     add_stretch(edit step, joint)
     add_bending(edit step, joint + 1, folds, way_up)
@@ -45,6 +45,13 @@ pub fn loads(pose: Pose, folds: Folds, way_up: WayUp) -> List<Load> {
   found
 }
 
+// The bending that the blade's weight alone puts on the mouth, in the same units.
+pub fn weight_load(pose: Pose) -> Int {
+  var moment = 0.0
+  for joint, point in pose.points { moment += mass_at(joint) * gravity * (point.x - pose.throat().x) }
+  (moment * 1000.0).round().to_int_clamped()
+}
+
 pub fn is_touching_room(pose: Pose) -> Bool {
   margin = steel.radius + 0.002
   for joint in 0..pose.last_joint() {
@@ -54,9 +61,8 @@ pub fn is_touching_room(pose: Pose) -> Bool {
   false
 }
 
-fn add_weight(edit step: Step, joint: Int) {
-  mass = if joint == 0 { hook_mass } else { kilograms_per_meter * link_length }
-  step.add_mass(:joint(joint), mass, gravity)
+fn mass_at(joint: Int) -> F64 {
+  if joint == 0 { hook_mass } else { kilograms_per_meter * link_length }
 }
 
 // The air resists a blade far more when it's swung fast and broadside on.

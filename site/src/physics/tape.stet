@@ -86,6 +86,9 @@ pub fn Tape.is_in_midair(self) -> Bool {
   @is_held and @grip == :free and not blade.is_touching_room(@pose)
 }
 
+// Whether the blade's weight would fold it even if it were held quite still.
+pub fn Tape.is_too_heavy(self) -> Bool { section.strain(blade.weight_load(@pose), @way_up) > 1.0 }
+
 pub fn Tape.position_of(self, fold: Fold) -> Vector {
   @pose.points[fold.joint].toward(@pose.points[fold.joint + 1], 0.5)
 }
