@@ -279,3 +279,14 @@ test "feeding finds the limit while the case is being carried" {
 
   expect session.referee.score.done == [:fold]
 }
+
+test "a blade that's drawn out past its limit and dropped never stood, and earns nothing" {
+  var session = Session {}
+  session.feed_to(600)
+  session.tape.pinch(0)
+  session.tape.move_fingers(Vector(each(4.0, 4.5, 5.5), each(1.0, 1.4)))
+  session.run(3.0)
+  session.tape.unhook()
+  expect session.run_until_fold(1.0) is not none
+  expect session.referee.score.done == []
+}
