@@ -1,3 +1,4 @@
+import ./physics/room { Catch }
 import ./rules/section { Bend }
 import ./vector { Vector }
 
@@ -288,5 +289,27 @@ test "a blade that's drawn out past its limit and dropped never stood, and earns
   session.run(3.0)
   session.tape.unhook()
   expect session.run_until_fold(1.0) is not none
+  expect session.referee.score.done == []
+}
+
+test "however a blade was held up, folding as it's let go earns nothing" (
+  place: Catch?,
+  across: Tenths,
+  is_turned: Bool,
+) {
+  set_time_limit(2m)
+  var session = Session {}
+  if is_turned { session.tape.turn_over() }
+  session.feed_to(300)
+  if place is some(ring) {
+    session.tape.hook_on(ring)
+  } else {
+    session.tape.pinch(0)
+    session.tape.move_fingers(Vector(3.0 + 0.3 * F64(across), 1.3))
+  }
+
+  session.run(3.0)
+  session.tape.unhook()
+  _ = session.run_until_fold(0.9)
   expect session.referee.score.done == []
 }
