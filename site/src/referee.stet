@@ -11,7 +11,6 @@ pub type Referee {
   hand: (Vector, F64)? = none,
   still_seconds: F64 = 0.0,
   standing_seconds: F64 = 0.0,
-  was_standing: Bool = false,
   has_fold_to_mend: Bool = false,
   walk: KinkWalk = KinkWalk(),
   released_marks: Int = 0,
@@ -45,10 +44,8 @@ fn Referee.watch_folds(edit self, tape: Tape) {
   if tape.reel.outside < 100 { @has_fold_to_mend = false }
   if tape.folds.all.is_empty() { return }
 
-  // A blade that pops straight and buckles again at once hasn't made a new fold.
-  is_new = @was_standing and not @has_fold_to_mend
   @has_fold_to_mend = true
-  if not is_new or tape.drive == :released { return }
+  if not @has_stood() or tape.drive == :released { return }
 
   // The thumb's own stops and starts fold a blade a little before its weight would, but not under
   // 2 m.
@@ -69,10 +66,12 @@ fn Referee.watch_walk(edit self, tape: Tape) {
 }
 
 // A blade only counts once it has stood by itself for a second, so one that's falling doesn't.
+fn Referee.has_stood(self) -> Bool { @standing_seconds >= 1.0 }
+
 fn Referee.watch_standout(edit self, tape: Tape) {
-  @was_standing = tape.folds.all.is_empty() and tape.is_in_midair()
-  @standing_seconds = if @was_standing { @standing_seconds + tick } else { 0.0 }
-  if @standing_seconds < 1.0 { return }
+  is_standing = tape.folds.all.is_empty() and tape.is_in_midair()
+  @standing_seconds = if is_standing { @standing_seconds + tick } else { 0.0 }
+  if not @has_stood() { return }
 
   @score.standout = max(@score.standout, tape.reel.outside)
   if tape.reel.outside >= 2500 { @award(:long_shot) }
