@@ -15,6 +15,21 @@ pub fn advance_and_audit(edit tape: Tape) {
   expect_folds_keep_rules(tape, before)
 }
 
+// Whether some link runs from one side of the tabletop or the shelf to the other.
+pub fn is_through_a_board(tape: Tape) -> Bool {
+  points = tape.pose.points
+  for board in [room.table_top, room.shelf] {
+    middle = (board.bottom + board.top) / 2.0
+    for i in 1..points.size {
+      x = (points[i].x + points[i - 1].x) / 2.0
+      is_crossing = (points[i].y < middle) != (points[i - 1].y < middle)
+      if is_crossing and board.left + 0.02 < x < board.right - 0.02 { return true }
+    }
+  }
+
+  false
+}
+
 // The blade that's drawn is as long as the marks that are counted, and it's all in the room.
 fn expect_sound(tape: Tape) {
   points = tape.pose.points

@@ -1,4 +1,4 @@
-import ./audit { advance_and_audit }
+import ./audit { advance_and_audit, is_through_a_board }
 import ./trials { fed_to, is_folded, run, run_until }
 
 // The blade weighs 0.235 N a meter, and the hook adds 0.014 N to the end of it. The expected
@@ -116,6 +116,13 @@ test "a blade that's rammed into the sideboard slides back into the case" {
   expect tape.reel.outside < 600
 }
 
+test "the table's edge stops a case that's pushed at it" {
+  var tape = fed_to(0, at: Vector(3.5, 0.64))
+  tape.hold_at(Vector(4.9, 0.64))
+  run(edit tape, 2.0)
+  expect room.table_top.clearance(tape.case_middle()).distance > 0.08
+}
+
 type Tenths = Int where 0 <= it <= 10
 
 type Move =
@@ -205,4 +212,22 @@ test "rough handling that once crushed the blade, or threw it through the ceilin
     (:let_go, 7), (:hook(:sideboard_edge), 3), (:carry(4, 10), 4), (:pull(2, 5, 9), 1),
     (:pull(8, 1, 7), 10), (:hook(:sideboard_edge), 1),
   ])
+}
+
+fn after(moves: [(Move, Tenths)]) -> Tape {
+  var tape = fed_to(600)
+  for (move, pause) in moves {
+    make(edit tape, move)
+    expect not run_until(edit tape, F64(pause) / 5.0, it => it.case_velocity().length() > 6.0)
+  }
+
+  tape
+}
+
+test "rough handling that once pinned the blade through the table, or flung the case" {
+  moves: List<(Move, Tenths)> = each(
+    [(:hook(:sideboard_edge), 7), (:carry(3, 6), 3), (:hook(:table_leg), 10), (:carry(2, 7), 6)],
+    [(:hook(:table_leg), 4), (:carry(6, 7), 10), (:let_go, 5), (:carry(6, 0), 4)],
+  )
+  expect not is_through_a_board(after(moves))
 }
