@@ -10,6 +10,7 @@ pub fn advance_and_audit(edit tape: Tape) {
   before = copy tape.folds.all
   tape.advance()
   expect_sound(tape)
+  expect_case_solid(tape)
   if tape.is_in_midair() { expect_clear_of_room(tape) }
   expect_loads_match_shape(tape, before)
   expect_folds_keep_rules(tape, before)
@@ -40,6 +41,13 @@ fn expect_sound(tape: Tape) {
   expect points.all(point => room.within_walls(point, -0.05) == point)
   expect tape.loads.size == points.size
   expect tape.folds.all.all(fold => 0 <= fold.joint < tape.pose.last_joint())
+}
+
+// The case is 10 cm from its middle to its nearest side, and a crash dents less than half of that.
+// An arm moves it at up to 4 m/s, and a knock adds a little.
+fn expect_case_solid(tape: Tape) {
+  expect room.furniture.all(block => block.clearance(tape.case_middle()).distance > 0.05)
+  if tape.is_held { expect tape.case_velocity().length() < 6.0 }
 }
 
 // Records and feats need a blade that's in midair. The room pushes on any steel within 12 mm of it.

@@ -168,12 +168,18 @@ fn make(edit tape: Tape, move: Move) {
 
 // Each move is followed by a pause, in fifths of a second.
 fn handle(moves: [(Move, Tenths)], from_mark: Int = 600) {
-  var tape = fed_to(from_mark)
+  var tape = fed_to(from_mark), ticks_through = 0
   for (move, pause) in moves {
     before = copy tape.folds.all
     make(edit tape, move)
     expect tape.folds.all == before
-    for _ in 0..pause * 72 { advance_and_audit(edit tape) }
+    for _ in 0..pause * 72 {
+      advance_and_audit(edit tape)
+
+      // A crash can press the blade into a board, but it never stays for a quarter of a second.
+      ticks_through = if is_through_a_board(tape) { ticks_through + 1 } else { 0 }
+      expect ticks_through < 90
+    }
   }
 }
 
@@ -214,20 +220,20 @@ test "rough handling that once crushed the blade, or threw it through the ceilin
   ])
 }
 
-fn after(moves: [(Move, Tenths)]) -> Tape {
-  var tape = fed_to(600)
-  for (move, pause) in moves {
-    make(edit tape, move)
-    expect not run_until(edit tape, F64(pause) / 5.0, it => it.case_velocity().length() > 6.0)
-  }
-
-  tape
+test "rough handling that once pinned the blade through the table, or flung the case" {
+  handle([
+    (:hook(:sideboard_edge), 7), (:carry(3, 6), 3), (:hook(:table_leg), 10), (:carry(2, 7), 6),
+  ])
+  handle([(:hook(:table_leg), 4), (:carry(6, 7), 10), (:let_go, 5), (:carry(6, 0), 4)])
 }
 
-test "rough handling that once pinned the blade through the table, or flung the case" {
-  moves: List<(Move, Tenths)> = each(
-    [(:hook(:sideboard_edge), 7), (:carry(3, 6), 3), (:hook(:table_leg), 10), (:carry(2, 7), 6)],
-    [(:hook(:table_leg), 4), (:carry(6, 7), 10), (:let_go, 5), (:carry(6, 0), 4)],
-  )
-  expect not is_through_a_board(after(moves))
+// Random handling seldom wraps a hooked blade round the furniture, where the forces are greatest.
+test "wherever a hooked case is dragged, the furniture is solid" (
+  place: Catch,
+  route: [(Tenths, Tenths); 3],
+) {
+  set_time_limit(10m)
+  var moves: List<(Move, Tenths)> = [(:hook(place), 7)]
+  for (x, y) in route { moves.push((:carry(10 - x / 2, y * 7 / 10), 5)) }
+  handle(moves)
 }
