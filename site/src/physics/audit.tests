@@ -44,10 +44,10 @@ fn expect_sound(tape: Tape) {
 }
 
 // The case is 10 cm from its middle to its nearest side, and a crash dents less than half of that.
-// An arm moves it at up to 4 m/s, and a knock adds a little.
+// An arm moves it at up to 4 m/s, and rebounding from a corner can add as much again.
 fn expect_case_solid(tape: Tape) {
   expect room.furniture.all(block => block.clearance(tape.case_middle()).distance > 0.05)
-  if tape.is_held { expect tape.case_velocity().length() < 6.0 }
+  if tape.is_held { expect tape.case_velocity().length() < 8.0 }
 }
 
 // Records and feats need a blade that's in midair. The room pushes on any steel within 12 mm of it.

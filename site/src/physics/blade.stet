@@ -32,6 +32,9 @@ pub fn add_forces(edit step: Step, folds: Folds, way_up: WayUp) {
     contact.add_forces(edit step, :joint(joint), steel)
     contact.add_corner_forces(edit step, joint, steel)
   }
+
+  // The case shields the throat, except when a crash dents it.
+  contact.add_forces(edit step, :joint(step.guess.last_joint()), steel)
 }
 
 // The bending at each joint, in the units of the fold rules. The hook is free to swivel.
@@ -48,7 +51,10 @@ pub fn loads(pose: Pose, folds: Folds, way_up: WayUp) -> List<Load> {
 // The bending that the blade's weight alone puts on the mouth, in the same units.
 pub fn weight_load(pose: Pose) -> Int {
   var moment = 0.0
-  for joint, point in pose.points { moment += mass_at(joint) * gravity * (point.x - pose.throat().x) }
+  for joint, point in pose.points {
+    moment += mass_at(joint) * gravity * (point.x - pose.throat().x)
+  }
+
   (moment * 1000.0).round().to_int_clamped()
 }
 

@@ -17,6 +17,9 @@ const case_mass = 0.22
 const case_inertia = 0.0016
 const corner = Pad { radius: 0.045, stiffness: 30_000.0, friction: 0.22 }
 
+// This keeps a board's edge from sliding in between two corners. It just clears a flat floor.
+const body = Pad { ..corner, radius: 0.097 }
+
 // The case is held, and balances, on the line of the blade. So turning it over doesn't move the
 // blade.
 pub const balance_point = Vector(-0.095, 0.0)
@@ -33,7 +36,7 @@ const longest_pull = 0.6
 pub fn add_held_forces(edit step: Step, hand: Hand) {
   stiffness = arm_mass * arm_rate * arm_rate
   gap = hand.shaken_position() - step.guess.on_case(balance_point)
-  step.add_mass(:on_case(balance_point), arm_mass, 0.0)
+  add_arm_mass(edit step)
   step.add_drag(:on_case(balance_point), 2.0 * arm_mass * arm_rate)
   step.pull(:on_case(balance_point), gap.limited_to(longest_pull) * stiffness, stiffness)
 }
@@ -63,6 +66,20 @@ pub fn add_contact_forces(edit step: Step, uprightness: F64) {
   for offset in [Vector(-x, -y), Vector(x, -y), Vector(-x, y), Vector(x, y)] {
     contact.add_forces(edit step, :on_case(middle(uprightness) + offset), corner)
   }
+
+  contact.add_forces(edit step, :on_case(middle(uprightness)), body)
+}
+
+// An arm coasts straight on. `Step.add_mass` would swing it round with a spinning case, which
+// flings anything so heavy.
+fn add_arm_mass(edit step: Step) {
+  coasted = step.start.on_case(balance_point) * 2.0 - step.earlier.on_case(balance_point)
+  inertia = arm_mass / (tick * tick)
+  step.pull(
+    :on_case(balance_point),
+    (coasted - step.guess.on_case(balance_point)) * inertia,
+    inertia,
+  )
 }
 
 fn add_spin(edit step: Step, inertia: F64, drag: F64) {

@@ -6,15 +6,28 @@ import ./step { Spot, Step }
 // Friction fades out below this speed, since it has no direction at rest.
 const creeping_speed = 0.005
 
+// Once a pad is squashed flat, it's the room that resists, and harder than any arm can push.
+const room_stiffness = 60_000.0
+
 // A round pad on some spot of the tape, which is what meets the room.
 pub data Pad { radius: F64, stiffness: F64, friction: F64 }
 
+// The force with which a pad pushes back at some depth, and how fast that's growing.
+fn Pad.resistance(self, depth: F64) -> (F64, F64) {
+  if depth <= @radius { return (depth * @stiffness, @stiffness) }
+  (depth * @stiffness + (depth - @radius) * room_stiffness, @stiffness + room_stiffness)
+}
+
 pub fn add_forces(edit step: Step, spot: Spot, pad: Pad) {
-  point = spot.position(step.guess)
+  (start, point) = (spot.position(step.start), spot.position(step.guess))
   press(edit step, spot, pad, room.floor_or_ceiling(point))
   press(edit step, spot, pad, room.nearer_wall(point))
   for block in room.furniture {
-    if block.is_near(point, pad.radius) { press(edit step, spot, pad, block.clearance(point)) }
+    if block.crossed_by(start, point) is some(clearance) {
+      press(edit step, spot, pad, clearance)
+    } else if block.is_near(point, pad.radius) {
+      press(edit step, spot, pad, block.clearance(point))
+    }
   }
 }
 
@@ -32,8 +45,8 @@ fn press(edit step: Step, spot: Spot, pad: Pad, clearance: Clearance) {
   depth = pad.radius - clearance.distance
   if depth <= 0.0 { return }
 
-  force = depth * pad.stiffness
-  step.push(spot, clearance.outward, force, pad.stiffness)
+  (force, stiffness) = pad.resistance(depth)
+  step.push(spot, clearance.outward, force, stiffness)
 
   along = clearance.outward.turned_left()
   slip = (spot.position(step.guess) - spot.position(step.start)).dot(along)
@@ -47,10 +60,18 @@ fn press_link(edit step: Step, joint: Int, pad: Pad, block: Block) {
   corner = block.nearest_corner(start)
   share = (corner - start).dot(link) / link.dot(link)
   away = start + link * share - corner
-  depth = pad.radius + room.rounding - away.length()
+
+  // A link that has been yanked past the corner's center is pushed back, and not on into the board.
+  is_past = (start.y < corner.y) != (start.y + link.y < corner.y)
+    and away.x * ((block.left + block.right) / 2.0 - corner.x) > 0.0
+    and away.length() < link_length
+  side = if is_past { -1.0 } else { 1.0 }
+  depth = pad.radius + room.rounding - side * away.length()
   if depth > 0.0 and 0.0 < share < 1.0 {
-    (near, far) = (away.unit() * (1.0 - share), away.unit() * share)
+    outward = away.unit() * side
+    (near, far) = (outward * (1.0 - share), outward * share)
     slopes = [near.x, near.y, far.x, far.y]
-    step.springs.add(2 * joint, slopes, depth * pad.stiffness, pad.stiffness)
+    (force, stiffness) = pad.resistance(depth)
+    step.springs.add(2 * joint, slopes, force, stiffness)
   }
 }

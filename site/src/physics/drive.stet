@@ -41,7 +41,14 @@ pub fn Drive.after(self, marks_out: Int, slip: Slip) -> Drive {
 
 // `last` is the answer from the step's round before this one. A slip that has overshot is held for
 // a round, or the rounds would swing from one slip to the other and never settle.
-pub fn add_forces(edit step: Step, drive: Drive, marks_out: Int, grip: Grip, is_held: Bool, last: Slip) -> Slip {
+pub fn add_forces(
+  edit step: Step,
+  drive: Drive,
+  marks_out: Int,
+  grip: Grip,
+  is_held: Bool,
+  last: Slip,
+) -> Slip {
   add_reel(edit step)
   wanted = match drive {
     :locked => F64(marks_out) / 1000.0

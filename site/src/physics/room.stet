@@ -86,6 +86,16 @@ pub fn Block.clearance(self, point: Vector) -> Clearance {
   }
 }
 
+// A fast point can get more than halfway through a board in one tick. Its way out is then the way
+// that it came, and not the nearest.
+pub fn Block.crossed_by(self, from: Vector, to: Vector) -> Clearance? {
+  middle = (@bottom + @top) / 2.0
+  side = (from.y - middle).sign()
+  rise = (to.y - middle) * side
+  if rise >= 0.0 or not (@left < from.x < @right and @left < to.x < @right) { return none }
+  Clearance { distance: rise - (@top - @bottom) / 2.0, outward: Vector(0.0, side) }
+}
+
 // The center of the rounded corner that's nearest to a point.
 pub fn Block.nearest_corner(self, point: Vector) -> Vector {
   Vector(

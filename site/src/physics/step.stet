@@ -12,6 +12,7 @@ const tolerance = 2e-6
 pub type Spot = joint(Int) | on_case(Vector)
 
 pub type Step {
+  pub readonly earlier: Pose,
   pub readonly start: Pose,
   pub readonly coasting: Pose,
   pub readonly guess: Pose,
@@ -20,7 +21,7 @@ pub type Step {
 
 pub fn Step.new(earlier: Pose, start: Pose) -> Step {
   coasting = start.coasting(earlier)
-  Step { start, coasting, guess: coasting, springs: Springs(start.paid_out_index() + 1) }
+  Step { earlier, start, coasting, guess: coasting, springs: Springs(start.paid_out_index() + 1) }
 }
 
 // Returns true if the guess is good enough. If it isn't, the forces have to be added again.
