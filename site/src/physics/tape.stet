@@ -153,7 +153,7 @@ spec fn Tape.has_answered(self, before: [Fold], answer: [Fold]) -> Bool {
   (was, mouth) = (@answered_loads.size - 1, @loads.size - 1)
   folds.start_over_limit(before, answer, @answered_loads, @way_up)
     and folds.end_under_release(before, answer, @answered_loads, @way_up)
-    and folds.count_suits_load(before.size, answer.size, @answered_loads, @way_up)
+    and folds.count_suits_load(before.size, answer, @answered_loads, @way_up)
     and (if mouth == was {
       @folds.all == answer
     } else {

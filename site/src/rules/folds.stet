@@ -39,15 +39,21 @@ spec fn exceeds_limit(load: Int, way_up: WayUp) -> Bool {
   load > strength(way_up, :down).limit or load < -strength(way_up, :up).limit
 }
 
+spec fn is_overloaded_at(fold: Fold, loads: [Load], way_up: WayUp) -> Bool {
+  bears(fold, loads, strength(way_up, fold.bend).limit + 1)
+}
+
 spec fn continues(earlier: Fold, later: Fold) -> Bool {
   earlier.bend == later.bend and earlier.joint - 1 <= later.joint <= earlier.joint + 1
 }
 
-// A fold starts only where bending exceeds the limit for that direction.
+// A fold starts only where bending exceeds the limit for that direction, and lasts only while it
+// bears its release load.
 pub spec fn start_over_limit(before: [Fold], after: [Fold], loads: [Load], way_up: WayUp) -> Bool {
   every fold in after {
-    (any earlier in before { continues(earlier, fold) })
-      or bears(fold, loads, strength(way_up, fold.bend).limit + 1)
+    is_overloaded_at(fold, loads, way_up) or any earlier in before {
+      continues(earlier, fold) and bears(earlier, loads, strength(way_up, earlier.bend).release)
+    }
   }
 }
 
@@ -60,12 +66,14 @@ pub spec fn end_under_release(before: [Fold], after: [Fold], loads: [Load], way_
   }
 }
 
-// An overloaded blade never stays straight, and folds never multiply on one that isn't. A blade
-// with no load on it never stays folded.
-pub spec fn count_suits_load(before: Int, after: Int, loads: [Load], way_up: WayUp) -> Bool {
-  is_overloaded = any load in loads { exceeds_limit(load, way_up) }
-  (if is_overloaded { after > 0 } else { after <= before })
-    and (if (every load in loads { load == 0 }) { after == 0 })
+// An overloaded blade folds at a spot that's overloaded, even if it has a fold elsewhere, and gains
+// one fold at most. Folds never multiply on a blade that isn't.
+pub spec fn count_suits_load(before: Int, after: [Fold], loads: [Load], way_up: WayUp) -> Bool {
+  if (any load in loads { exceeds_limit(load, way_up) }) {
+    after.size <= before + 1 and any fold in after { is_overloaded_at(fold, loads, way_up) }
+  } else {
+    after.size <= before
+  }
 }
 
 // The mouth has moved from joint `was` to joint `mouth`. Each fold has kept its place on the blade,
@@ -82,7 +90,8 @@ pub spec fn keep_places(before: [Fold], after: [Fold], was: Int, mouth: Int) -> 
 pub fn Folds.respond(edit self, loads: [Load], way_up: WayUp) {
   claim start_over_limit(old @all, @all, loads, way_up)
   claim end_under_release(old @all, @all, loads, way_up)
-  claim count_suits_load(old @all.size, @all.size, loads, way_up)
+  claim count_suits_load(old @all.size, @all, loads, way_up)
+  claim if (every load in loads { load == 0 }) { @all.is_empty() }
 
   @all = survivors(@all, loads, way_up, @waggle)
   if new_fold(loads, way_up) is some(fold) { @all.push(fold) }
