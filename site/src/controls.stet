@@ -1,8 +1,12 @@
 // The buttons under the room.
 import icons { Icon }
 import ./game { Hold }
+import ./physics/tape { Tape }
 
 pub view Controls() {
+  // A button never swaps in a fresh tape, which would be a way round the fold rules.
+  claim before Tape.new(_) { false }
+
   <div class="controls">
     <HoldButton hold={:wind_in}><Icon name={icons.arrow_left_to_line}/>"Wind in"</HoldButton>
     <HoldButton hold={:feed_out} class="feed">

@@ -1,6 +1,7 @@
 // The keyboard. One list feeds both the handlers and the help sheet.
 import widgets/shortcuts { Command }
 import ./game { Hold }
+import ./physics/tape { Tape }
 
 pub type Action = hold(Hold) | turn_over | bounce | waggle | hook | release | slow_motion
 
@@ -24,6 +25,9 @@ pub const commands: List<Command<Action>> = [
 var listener = shortcuts.Listener()
 
 pub fn press(event: KeyEvent) {
+  // A key never swaps in a fresh tape, which would be a way round the fold rules.
+  claim before Tape.new(_) { false }
+
   action = @listener.press(event, commands) else return
   if event.repeat { return }
   match action {
@@ -39,6 +43,8 @@ pub fn press(event: KeyEvent) {
 
 // A hold ends even if a modifier has gone down since it began.
 pub fn lift(event: KeyEvent) {
+  claim before Tape.new(_) { false }
+
   lifted = shortcuts.keys_of(KeyEvent { key: event.key, code: event.code }) else return
   for command in commands {
     if command.keys == lifted and command.id is :hold(hold) { game.end(hold) }

@@ -4,6 +4,7 @@ import ./camera { Camera }
 import ./drawing/brush { Brush }
 import ./drawing/scene
 import ./game { Part }
+import ./physics/tape { Tape }
 import ./vector { Vector }
 
 // A hidden tab gets no frames, so a longer gap than this isn't made up.
@@ -18,6 +19,9 @@ data Drag { id: Int, part: Part, pixel: Vector, offset: Vector }
 var drags: List<Drag> = []
 
 pub view Stage() {
+  // A drag or a frame never swaps in a fresh tape, which would be a way round the fold rules.
+  claim before Tape.new(_) { false }
+
   <canvas
     role="img"
     aria-label="A tape measure in a sitting room"
