@@ -7,7 +7,7 @@ pub type WayUp = right_way_up | upside_down
 pub type Bend = down | up
 
 // - `limit`: a straight blade folds at any greater load.
-// - `hinge`: the most that a fold can carry, however far it's bent.
+// - `hinge`: the load at which a fold gives way, and bends further.
 // - `release`: a fold pops straight at any lesser load.
 pub data Strength { limit: Int, hinge: Int, release: Int }
 
