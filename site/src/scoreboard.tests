@@ -66,3 +66,21 @@ test "a feat that couldn't be saved is saved with the next record" {
   tab.reload()
   expect feats_done(tab) == ["Whip it home"]
 }
+
+test "two tabs that set records at once keep the best of both, even if one saves over the other" {
+  set_time_limit(2m)
+  (feeder, skater) = (open_room(), open_room())
+  skater.click("Hook on")
+  wait(2s)
+  feeder.key_down("d")
+  skater.click("Release")
+  wait(4s)
+  records = feeder.texts(css(".records dd"))
+  expect records[0] >= "2.15 m" and records[1] >= "4.00 m"
+
+  feeder.store(:local, "score", `{"done":[],"standout":0,"skate":0}`)
+  wait(100ms)
+  skater.reload()
+  expect skater.texts(css(".records dd")) == records
+  expect feats_done(skater) == ["Find the limit", "Go skating"]
+}
