@@ -93,6 +93,9 @@ pub fn Block.crossed_by(self, from: Vector, to: Vector) -> Clearance? {
   side = (from.y - middle).sign()
   rise = (to.y - middle) * side
   if rise >= 0.0 or not (@left < from.x < @right and @left < to.x < @right) { return none }
+
+  // One that has dented a block's side is only sliding along it.
+  if @clearance(from).outward.y == 0.0 { return none }
   Clearance { distance: rise - (@top - @bottom) / 2.0, outward: Vector(0.0, side) }
 }
 
