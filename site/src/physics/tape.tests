@@ -228,6 +228,7 @@ test "rough handling that once pinned the blade through the table, or flung the 
   handle([(:hook(:table_edge), 7), (:carry(8, 1), 5), (:carry(10, 0), 5)])
   handle([(:hook(:table_leg), 7), (:carry(6, 1), 5), (:carry(6, 5), 5), (:carry(5, 7), 5)])
   handle([(:hook(:table_leg), 7), (:carry(10, 0), 5), (:carry(10, 1), 5)])
+  handle([(:hook(:table_leg), 7), (:carry(6, 0), 5), (:carry(6, 4), 5)])
 }
 
 // Random handling seldom wraps a hooked blade round the furniture, where the forces are greatest.
