@@ -11,7 +11,7 @@ const kilograms_per_meter = 0.024
 const hook_mass = 0.002
 const air_drag_per_meter = 0.022
 const stretch_stiffness = 200_000.0
-const steel = Pad { radius: 0.012, stiffness: 2000.0, friction: 0.2 }
+const steel = Pad { radius: 0.012, give: 0.012, stiffness: 2000.0, friction: 0.2 }
 
 // In newton square meters.
 const bending_stiffness = 2.4

@@ -15,7 +15,9 @@ const middle_height = 0.075
 
 const case_mass = 0.22
 const case_inertia = 0.0016
-const corner = Pad { radius: 0.045, stiffness: 30_000.0, friction: 0.22 }
+
+// A corner gives no more than the 9 mm that it stands out from the throat.
+const corner = Pad { radius: 0.045, give: 0.009, stiffness: 30_000.0, friction: 0.22 }
 
 // This keeps a board's edge from sliding in between two corners. It just clears a flat floor.
 const body = Pad { ..corner, radius: 0.097 }

@@ -6,16 +6,16 @@ import ./step { Spot, Step }
 // Friction fades out below this speed, since it has no direction at rest.
 const creeping_speed = 0.005
 
-// Once a pad is squashed flat, it's the room that resists, and harder than any arm can push.
-const room_stiffness = 60_000.0
+// Once a pad has given all that it can, it's the room that resists, and stops even a swinging arm.
+const room_stiffness = 300_000.0
 
 // A round pad on some spot of the tape, which is what meets the room.
-pub data Pad { radius: F64, stiffness: F64, friction: F64 }
+pub data Pad { radius: F64, give: F64, stiffness: F64, friction: F64 }
 
 // The force with which a pad pushes back at some depth, and how fast that's growing.
 fn Pad.resistance(self, depth: F64) -> (F64, F64) {
-  if depth <= @radius { return (depth * @stiffness, @stiffness) }
-  (depth * @stiffness + (depth - @radius) * room_stiffness, @stiffness + room_stiffness)
+  if depth <= @give { return (depth * @stiffness, @stiffness) }
+  (depth * @stiffness + (depth - @give) * room_stiffness, @stiffness + room_stiffness)
 }
 
 pub fn add_forces(edit step: Step, spot: Spot, pad: Pad) {
