@@ -52,6 +52,22 @@ pub fn hold_button(tab: BrowserTab, label: Str, time: Duration) {
   wait(500ms)
 }
 
+// The header's Best standout and Best skate.
+pub fn records(tab: BrowserTab) -> List<Text> { tab.texts(css("header .records dd")) }
+
+pub fn hold_key(tab: BrowserTab, key: Str, time: Duration) {
+  tab.key_down(key)
+  wait(time)
+  tab.key_up(key)
+}
+
+// Holds Feed out or Wind in for as long as it takes to reach a mark, to within a frame.
+pub fn slide_to(tab: BrowserTab, mark: Int) {
+  gap = mark - figure(tab, "outside")
+  hold_button(tab, if gap > 0 { "Feed out" } else { "Wind in" }, 2ms * gap.abs())
+  expect (figure(tab, "outside") - mark).abs() < 45
+}
+
 pub fn point_at(tab: BrowserTab, x: F64, y: F64) {
   pixel = pixel_of(tab, x, y)
   tab.point_at(css("canvas"), pixel.x, pixel.y)

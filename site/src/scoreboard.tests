@@ -1,5 +1,7 @@
 import test_tabs { becomes_true, css, wait }
-import ./playing { feats_done, figure, hold_button, open_room, threshold }
+import ./playing {
+  feats_done, figure, hold_button, hold_key, open_room, records, slide_to, threshold,
+}
 
 with test_tabs
 
@@ -83,4 +85,55 @@ test "two tabs that set records at once keep the best of both, even if one saves
   skater.reload()
   expect skater.texts(css(".records dd")) == records
   expect feats_done(skater) == ["Find the limit", "Go skating"]
+}
+
+test "there's no standout until the player feeds one, and then it's as far as the blade stood" {
+  set_time_limit(2m)
+  tab = open_room()
+  wait(3s)
+  expect records(tab) == ["0.00 m", "0.00 m"]
+  tab.key_down("d")
+  expect becomes_true(6s, () => threshold(tab).starts_with("Straightens"))
+  expect "2.17 m" <= records(tab)[0] <= "2.19 m"
+  expect feats_done(tab) == ["Find the limit"]
+}
+
+test "a blade that hangs from the ceiling isn't standing out, even as it's swung up" {
+  set_time_limit(2m)
+  tab = open_room()
+  hold_key(tab, "up", 2s)
+  tab.type("Tilt", "-80")
+  wait(2s)
+  slide_to(tab, 2560)
+  wait(2s)
+  expect threshold(tab).starts_with("Folds")
+  tab.type("Tilt", "0")
+  wait(2s)
+  expect records(tab)[0] == "0.00 m" and not feats_done(tab).has("Beat the limit")
+}
+
+test "starting low and tilting up beats the limit" {
+  set_time_limit(2m)
+  tab = open_room()
+  hold_key(tab, "down", 1s)
+  tab.type("Tilt", "60")
+  wait(2s)
+  slide_to(tab, 2600)
+  expect feats_done(tab) == ["Beat the limit"]
+  expect "2.59 m" <= records(tab)[0] <= "2.61 m"
+}
+
+test "a standout that's already saved stays, even one that wouldn't count today" {
+  set_time_limit(2m)
+  (score, standout) = each(
+    (`{"done":[],"standout":600,"skate":0}`, "0.60 m"),
+    (`{"done":["long_shot","pop","bounce"],"standout":2560,"skate":0}`, "2.56 m"),
+  )
+  tab = open_room()
+  tab.store(:local, "score", score)
+  tab.reload()
+  wait(3s)
+  tab.click("Start over")
+  wait(2s)
+  expect records(tab)[0] == standout and tab.stored(:local, "score") == score
 }
