@@ -25,7 +25,27 @@ pub type Referee {
 
 pub fn Referee.new() -> Referee { Referee {} }
 
+spec fn Referee.has_earned(self, earlier: Referee, feat: Feat) -> Bool {
+  @score.done.has(feat) and not earlier.score.done.has(feat)
+}
+
+// The blade is straight and in midair, Tilt reads -5° or higher, and the case really does point
+// less than 8° down.
+spec fn stands_out(tape: Tape) -> Bool {
+  tape.folds.all.is_empty()
+    and tape.is_in_midair()
+    and tape.hand.tilt.to_degrees() > -5.5
+    and tape.pose.angle.sin() > -0.13
+}
+
 pub fn Referee.watch(edit self, tape: Tape) {
+  // A blade that hangs never raises the record, or beats the limit.
+  claim if @score.standout != old @score.standout {
+    stands_out(tape) and 1000 <= @score.standout == tape.reel.outside
+  }
+
+  claim if @has_earned(old self, :long_shot) { stands_out(tape) and tape.reel.outside >= 2500 }
+
   @watch_hand(tape)
   @watch_folds(tape)
   @watch_walk(tape)

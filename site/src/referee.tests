@@ -313,3 +313,84 @@ test "however a blade was held up, folding as it's let go earns nothing" (
   _ = session.run_until_fold(0.9)
   expect session.referee.score.done == []
 }
+
+test "a steady blade sets the record from 1 m, wherever Tilt reads -5° or higher" {
+  set_time_limit(2m)
+  (degrees, is_level) = each(
+    (-80.0, false),
+    (-30.0, false),
+    (-10.0, false),
+    (-5.6, false),
+    (-5.4, true),
+    (-5.0, true),
+    (0.0, true),
+    (80.0, true),
+  )
+  var session = Session { tape: Tape(Vector(1.6, if degrees < 0.0 { 2.5 } else { 0.4 })) }
+  session.tape.tilt_to(degrees.to_radians())
+  session.run(2.0)
+  for (mark, record) in [(999, 0), (1000, 1000), (2050, 2050)] {
+    session.tape.feed_to(mark)
+    session.run(3.0)
+    expect session.referee.score == Score { standout: if is_level { record } else { 0 } }
+  }
+}
+
+test "each dip of the tilt starts the blade's second again" {
+  var session = Session {}
+  session.tape.feed_to(1200)
+  for _ in 0..5 {
+    session.tape.tilt_to(-0.2)
+    session.run(0.01)
+    session.tape.tilt_to(0.0)
+    session.run(0.98)
+  }
+
+  expect session.referee.score.standout == 0
+  session.run(0.04)
+  expect session.referee.score.standout == 1200
+}
+
+// A swing pulls the hook down under the case and lets go, which leaves Tilt as it was.
+type Aiming = tilt(Tenths) | level | feed(Tenths) | swing
+
+fn Session.aim(edit self, aiming: Aiming) {
+  match aiming {
+    :tilt(angle) => @tape.tilt_to(0.17 * F64(angle) - 1.4)
+    :level => @tape.tilt_to(0.0)
+    :feed(length) => @tape.feed_to(2600 - 170 * length)
+    :swing => {
+      @tape.pinch(0)
+      @tape.move_fingers(Vector(2.2, 0.9))
+      @run(1.5)
+      @tape.unhook()
+    }
+  }
+}
+
+// This goes by where the hook is. A level blade at its limit sags by under 12°.
+fn is_hanging(tape: Tape) -> Bool {
+  (tape.pose.tip() - tape.pose.throat()).unit().y < (-20.0).to_radians().sin()
+}
+
+test "however it's aimed, a blade that has hung in the last second sets no record" (
+  moves: [(Aiming, Tenths); 4],
+  length: Tenths,
+) {
+  set_time_limit(5m)
+  var session = Session { tape: Tape(Vector(1.6, 2.7)) }, upheld_ticks = 0
+  opening: List<(Aiming, Tenths)> = [(:tilt(0), 4), (:feed(length), 10)]
+  for (aiming, pause) in opening + moves {
+    session.aim(aiming)
+    if aiming == :swing { upheld_ticks = 0 }
+    for _ in 0..pause * 200 {
+      before = copy session.referee.score
+      session.run(1.5 * tick)
+      upheld_ticks = if is_hanging(session.tape) { 0 } else { upheld_ticks + 1 }
+      if upheld_ticks < 360 {
+        expect session.referee.score.standout == before.standout
+        expect session.referee.score.done.has(:long_shot) == before.done.has(:long_shot)
+      }
+    }
+  }
+}
