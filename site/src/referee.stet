@@ -11,6 +11,8 @@ pub type Referee {
   hand: (Vector, F64)? = none,
   still_seconds: F64 = 0.0,
   standing_seconds: F64 = 0.0,
+  // The last part of that time, in which the case hasn't pointed down.
+  level_seconds: F64 = 0.0,
   has_fold_to_mend: Bool = false,
   walk: KinkWalk = KinkWalk(),
   released_marks: Int = 0,
@@ -49,6 +51,7 @@ pub fn Referee.watch(edit self, tape: Tape) {
   @watch_hand(tape)
   @watch_folds(tape)
   @watch_walk(tape)
+  @watch_standing(tape)
   @watch_standout(tape)
   @watch_whip(tape)
   @watch_skate(tape)
@@ -88,15 +91,26 @@ fn Referee.watch_walk(edit self, tape: Tape) {
 // A blade only counts once it has stood by itself for a second, so one that's falling doesn't.
 fn Referee.has_stood(self) -> Bool { @standing_seconds >= 1.0 }
 
-fn Referee.watch_standout(edit self, tape: Tape) {
+fn Referee.watch_standing(edit self, tape: Tape) {
   is_standing = tape.folds.all.is_empty() and tape.is_in_midair()
   @standing_seconds = if is_standing { @standing_seconds + tick } else { 0.0 }
+  @level_seconds = if is_standing and tape.is_level_or_higher() {
+    @level_seconds + tick
+  } else {
+    0.0
+  }
+
   if not @has_stood() { return }
 
-  @score.standout = max(@score.standout, tape.reel.outside)
-  if tape.reel.outside >= 2500 { @award(:long_shot) }
   if @has_fold_to_mend { @award(:pop) }
   @has_fold_to_mend = false
+}
+
+fn Referee.watch_standout(edit self, tape: Tape) {
+  if @level_seconds >= 1.0 and tape.reel.outside >= 1000 {
+    @score.standout = max(@score.standout, tape.reel.outside)
+    if tape.reel.outside >= 2500 { @award(:long_shot) }
+  }
 }
 
 fn Referee.watch_whip(edit self, tape: Tape) {

@@ -164,7 +164,7 @@ test "a short whip earns nothing" {
   session.feed_to(900)
   session.tape.release()
   session.run(3.0)
-  expect session.referee.score == Score { standout: 900 }
+  expect session.referee.score == Score {}
 }
 
 test "a blade that rests on the table isn't standing out" {

@@ -19,12 +19,12 @@ test "a feat is announced, ticked off and remembered, and the hint moves on" {
 
 test "starting over resets the tape, and keeps the records" {
   tab = open_room()
-  tab.click("Feed out")
+  hold_button(tab, "Feed out", 1s)
   wait(2.5s)
   tab.click("Start over")
   wait(3s)
   expect figure(tab, "outside") == 600
-  expect tab.texts(css(".records dd")) == ["0.65 m", "0.00 m"]
+  expect tab.texts(css(".records dd")) == ["1.10 m", "0.00 m"]
 }
 
 test "a feat outlasts a restart or a reload that comes in the very next moment" {

@@ -86,6 +86,12 @@ pub fn Tape.is_in_midair(self) -> Bool {
   @is_held and @grip == :free and not blade.is_touching_room(@pose)
 }
 
+// Whether Tilt reads -5° or higher, once it's rounded, and the case has got there. The wrist lags
+// far behind a sudden tilt, and also gives a little under the blade, so the case may point 7° down.
+pub fn Tape.is_level_or_higher(self) -> Bool {
+  @hand.tilt.to_degrees() > -5.5 and @pose.angle.sin() > -0.122
+}
+
 // Whether the blade's weight would fold it even if it were held quite still.
 pub fn Tape.is_too_heavy(self) -> Bool { section.strain(blade.weight_load(@pose), @way_up) > 1.0 }
 
