@@ -1,6 +1,6 @@
 import test_tabs { becomes_true, css, wait }
 import ./playing {
-  feats_done, figure, hold_button, hold_key, open_room, records, slide_to, threshold,
+  feats_done, figure, hold_button, hold_key, open_room, point_at, records, slide_to, threshold,
 }
 
 with test_tabs
@@ -106,7 +106,7 @@ test "a blade that hangs from the ceiling isn't standing out, even as it's swung
   wait(2s)
   slide_to(tab, 2560)
   wait(2s)
-  expect threshold(tab).starts_with("Folds")
+  expect threshold(tab).starts_with("Folds") and feats_done(tab) == []
   tab.type("Tilt", "0")
   wait(2s)
   expect records(tab)[0] == "0.00 m" and not feats_done(tab).has("Beat the limit")
@@ -136,4 +136,33 @@ test "a standout that's already saved stays, even one that wouldn't count today"
   tab.click("Start over")
   wait(2s)
   expect records(tab)[0] == standout and tab.stored(:local, "score") == score
+}
+
+test "a jerk that folds a short blade earns nothing, and nor does winding it in afterward" {
+  set_time_limit(2m)
+  tab = open_room()
+  tab.set_frame_rate(30)
+  point_at(tab, 1.6, 1.15)
+  tab.pointer_down()
+  point_at(tab, 1.6, 0.37)
+  expect becomes_true(1s, () => threshold(tab).starts_with("Straightens"))
+  tab.pointer_up()
+  wait(3s)
+  expect threshold(tab).starts_with("Folds")
+  slide_to(tab, 400)
+  wait(2s)
+  expect feats_done(tab) == []
+}
+
+test "bouncing 1.8 m and then winding it in earns one feat for each" {
+  set_time_limit(2m)
+  tab = open_room()
+  slide_to(tab, 1800)
+  wait(2s)
+  tab.click("Bounce")
+  wait(3s)
+  expect feats_done(tab) == ["Bounce it off"]
+  slide_to(tab, 400)
+  wait(2s)
+  expect feats_done(tab) == ["Pop it straight", "Bounce it off"]
 }
