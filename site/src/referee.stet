@@ -48,6 +48,11 @@ pub fn Referee.watch(edit self, tape: Tape) {
 
   claim if @has_earned(old self, :long_shot) { stands_out(tape) and tape.reel.outside >= 2500 }
 
+  // A short blade can't be bounced off.
+  claim if @has_earned(old self, :bounce) {
+    not tape.folds.all.is_empty() and tape.reel.outside >= 1500
+  }
+
   @watch_hand(tape)
   @watch_folds(tape)
   @watch_walk(tape)
