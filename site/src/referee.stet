@@ -13,7 +13,10 @@ pub type Referee {
   standing_seconds: F64 = 0.0,
   // The last part of that time, in which the case hasn't pointed down.
   level_seconds: F64 = 0.0,
-  has_fold_to_mend: Bool = false,
+  // The marks that were out a tick ago.
+  last_marks: Int = 0,
+  // Whether Wind in has shortened a folded blade, since it last stood or went home.
+  has_wound_a_fold: Bool = false,
   walk: KinkWalk = KinkWalk(),
   released_marks: Int = 0,
   skated_meters: F64 = 0.0,
@@ -58,6 +61,7 @@ pub fn Referee.watch(edit self, tape: Tape) {
   @watch_walk(tape)
   @watch_standing(tape)
   @watch_standout(tape)
+  @watch_pop(tape)
   @watch_whip(tape)
   @watch_skate(tape)
 }
@@ -69,11 +73,7 @@ fn Referee.watch_hand(edit self, tape: Tape) {
 }
 
 fn Referee.watch_folds(edit self, tape: Tape) {
-  if tape.reel.outside < 100 { @has_fold_to_mend = false }
-  if tape.folds.all.is_empty() { return }
-
-  @has_fold_to_mend = true
-  if not @has_stood() or tape.drive == :released { return }
+  if tape.folds.all.is_empty() or not @has_stood() or tape.drive == :released { return }
 
   // The thumb's own stops and starts fold a blade a little before its weight would, but not under
   // 2 m.
@@ -82,7 +82,7 @@ fn Referee.watch_folds(edit self, tape: Tape) {
     if tape.folds.all.any(fold => fold.bend == :down) { @award(:upside_down) }
   } else if is_at_limit {
     @award(:fold)
-  } else if tape.is_in_midair() {
+  } else if tape.is_in_midair() and tape.reel.outside >= 1500 {
     @award(:bounce)
   }
 }
@@ -104,11 +104,17 @@ fn Referee.watch_standing(edit self, tape: Tape) {
   } else {
     0.0
   }
+}
 
+fn Referee.watch_pop(edit self, tape: Tape) {
+  is_wound_in = tape.reel.outside < @last_marks and tape.drive.winds_in(tape.reel.outside)
+  @last_marks = tape.reel.outside
+  if is_wound_in and not tape.folds.all.is_empty() { @has_wound_a_fold = true }
+  if tape.reel.outside < 100 { @has_wound_a_fold = false }
   if not @has_stood() { return }
 
-  if @has_fold_to_mend { @award(:pop) }
-  @has_fold_to_mend = false
+  if @has_wound_a_fold { @award(:pop) }
+  @has_wound_a_fold = false
 }
 
 fn Referee.watch_standout(edit self, tape: Tape) {

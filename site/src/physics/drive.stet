@@ -39,6 +39,14 @@ pub fn Drive.after(self, marks_out: Int, slip: Slip) -> Drive {
   }
 }
 
+// Whether the thumb is taking the blade in, as opposed to the spring or a push.
+pub fn Drive.winds_in(self, marks_out: Int) -> Bool {
+  match self {
+    :feeding(mark) | :running_on(mark) => mark < marks_out
+    :locked | :released => false
+  }
+}
+
 // `last` is the answer from the step's round before this one. A slip that has overshot is held for
 // a round, or the rounds would swing from one slip to the other and never settle.
 pub fn add_forces(
