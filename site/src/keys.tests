@@ -1,5 +1,5 @@
 import test_tabs { wait }
-import ./playing { figure, hold_button, is_yellow_at, open_room, threshold }
+import ./playing { figure, hold_button, hold_key, is_yellow_at, open_room, threshold }
 
 with test_tabs
 
@@ -112,4 +112,61 @@ test "in slow motion, every held key does just what it would, and takes five tim
   key = each(commands.filter(command => command.id is :hold(_)).map(command => command.keys))
   (slow, normal) = (outcome_of(key, true), outcome_of(key, false))
   for i in 0..normal.size { expect (slow[i] - normal[i]).abs() <= 2 }
+}
+
+test "tapping A doesn't end a held D" {
+  tab = open_room()
+  tab.key_down("d")
+  wait(1s)
+  tab.press("a")
+  wait(1.5s)
+  fed = figure(tab, "outside")
+  wait(200ms)
+  expect 1500 < fed < figure(tab, "outside")
+}
+
+test "a held D carries on even after A has wound the blade right in" {
+  tab = open_room()
+  tab.key_down("d")
+  hold_key(tab, "a", 2s)
+  expect figure(tab, "outside") == 0
+  wait(1s)
+  expect 400 < figure(tab, "outside") < 500
+}
+
+test "clicking Feed out doesn't end a held D" {
+  tab = open_room()
+  tab.key_down("d")
+  tab.click("Feed out")
+  wait(1s)
+  expect figure(tab, "outside") > 1000
+}
+
+test "with D and A both down, a released blade stays released as either is let go" {
+  set_time_limit(2m)
+  tab = open_room()
+  tab.key_down("d")
+  wait(1s)
+  tab.key_down("a")
+  tab.press("r")
+
+  // The blade is either still on its way, or home already.
+  wait(each(100ms, 1.5s))
+  tab.key_up(each("a", "d"))
+  wait(1.5s)
+  expect figure(tab, "outside") == 0
+}
+
+test "leaving the window with D and A both down stops the blade, without turning it round" {
+  set_time_limit(2m)
+  tab = open_room()
+  (first, second, run_on) = each(("a", "d", 50), ("d", "a", -50))
+  tab.key_down(first)
+  tab.key_down(second)
+  wait(500ms)
+  left_at = figure(tab, "outside")
+  tab.hide()
+  tab.show()
+  wait(1s)
+  expect figure(tab, "outside") == left_at + run_on
 }
