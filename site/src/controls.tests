@@ -1,4 +1,5 @@
-import test_tabs { css, wait }
+import random
+import test_tabs { BrowserTab, becomes_true, css, wait }
 import ./playing { feats_done, figure, hold_button, is_yellow_at, open_room, threshold }
 
 with test_tabs
@@ -198,4 +199,79 @@ test "Lock stops a case that's skating" {
   tab.click("Lock")
   wait(3s)
   expect figure(tab, "outside") > 2000
+}
+
+table ReelControl | direction: Int {
+  d_key           | 1
+  a_key           | -1
+  feed_button     | 1
+  wind_button     | -1
+}
+
+fn ReelControl.set_down(self, tab: BrowserTab, is_down: Bool) {
+  match (self, is_down) {
+    (:d_key, true) => tab.key_down("d")
+    (:d_key, false) => tab.key_up("d")
+    (:a_key, true) => tab.key_down("a")
+    (:a_key, false) => tab.key_up("a")
+    (:feed_button, true) => tab.finger_down("Feed out", 20.0, 20.0, finger: 1)
+    (:feed_button, false) => tab.finger_up(finger: 1)
+    (:wind_button, true) => tab.finger_down("Wind in", 20.0, 20.0, finger: 2)
+    (:wind_button, false) => tab.finger_up(finger: 2)
+  }
+}
+
+// Sees which way the blade goes, once it has had time to turn round and finish running on.
+fn expect_sliding(tab: BrowserTab, direction: Int) {
+  wait(750ms)
+  before = figure(tab, "outside")
+  wait(250ms)
+  expect (figure(tab, "outside") - (before + 125 * direction).clamp(0, 5000)).abs() <= 10
+}
+
+test "the blade follows the latest key or button that's still down, unless it was released since" {
+  set_time_limit(5m)
+  tab = open_room()
+  var rng = random.new(each(1, 2, 3)), down = List<ReelControl>(), is_released = false
+  for _ in 0..30 {
+    if rng.below(8) == 0 and not is_released {
+      tab.press("r")
+      expect becomes_true(5s, () => figure(tab, "outside") == 0)
+      is_released = true
+    }
+
+    control = ReelControl.all[rng.below(4)]
+    control.set_down(tab, not down.has(control))
+    if down.has(control) {
+      down.retain(other => other != control)
+    } else {
+      down.push(control)
+      is_released = false
+    }
+
+    expect_sliding(tab, if is_released { 0 } else { down.last()?.direction else 0 })
+  }
+}
+
+test "a button stays down under a pointer as the focus leaves it, but not under Space" {
+  set_time_limit(2m)
+  tab = open_room()
+  by_finger = each(true, false)
+  tab.focus("Feed out")
+  if by_finger { tab.finger_down("Feed out", 20.0, 20.0) } else { tab.key_down("space") }
+  expect_sliding(tab, 1)
+  tab.click("Wind in")
+  expect_sliding(tab, if by_finger { 1 } else { 0 })
+}
+
+test "a button that's let go behind a dialog stops feeding" {
+  set_time_limit(2m)
+  tab = open_room()
+  by_finger = each(true, false)
+  tab.hover("Feed out")
+  if by_finger { tab.finger_down("Feed out", 20.0, 20.0) } else { tab.pointer_down() }
+  expect_sliding(tab, 1)
+  tab.press_in("How to play", "enter")
+  if by_finger { tab.finger_up() } else { tab.pointer_up() }
+  expect_sliding(tab, 0)
 }
