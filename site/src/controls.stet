@@ -61,39 +61,26 @@ view TiltSlider() {
 // It works for as long as it's held, by a pointer or a key. A screen reader can only click it,
 // which counts as the briefest of holds.
 view HoldButton(hold: Hold, children: view(), ...button) {
-  var is_pressed = false
-
-  fn press() {
-    @is_pressed = true
-    game.begin(hold)
-  }
-
-  // The same hold may have been begun by its shortcut, which this button mustn't end.
-  fn lift() {
-    if @is_pressed { game.end(hold) }
-    @is_pressed = false
-  }
-
   <button
     ...
     class.held={game.holds.has(hold)}
-    on.pointerdown={if event.button == 0 { press() }}
-    on.pointerup={lift()}
-    on.pointerleave={lift()}
-    on.pointercancel={lift()}
+    on.pointerdown={if event.button == 0 { game.begin(hold, :pointer(event.id)) }}
+    on.pointerup={game.end(hold, :pointer(event.id))}
+    on.pointerleave={game.end(hold, :pointer(event.id))}
+    on.pointercancel={game.end(hold, :pointer(event.id))}
     on.keydown={
       if event.key is " " | "Enter" {
         event.prevent_default()
-        press()
+        game.begin(hold, :button_key)
       }
     }
-    on.keyup={if event.key is " " | "Enter" { lift() }}
-    on.blur={lift()}
+    on.keyup={if event.key is " " | "Enter" { game.end(hold, :button_key) }}
+    on.blur={game.end(hold, :button_key)}
     on.contextmenu={event.prevent_default()}
     on.click={
       if event.click_count == 0 {
-        press()
-        lift()
+        game.begin(hold, :button_key)
+        game.end(hold, :button_key)
       }
     }
   >

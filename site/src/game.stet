@@ -34,13 +34,24 @@ pub type Hold =
   | move_up
   | move_down
 
+// What's keeping a hold going: its own key, Space or Enter on its button, or a pointer there.
+pub type Holder = shortcut | button_key | pointer(id: Int)
+
+data Press { hold: Hold, holder: Holder }
+
 pub var tape = fresh_tape()
 pub live weakest = WeakSpot(@tape.folds.all, @tape.loads, @tape.way_up)
 pub live tilt_degrees = @tape.hand.tilt.to_degrees()
-pub var holds = Set<Hold>()
 pub var is_slow = false
 pub var ear = Ear()
 pub var pyramid = Cups()
+
+// Everything that's down, with the latest last.
+var presses: List<Press> = []
+pub live holds = Set.of(@presses.map(press => press.hold))
+
+// Whether Release has been pressed since Feed out or Wind in last was.
+var was_released = false
 
 var judge = Referee()
 pub live score = @judge.score
@@ -98,25 +109,37 @@ fn axis(backward: Hold, forward: Hold) -> F64 {
   (if @holds.has(forward) { 1.0 } else { 0.0 }) - (if @holds.has(backward) { 1.0 } else { 0.0 })
 }
 
-pub fn begin(hold: Hold) {
-  if @holds.has(hold) { return }
-  @holds.add(hold)
+pub fn begin(hold: Hold, holder: Holder) {
+  press = Press { hold, holder }
+  if @presses.has(press) { return }
+  @presses.push(press)
   @tape.pick_up()
-  match hold {
-    :feed_out => @tape.feed_to(full_tape)
-    :wind_in => @tape.feed_to(0)
-    else => return
+  mark = hold.goal() else return
+  @was_released = false
+  @tape.feed_to(mark)
+}
+
+// The reel goes to the latest press that's still down. If there's none, the blade is stopped,
+// unless something else has taken the reel over.
+pub fn end(hold: Hold, holder: Holder) {
+  @presses.remove(@presses.find(Press { hold, holder }) else return)
+  if hold.goal() is none or @was_released { return }
+
+  if @presses.filter_map(press => press.hold.goal()).last() is some(mark) {
+    @tape.feed_to(mark)
+  } else if @tape.drive == :feeding(full_tape) {
+    @tape.run_on_to(@tape.reel.outside + run_on_marks)
+  } else if @tape.drive == :feeding(0) {
+    @tape.run_on_to(@tape.reel.outside - run_on_marks)
   }
 }
 
-// A hold only stops the blade if nothing else has taken the reel over since it began.
-pub fn end(hold: Hold) {
-  if not @holds.has(hold) { return }
-  @holds.swap_remove(hold)
-  if hold == :feed_out and @tape.drive == :feeding(full_tape) {
-    @tape.run_on_to(@tape.reel.outside + run_on_marks)
-  } else if hold == :wind_in and @tape.drive == :feeding(0) {
-    @tape.run_on_to(@tape.reel.outside - run_on_marks)
+// The mark that a hold slides the blade toward, if it slides it at all.
+fn Hold.goal(self) -> Int? {
+  match self {
+    :feed_out => full_tape
+    :wind_in => 0
+    else => none
   }
 }
 
@@ -124,7 +147,7 @@ pub fn end(hold: Hold) {
 task end_holds_on_leaving {
   loop {
     await Window.wait_for(["blur", "visibilitychange"])
-    for hold in Hold.all { end(hold) }
+    for press in copy @presses { end(press.hold, press.holder) }
   }
 }
 
@@ -141,6 +164,7 @@ pub fn shake(kind: Shake) {
 pub fn tilt_to(degrees: F64) { @tape.tilt_to(degrees.to_radians()) }
 
 pub fn toggle_lock() {
+  @was_released = true
   if @tape.drive == :released { @tape.lock() } else { @tape.release() }
 }
 

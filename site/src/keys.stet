@@ -31,7 +31,7 @@ pub fn press(event: KeyEvent) {
   action = @listener.press(event, commands) else return
   if event.repeat { return }
   match action {
-    :hold(hold) => game.begin(hold)
+    :hold(hold) => game.begin(hold, :shortcut)
     :turn_over => game.turn_over()
     :bounce => game.shake(:bounce)
     :waggle => game.shake(:waggle)
@@ -47,6 +47,6 @@ pub fn lift(event: KeyEvent) {
 
   lifted = shortcuts.keys_of(KeyEvent { key: event.key, code: event.code }) else return
   for command in commands {
-    if command.keys == lifted and command.id is :hold(hold) { game.end(hold) }
+    if command.keys == lifted and command.id is :hold(hold) { game.end(hold, :shortcut) }
   }
 }
