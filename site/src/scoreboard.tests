@@ -166,3 +166,25 @@ test "bouncing 1.8 m and then winding it in earns one feat for each" {
   wait(2s)
   expect feats_done(tab) == ["Pop it straight", "Bounce it off"]
 }
+
+test "on a phone, a feat's message leaves the header clear, and Feats lists the records" {
+  set_time_limit(2m)
+  tab = open_room()
+  tab.resize(390, 800)
+  tab.key_down("d")
+  expect becomes_true(6s, () => tab.is_visible("Find the limit: done!"))
+  tab.key_up("d")
+  message = tab.bounding_box(css(".toast"))
+  header = tab.bounding_boxes(css("header button, header .records div"))
+  expect header.size == 7 and not header.any(box => box.overlaps(message))
+  standout = records(tab)[0]
+  expect "2.17 m" <= standout <= "2.19 m"
+  for label in ["Slow motion", "Mute", "Start over", "How to play"] { tab.click(label) }
+  tab.click("Back to the tape")
+  expect feats_done(tab) == ["Find the limit"] and tab.is_visible("Find the limit: done!")
+
+  tab.resize(844, 390)
+  tab.click(css("#feats"))
+  expect tab.texts(css("dialog dt, dialog dd"))
+    == ["Best standout", standout, "Best skate", "0.00 m"]
+}
