@@ -1,4 +1,4 @@
-import test_tabs { becomes_true, css, wait }
+import test_tabs { BrowserTab, becomes_true, css, wait }
 import ./playing {
   feats_done, figure, hold_button, hold_key, open_room, point_at, records, slide_to, threshold,
 }
@@ -187,4 +187,42 @@ test "on a phone, a feat's message leaves the header clear, and Feats lists the 
   tab.click(css("#feats"))
   expect tab.texts(css("dialog dt, dialog dd"))
     == ["Best standout", standout, "Best skate", "0.00 m"]
+}
+
+fn expect_uncovered(tab: BrowserTab, selector: Str) {
+  (messages, boxes) = (tab.bounding_boxes(css(".toast")), tab.bounding_boxes(css(selector)))
+  expect messages.size == 3 and not boxes.is_empty()
+  for box in boxes { expect not messages.any(message => message.overlaps(box)) }
+}
+
+test "at any size, even three messages cover no button, record or gauge, and Feats opens on both records" {
+  set_time_limit(3m)
+  tab = open_room()
+  slide_to(tab, 2400)
+  tab.click("Waggle")
+  wait(2.5s)
+  tab.click("Release")
+  wait(4s)
+  for (width, height) in [
+    (390, 800), (844, 390), (360, 700), (430, 930), (667, 375), (768, 1024), (1280, 800),
+  ] {
+    tab.resize(width, height)
+
+    // The page saves its three feats again, and announces them all, which is the most that show.
+    tab.store(:local, "score", `{"done":[],"standout":2499,"skate":3105}`)
+    wait(500ms)
+    expect_uncovered(tab, "header button, .records div, .gauge, .controls > *")
+
+    tab.click(css("#feats"))
+    wait(300ms)
+    expect tab.texts(css("dialog dd")) == ["2.49 m", "3.10 m"]
+    expect_uncovered(tab, "dialog .records div, dialog footer button")
+    dialog = tab.bounding_box(css("dialog"))
+    for box in tab.bounding_boxes(css("dialog .records div")) {
+      expect dialog.y <= box.y and box.y + box.height <= dialog.y + dialog.height
+      expect dialog.x <= box.x and box.x + box.width <= dialog.x + dialog.width
+    }
+
+    tab.click("Back to the tape")
+  }
 }
