@@ -44,6 +44,9 @@ h1 {
   white-space: nowrap;
 }
 
+header > .records { margin: 0 1rem }
+dialog .records { flex-wrap: wrap; margin-top: 1rem; padding-top: 0.75rem; border-top: 1px solid var(--slate) }
+
 .stage { position: relative }
 
 canvas {
@@ -56,6 +59,7 @@ canvas {
 
 canvas.dragging { cursor: grabbing }
 
+/* Messages go over the room, just under the hint, and so clear of the header and the dock. */
 .toasts { --toasts-inset: 7rem 1rem auto auto }
 .toast { border-color: var(--yellow); color: var(--yellow); font-weight: 700 }
 
@@ -71,10 +75,24 @@ dl.shortcuts { display: grid; grid-template-columns: 1fr 1fr; column-gap: 1.5rem
   padding: 0.7rem 1.25rem 0.9rem;
 }
 
+@media (width < 56rem) {
+  header > .records { order: 1; flex-basis: 100%; justify-content: space-between; margin: 0 0 0 0.75rem }
+}
+
 @media (width < 44rem) {
   main > header { gap: 0.25rem 0; padding-right: 0.75rem }
   main > header > button { width: auto; min-width: 0; padding-inline: 0.4rem }
   h1 { padding-inline: 0.75rem 0.5rem; font-size: min(3.7vw, 1.2rem) }
-  .toasts { --toasts-inset: 0.25rem 1rem auto auto }
+  .toasts { --toasts-inset: 9.5rem 1rem auto auto }
   .dock { grid-template-columns: 1fr; gap: 0.6rem; padding-inline: 0.75rem }
+}
+
+@media (height < 30rem) {
+  header > .records { display: none }
+  .toasts { --toasts-inset: 4.75rem 1rem auto auto }
+}
+
+/* The room is at its lowest here, so messages need the hint's place too. */
+@media (height < 30rem) and (width < 44rem) {
+  .toasts { --toasts-inset: 3rem 1rem auto auto }
 }

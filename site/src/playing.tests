@@ -53,7 +53,7 @@ pub fn hold_button(tab: BrowserTab, label: Str, time: Duration) {
 }
 
 // The header's Best standout and Best skate.
-pub fn records(tab: BrowserTab) -> List<Text> { tab.texts(css("header .records dd")) }
+pub fn records(tab: BrowserTab) -> List<Text> { tab.texts(css("header > .records dd")) }
 
 pub fn hold_key(tab: BrowserTab, key: Str, time: Duration) {
   tab.key_down(key)

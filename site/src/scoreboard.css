@@ -1,4 +1,4 @@
-.records { display: flex; gap: 1.5rem; margin: 0 1rem }
+.records { display: flex; gap: 0.25rem 1.5rem }
 .records div { display: flex; align-items: baseline; gap: 0.5rem }
 dt { color: var(--dim); white-space: nowrap }
 dd { margin: 0; font-weight: 700; font-variant-numeric: tabular-nums; white-space: nowrap }
@@ -23,11 +23,9 @@ dd { margin: 0; font-weight: 700; font-variant-numeric: tabular-nums; white-spac
 .feats small { display: block; color: var(--dim) }
 
 @media (width < 56rem) {
-  .records { order: 1; flex-basis: 100%; justify-content: space-between; margin: 0 0 0 0.75rem }
   .hint { font-size: 0.875rem }
 }
 
 @media (height < 30rem) {
-  .records { display: none }
   .hint { top: 0.2rem; padding-block: 0.15rem; font-size: 0.8rem }
 }

@@ -6,7 +6,7 @@ import widgets/tooltips
 import ./feats { Feat }
 import ./game
 import ./keys
-import ./scoreboard { FeatList }
+import ./scoreboard { FeatList, Records }
 import ./sound
 
 pub view Toolbar() {
@@ -31,7 +31,8 @@ pub view Toolbar() {
     <Panel title="How to play" on.close={@shows_help = false}><Help/></Panel>
   }
   if @shows_feats {
-    <Panel title="Feats" on.close={@shows_feats = false}><FeatList/></Panel>
+    // The records go last, since a dialog that's too tall opens scrolled to its button.
+    <Panel title="Feats" on.close={@shows_feats = false}><FeatList/><Records/></Panel>
   }
 }
 
