@@ -4,10 +4,15 @@ import ./controls { Controls }
 import ./game
 import ./gauges { BendGauge, MarksGauge }
 import ./keys
+import ./physics/tape { Tape }
 import ./scoreboard { Hint, Records }
 import ./sound
 import ./stage { Stage }
-import ./toolbar { Toolbar }
+import ./toolbar { StartOver, Toolbar }
+
+// A fresh tape would be a way round the fold rules, so once the page is open, only Start over
+// makes one.
+claim never uses Tape.new except [StartOver, game.opening_tape]
 
 view Page() {
   <main

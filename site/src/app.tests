@@ -1,5 +1,5 @@
 import test_tabs { css, wait }
-import ./playing { color_of, figure, hold_button, is_yellow_at, open_room, threshold }
+import ./playing { color_of, figure, hold_button, is_yellow_at, open_room, slide_to, threshold }
 
 with test_tabs
 
@@ -73,4 +73,30 @@ test "the coil shrinks as the blade comes out, and a fold is drawn blue and flat
   expect not is_yellow_at(tab, 1.657, 1.155) and is_yellow_at(tab, 1.644, 1.155)
   expect color_of(tab, 1.74, 1.1).b > 120
   expect tab.attribute(css(".bend path"), "d") == "M 8 20 q 20 0 40 0"
+}
+
+test "of the header's buttons and its dialogs, only Start over mends a fold" {
+  set_time_limit(2m)
+  tab = open_room()
+  slide_to(tab, 2400)
+  wait(2s)
+  marks = figure(tab, "outside")
+  always(
+    () => figure(tab, "outside") == marks and threshold(tab).starts_with("Straightens"),
+    () => {
+      for label in ["Mute", "Slow motion", "Mute", "Slow motion"] { tab.click(label) }
+      for opener in [css("#feats"), "How to play"] {
+        tab.click(opener)
+        tab.click("Back to the tape")
+        tab.click(opener)
+        tab.press("escape")
+        expect tab.count(css("dialog")) == 0
+      }
+
+      wait(1s)
+    },
+  )
+  tab.click("Start over")
+  wait(2s)
+  expect figure(tab, "outside") == 600 and threshold(tab).starts_with("Folds")
 }

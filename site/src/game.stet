@@ -39,7 +39,7 @@ pub type Holder = shortcut | button_key | pointer(id: Int)
 
 data Press { hold: Hold, holder: Holder }
 
-pub var tape = fresh_tape()
+pub var tape = opening_tape()
 pub live weakest = WeakSpot(@tape.folds.all, @tape.loads, @tape.way_up)
 pub live tilt_degrees = @tape.hand.tilt.to_degrees()
 pub var is_slow = false
@@ -58,6 +58,9 @@ pub live score = @judge.score
 
 // Time that has passed, but is too short to make up a tick.
 var spare_seconds = 0.0
+
+// The claim in app.stet lets this off, so it's only for the page's first tape.
+fn opening_tape() -> Tape { fresh_tape() }
 
 fn fresh_tape() -> Tape {
   var fresh = Tape(starting_place)

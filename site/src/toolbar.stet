@@ -24,7 +24,7 @@ pub view Toolbar() {
   <Tool label="Mute" aria-pressed={sound.is_muted} on.click={sound.toggle_mute()}>
     <Icon name={if sound.is_muted { icons.volume_x } else { icons.volume_2 }}/>
   </Tool>
-  <Tool label="Start over" on.click={game.start_over()}><Icon name={icons.rotate_ccw}/></Tool>
+  <StartOver/>
   <Tool label="How to play" on.click={@shows_help = true}><Icon name={icons.info}/></Tool>
   <tooltips.Tooltips/>
   if @shows_help {
@@ -34,6 +34,11 @@ pub view Toolbar() {
     // The records go last, since a dialog that's too tall opens scrolled to its button.
     <Panel title="Feats" on.close={@shows_feats = false}><FeatList/><Records/></Panel>
   }
+}
+
+// The claim in app.stet lets this view alone make a fresh tape, so it should hold nothing else.
+pub view StartOver() {
+  <Tool label="Start over" on.click={game.start_over()}><Icon name={icons.rotate_ccw}/></Tool>
 }
 
 view Help() {
