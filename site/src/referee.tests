@@ -128,13 +128,23 @@ test "a kink has been walked once it's 30 cm from where it was, and no sooner" {
   expect session.tape.folds.all.map(fold => (start - fold.joint) * 5).max() == 30
 }
 
-test "a blade has to stand for a second to count, and a long shot has to be 2.5 m" {
+test "a blade has to stand for a second to count" {
+  var session = Session {}
+  session.tape.pinch(0)
+  session.tape.move_fingers(Vector(2.91, 1.08))
+  session.run(3.0)
+  session.tape.unhook()
+  session.run(0.95)
+  expect session.referee.score.standout == 0
+  session.run(0.1)
+  expect 1150 < session.referee.score.standout == session.tape.reel.outside
+}
+
+test "a long shot has to be 2.5 m" {
   var session = Session { tape: Tape(Vector(1.6, 0.4)) }
   session.tape.tilt_to(1.0)
   session.tape.feed_to(2499)
-  session.run(0.95)
-  expect session.referee.score.standout == 0
-  session.run(8.0)
+  session.run(9.0)
   expect session.referee.score == Score { standout: 2499 }
 }
 
@@ -334,6 +344,19 @@ test "a steady blade sets the record from 1 m, wherever Tilt reads -5° or highe
     session.run(3.0)
     expect session.referee.score == Score { standout: if is_level { record } else { 0 } }
   }
+}
+
+test "a blade that points down sets no record, but can still earn the feats for folding" {
+  set_time_limit(2m)
+  feat: Feat = each(:fold, :bounce, :upside_down, :pop)
+  var session = Session { tape: Tape(Vector(1.6, 2.4)) }
+  session.tape.tilt_to(-0.35)
+  if feat == :upside_down { session.tape.turn_over() }
+  session.feed_to(if feat == :bounce { 1900 } else { 2400 })
+  if feat == :bounce { session.tape.shake(:bounce) }
+  if feat == :pop { session.tape.feed_to(300) }
+  session.run(8.0)
+  expect session.referee.score.done.has(feat) and session.referee.score.standout == 0
 }
 
 test "each dip of the tilt starts the blade's second again" {
