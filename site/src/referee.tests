@@ -510,3 +510,8 @@ test "winding in before the fold, or winding an earlier fold home, doesn't pop i
   expect mending_after([(:jerk, 2), (:wind_in, 30), (:jerk, 30), (:feed_out, 20), (:jerk, 2)])
     == :sprang_back
 }
+
+test "a tap of Wind in counts even in the tick that it ends" {
+  expect mending_after([(:jerk, 2), (:jerk, 0), (:jerk, 0), (:jerk, 0), (:snatch, 1), (:tap_in, 1)])
+    == :popped
+}
