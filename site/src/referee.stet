@@ -13,8 +13,6 @@ pub type Referee {
   standing_seconds: F64 = 0.0,
   // The last part of that time, in which the case hasn't pointed down.
   level_seconds: F64 = 0.0,
-  // The marks that were out a tick ago.
-  last_marks: Int = 0,
   // Whether Wind in has shortened a folded blade, since it last stood or went home.
   has_wound_a_fold: Bool = false,
   walk: KinkWalk = KinkWalk(),
@@ -107,9 +105,7 @@ fn Referee.watch_standing(edit self, tape: Tape) {
 }
 
 fn Referee.watch_pop(edit self, tape: Tape) {
-  is_wound_in = tape.reel.outside < @last_marks and tape.drive.winds_in(tape.reel.outside)
-  @last_marks = tape.reel.outside
-  if is_wound_in and not tape.folds.all.is_empty() { @has_wound_a_fold = true }
+  if tape.was_wound_in and not tape.folds.all.is_empty() { @has_wound_a_fold = true }
   if tape.reel.outside < 100 { @has_wound_a_fold = false }
   if not @has_stood() { return }
 

@@ -33,6 +33,8 @@ pub type Tape {
   // This follows `way_up` as the case rolls over, from 1 the right way up to -1 upside down.
   pub readonly uprightness: F64 = 1.0,
   pub readonly drive: Drive = :locked,
+  // Whether Wind in shortened the blade in the last tick. The drive may have locked since.
+  pub readonly was_wound_in: Bool = false,
   pub readonly is_held: Bool = true,
   pub readonly hand: Hand,
   pub readonly grip: Grip = :free,
@@ -194,7 +196,9 @@ pub fn Tape.advance(edit self) {
   if @drive == :released and @pose.paid_out + @reel_speed() * tick <= 0.0 { @close() }
   @pose.paid_out = @pose.paid_out.clamp(0.0, F64(full_tape) / 1000.0)
   @match_joints()
-  @reel.turn(marks_in(@pose.paid_out) - @reel.outside)
+  marks = marks_in(@pose.paid_out) - @reel.outside
+  @was_wound_in = marks < 0 and @drive.winds_in(@reel.outside)
+  @reel.turn(marks)
   @drive = @drive.after(@reel.outside, slip)
 }
 
