@@ -36,6 +36,9 @@ pub type Tape {
   // Whether Wind in shortened the blade in the last tick. The drive may have locked since.
   pub readonly was_wound_in: Bool = false,
   pub readonly is_held: Bool = true,
+  // Where the mouth was, if the case went loose in the last tick. `is_held` can't say, since the
+  // case can be picked up and let go again between two ticks.
+  pub readonly went_loose_at: Vector? = none,
   pub readonly hand: Hand,
   pub readonly grip: Grip = :free,
   pub readonly pose: Pose,
@@ -58,6 +61,7 @@ pub fn Tape.new(position: Vector) -> Tape {
 }
 
 pub fn Tape.case_position(self) -> Vector { @pose.on_case(case.balance_point) }
+pub fn Tape.mouth(self) -> Vector { @pose.on_case(Vector(throat_depth, 0.0)) }
 pub fn Tape.case_middle(self) -> Vector { @pose.on_case(case.middle(@uprightness)) }
 
 // The joint that fingers at a point would take hold of. They favor the hook, and leave the case
@@ -181,11 +185,14 @@ pub fn Tape.advance(edit self) {
   // The marks that are out are the length that's paid out, to the nearest millimeter.
   claim @reel.outside == marks_in(@pose.paid_out)
   claim @way_up == old @way_up
+  claim (@went_loose_at is none) == (@is_held == old @is_held)
 
   @roll()
   @hand.advance()
   @grip.advance(@pose)
-  if @drive == :released and @grip is :hooked(_) { @is_held = false }
+  goes_loose = @is_held and @drive == :released and @grip is :hooked(_)
+  @went_loose_at = if goes_loose { @mouth() } else { none }
+  if goes_loose { @is_held = false }
   if @is_wrist_limp() { @hand.give_way(@pose.angle) }
   (next, slip) = @next_pose()
   @feel_waggle(next)
