@@ -6,6 +6,8 @@
   --yellow: #ffc914;
   --red: #ff6a4d;
   --ice: #9fe6ff;
+  --pink: #ff5fc8;
+  --round-bar-height: 0rem;
   --night: #14181b;
   --slate: #283036;
   --chalk: #f1efe6;
@@ -47,7 +49,14 @@ h1 {
 header > .records { margin: 0 1rem }
 dialog .records { flex-wrap: wrap; margin-top: 1rem; padding-top: 0.75rem; border-top: 1px solid var(--slate) }
 
+/* Its width is fixed, so that Quit is just where Odd jobs was. */
+.odd-jobs { width: 6.75rem; border-color: var(--pink); background: none; color: var(--pink); font-weight: 700 }
+
 .stage { position: relative }
+
+/* The round's bar and the hint lie over the room, so the canvas never changes size under a drag. */
+#notices { position: absolute; inset: 0 0 auto; pointer-events: none }
+main:has(.round) { --round-bar-height: 2.5rem }
 
 canvas {
   position: absolute;
@@ -60,7 +69,7 @@ canvas {
 canvas.dragging { cursor: grabbing }
 
 /* Messages go over the room, just under the hint, and so clear of the header and the dock. */
-.toasts { --toasts-inset: 7rem 1rem auto auto }
+.toasts { --toasts-inset: calc(var(--toasts-top) + var(--round-bar-height)) 1rem auto auto; --toasts-top: 7rem }
 .toast { border-color: var(--yellow); color: var(--yellow); font-weight: 700 }
 
 dialog p { color: var(--dim) }
@@ -75,24 +84,29 @@ dl.shortcuts { display: grid; grid-template-columns: 1fr 1fr; column-gap: 1.5rem
   padding: 0.7rem 1.25rem 0.9rem;
 }
 
-@media (width < 56rem) {
+@media (width < 68rem) {
   header > .records { order: 1; flex-basis: 100%; justify-content: space-between; margin: 0 0 0 0.75rem }
 }
 
 @media (width < 44rem) {
   main > header { gap: 0.25rem 0; padding-right: 0.75rem }
   main > header > button { width: auto; min-width: 0; padding-inline: 0.4rem }
+  main > header > .odd-jobs { order: 2; width: 6.25rem; margin-left: 0.75rem }
+  header > .records { flex: 1 0 calc(100% - 8rem); column-gap: 0.5rem }
+  header > .records > div { flex-direction: column; gap: 0; font-size: 0.8rem; line-height: 1.25 }
+  main:has(.round) { --round-bar-height: 3.5rem }
   h1 { padding-inline: 0.75rem 0.5rem; font-size: min(3.7vw, 1.2rem) }
-  .toasts { --toasts-inset: 9.5rem 1rem auto auto }
+  .toasts { --toasts-top: 10.25rem }
   .dock { grid-template-columns: 1fr; gap: 0.6rem; padding-inline: 0.75rem }
 }
 
 @media (height < 30rem) {
   header > .records { display: none }
-  .toasts { --toasts-inset: 4.75rem 1rem auto auto }
+  main:has(.round) { --round-bar-height: 1.75rem }
+  .toasts { --toasts-top: 4.75rem }
 }
 
 /* The room is at its lowest here, so messages need the hint's place too. */
 @media (height < 30rem) and (width < 44rem) {
-  .toasts { --toasts-inset: 3rem 1rem auto auto }
+  .toasts { --toasts-top: 3rem }
 }

@@ -5,6 +5,7 @@ import ./game
 import ./gauges { BendGauge, MarksGauge }
 import ./keys
 import ./physics/tape { Tape }
+import ./round_bar { RoundBar }
 import ./scoreboard { Hint, Records }
 import ./sound
 import ./stage { Stage }
@@ -32,7 +33,10 @@ view Page() {
     </header>
     <div class="stage">
       <Stage/>
-      <Hint/>
+      <div id="notices">
+        <RoundBar/>
+        <Hint/>
+      </div>
     </div>
     <div class="dock">
       <MarksGauge reel={game.tape.reel}/>

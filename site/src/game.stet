@@ -5,6 +5,7 @@ import ./physics/hand { Shake }
 import ./physics/pose { tick }
 import ./physics/tape { Tape }
 import ./referee { Referee }
+import ./round { Round }
 import ./rules/reel { full_tape }
 import ./rules/weak_spot { WeakSpot }
 import ./sound
@@ -56,6 +57,10 @@ var was_released = false
 var judge = Referee()
 pub live score = @judge.score
 
+// A finished round stays here until it's dismissed. `job` is none unless one is under way.
+pub var round: Round? = none
+pub live job = @round?.job()
+
 // Time that has passed, but is too short to make up a tick.
 var spare_seconds = 0.0
 
@@ -78,6 +83,7 @@ pub fn advance(real_seconds: F64) {
     @tape.advance()
     move_cups()
     @judge.watch(@tape)
+    watch_round()
     if @ear.listen(@tape) is some(noise) { sound.play(noise) }
   }
 
@@ -90,6 +96,10 @@ fn move_cups() {
     @tape.is_held and @tape.grip.is_hooking() and @tape.case_middle().distance_to(cups.place) > 1.0
   if is_lined_up and @pyramid.is_toppled { @pyramid = Cups() }
   @pyramid.advance(@tape.case_middle(), @tape.case_velocity())
+}
+
+fn watch_round() {
+  if edit @round is some(round) { _ = round.watch(@tape, @pyramid) }
 }
 
 // The points for the camera to keep in view. Once the case is loose, that includes where it's
@@ -198,10 +208,13 @@ pub fn let_go(part: Part) {
 
 pub fn toggle_slow_motion() { @is_slow = not @is_slow }
 
+pub fn begin_or_quit_round() { @round = if @job is none { Round() } else { none } }
+
 // The records are saved apart from the referee, so they stay.
 pub fn start_over() {
   @tape = fresh_tape()
   @judge = Referee()
   @ear = Ear()
   @pyramid = Cups()
+  if @job is not none { @round = none }
 }

@@ -3,7 +3,7 @@ import widgets/shortcuts { Command }
 import ./game { Hold }
 import ./physics/tape { Tape }
 
-pub type Action = hold(Hold) | turn_over | bounce | waggle | hook | release | slow_motion
+pub type Action = hold(Hold) | turn_over | bounce | waggle | hook | release | slow_motion | odd_jobs
 
 pub const commands: List<Command<Action>> = [
   Command { id: :hold(:feed_out), label: "Feed out", keys: "d" },
@@ -20,6 +20,7 @@ pub const commands: List<Command<Action>> = [
   Command { id: :hook, label: "Hook or fetch", keys: "h" },
   Command { id: :release, label: "Release", keys: "r" },
   Command { id: :slow_motion, label: "Slow motion", keys: "z" },
+  Command { id: :odd_jobs, label: "Odd jobs or quit", keys: "j" },
 ]
 
 var listener = shortcuts.Listener()
@@ -38,6 +39,7 @@ pub fn press(event: KeyEvent) {
     :hook => game.hook_or_fetch()
     :release => game.toggle_lock()
     :slow_motion => game.toggle_slow_motion()
+    :odd_jobs => game.begin_or_quit_round()
   }
 }
 

@@ -31,6 +31,14 @@ pub fn Round.job(self) -> Job? { Job.all.get(@jobs_won) }
 pub fn Round.penalty_ticks(self) -> Int { @penalties * penalty_seconds * ticks_a_second }
 pub fn Round.total_ticks(self) -> Int { @clock_ticks + @penalty_ticks() }
 
+// Both of these round up, so a time never reads as better than it was.
+pub fn milliseconds(ticks: Int) -> Int { (1000 * ticks).ceil_div(ticks_a_second) }
+
+pub fn in_seconds(time_ms: Int) -> Text {
+  tenths = time_ms.ceil_div(100)
+  "{tenths / 10}.{tenths % 10} s"
+}
+
 // Call this after each tick. It returns the job that has just been won.
 pub fn Round.watch(edit self, tape: Tape, pyramid: Cups) -> Job? {
   job = try @job()

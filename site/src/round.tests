@@ -261,3 +261,8 @@ test "cups that are down already aren't won by a fair run" {
   session.run(3.0)
   expect session.round.is_fair_run and session.round.job() == :cups
 }
+
+test "a time shows in tenths of a second, rounded up" {
+  expect [0, 1, 36, 37, 360, 361, 3599, 44_640].map(ticks => in_seconds(milliseconds(ticks)))
+    == ["0.0 s", "0.1 s", "0.1 s", "0.2 s", "1.0 s", "1.1 s", "10.0 s", "124.0 s"]
+}

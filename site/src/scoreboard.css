@@ -4,16 +4,14 @@ dt { color: var(--dim); white-space: nowrap }
 dd { margin: 0; font-weight: 700; font-variant-numeric: tabular-nums; white-space: nowrap }
 
 .hint {
-  position: absolute;
-  inset: 0.75rem 0.75rem auto;
   width: fit-content;
-  margin: 0 auto;
+  max-width: calc(100% - 1.5rem);
+  margin: 0.75rem auto 0;
   padding: 0.5rem 1.1rem;
   border-radius: 1.25rem;
   background: rgb(20 24 27 / 0.82);
   font-size: 1rem;
   text-align: center;
-  pointer-events: none;
 }
 
 .hint strong, .done { color: var(--yellow) }
@@ -27,5 +25,5 @@ dd { margin: 0; font-weight: 700; font-variant-numeric: tabular-nums; white-spac
 }
 
 @media (height < 30rem) {
-  .hint { top: 0.2rem; padding-block: 0.15rem; font-size: 0.8rem }
+  .hint { margin-top: 0.2rem; padding-block: 0.15rem; font-size: 0.8rem }
 }

@@ -4,6 +4,7 @@ import storage
 import widgets/toasts
 import ./feats { Feat, Score }
 import ./game
+import ./job_hints
 
 live saved = storage.slot("score", Score {})
 pub live feats_done = Feat.all.count(feat => @saved.value.done.has(feat))
@@ -38,7 +39,9 @@ pub view Records() {
 
 pub view Hint() {
   <p class="hint" role="status">
-    if not game.tape.is_held {
+    if game.job is some(job) and game.round is some(round) {
+      {job_hints.hint(job, round, game.tape, game.pyramid)}
+    } else if not game.tape.is_held {
       "There it goes! Drag to pick the case up, or press Fetch it."
     } else if game.tape.grip is :hooked(place) {
       "Hooked on {place.label}. Back away for a longer run, and press Release."

@@ -13,6 +13,13 @@ pub view Toolbar() {
   var shows_feats = false
   var shows_help = false
 
+  <button class="odd-jobs" on.click={game.begin_or_quit_round()}>
+    if game.job is none {
+      <Icon name={icons.timer}/>"Odd jobs"
+    } else {
+      <Icon name={icons.timer_off}/>"Quit"
+    }
+  </button>
   <button class="ghost" data-tip="Feats" id="feats" on.click={@shows_feats = true}>
     <Icon name={icons.trophy}/>
     <span class="sr-only">"Feats "</span>

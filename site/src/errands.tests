@@ -1,0 +1,62 @@
+// Helpers for tests that play a round on the page, with the keys.
+import test_tabs { BrowserTab, css, wait }
+import ./playing { figure, hold_key, open_room }
+import ./vector { Vector }
+
+// `place` is where the hand holds the case.
+pub data Player { tab: BrowserTab, place: Vector = Vector(1.6, 1.08) }
+
+// At this rate, a key moves the case 4.5 cm a frame, and the blade 2.5 cm.
+const frames_a_second = 20
+
+pub fn Player.new() -> Player {
+  tab = open_room()
+  tab.set_frame_rate(frames_a_second)
+  wait(200ms)
+  Player { tab }
+}
+
+// Holds a key for the whole number of frames that comes nearest to a distance, and returns how far
+// that is.
+fn Player.walk(self, backward: Str, forward: Str, meters: F64) -> F64 {
+  stride = 0.9 / F64(frames_a_second)
+  frames = (meters / stride).round().to_int_clamped()
+  if frames != 0 {
+    hold_key(@tab, if frames < 0 { backward } else { forward }, 1s * frames.abs() / frames_a_second)
+    wait(1s)
+  }
+
+  F64(frames) * stride
+}
+
+pub fn Player.move_to(edit self, x: F64, y: F64) {
+  @place.x += @walk("left", "right", x - @place.x)
+  @place.y += @walk("down", "up", y - @place.y)
+}
+
+pub fn Player.slide_to(self, mark: Int) {
+  gap = mark - figure(@tab, "outside")
+  hold_key(@tab, if gap > 0 { "d" } else { "a" }, 2ms * gap.abs())
+  wait(1.5s)
+  expect (figure(@tab, "outside") - mark).abs() < 30
+}
+
+pub fn Player.turn_over(self) {
+  @tab.press("t")
+  wait(1s)
+}
+
+pub fn Player.boop_the_cat(edit self) {
+  @move_to(1.6, 0.7)
+  @slide_to(1550)
+}
+
+pub fn Player.heading(self) -> Text { @tab.texts(css(".round h2")).join("") }
+pub fn Player.hint(self) -> Text { @tab.texts(css(".hint"))[0] }
+
+// The clock and the penalties, and at the finish the time, in tenths of a second.
+pub fn Player.tenths(self) -> List<Int> {
+  @tab.texts(css(".round dd")).map(text => {
+    text.replace(".", "").replace(" s", "").to_int() else panic("{text} isn't a time")
+  })
+}
