@@ -50,12 +50,12 @@ header > .records { margin: 0 1rem }
 dialog .records { flex-wrap: wrap; margin-top: 1rem; padding-top: 0.75rem; border-top: 1px solid var(--slate) }
 
 /* Its width is fixed, so that Quit is just where Odd jobs was. */
-.odd-jobs { width: 6.75rem; border-color: var(--pink); background: none; color: var(--pink); font-weight: 700 }
+.odd-jobs { width: 6.75rem; border: 1px solid; background: none; color: var(--pink); font-weight: 700 }
 
 .stage { position: relative }
 
 /* The round's bar and the hint lie over the room, so the canvas never changes size under a drag. */
-#notices { position: absolute; inset: 0 0 auto; pointer-events: none }
+#overlay { position: absolute; inset: 0 0 auto; pointer-events: none }
 main:has(.round) { --round-bar-height: 2.5rem }
 
 canvas {
@@ -94,10 +94,15 @@ dl.shortcuts { display: grid; grid-template-columns: 1fr 1fr; column-gap: 1.5rem
   main > header > .odd-jobs { order: 2; width: 6.25rem; margin-left: 0.75rem }
   header > .records { flex: 1 0 calc(100% - 8rem); column-gap: 0.5rem }
   header > .records > div { flex-direction: column; gap: 0; font-size: 0.8rem; line-height: 1.25 }
-  main:has(.round) { --round-bar-height: 3.5rem }
   h1 { padding-inline: 0.75rem 0.5rem; font-size: min(3.7vw, 1.2rem) }
   .toasts { --toasts-top: 10.25rem }
   .dock { grid-template-columns: 1fr; gap: 0.6rem; padding-inline: 0.75rem }
+}
+
+/* There's room for a hint of two lines, so that the camera holds still as the hint changes. */
+@media (width < 44rem) and (height >= 30rem) {
+  main:has(.round) { --round-bar-height: 3.5rem }
+  #overlay { min-height: 7.75rem }
 }
 
 @media (height < 30rem) {

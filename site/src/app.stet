@@ -33,7 +33,7 @@ view Page() {
     </header>
     <div class="stage">
       <Stage/>
-      <div id="notices">
+      <div id="overlay">
         <RoundBar/>
         <Hint/>
       </div>

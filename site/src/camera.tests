@@ -23,3 +23,14 @@ test "it holds still during a drag that stays in view" {
   camera.follow([Vector(3.0, 0.5)], 1.0, false)
   expect camera.scale > wide.scale
 }
+
+test "it brings any case out from under what covers the canvas's top" (place: (Tenths, Tenths)) {
+  (size, cover) = each((Vector(390.0, 426.0), 124.0), (Vector(844.0, 218.0), 54.0))
+  subject = [in_room(place), Vector(5.62, 0.16)]
+  var camera = Camera(size, [Vector(1.5, 1.0)])
+  is_dragging = each(false, true)
+  for _ in 0..100 { camera.follow(subject, 0.05, is_dragging, cover: cover) }
+  top_of_case = room.within_walls(in_room(place) + Vector(0.0, 0.175), 0.0)
+  expect camera.to_pixel(top_of_case).y > cover
+  expect camera.to_pixel(Vector(5.62, 0.0)).y < size.y
+}

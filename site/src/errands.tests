@@ -51,6 +51,39 @@ pub fn Player.boop_the_cat(edit self) {
   @slide_to(1550)
 }
 
+pub fn Player.poke_the_moon(edit self) {
+  @slide_to(600)
+  @move_to(1.25, 1.46)
+  @turn_over()
+  @slide_to(950)
+}
+
+pub fn Player.tap_the_lampshade(edit self) {
+  @turn_over()
+  @move_to(1.85, 1.55)
+  @slide_to(1950)
+}
+
+pub fn Player.rattle_the_teapot(edit self) {
+  @slide_to(1000)
+  @move_to(2.75, 1.15)
+  @slide_to(2000)
+}
+
+pub fn Player.nudge_the_books(edit self) {
+  @slide_to(1000)
+  @move_to(2.75, 2.1)
+  @move_to(4.47, 2.1)
+  @slide_to(2030)
+}
+
+pub fn Player.skate(self) {
+  @tab.click("Hook on")
+  wait(2s)
+  @tab.click("Release")
+  wait(3s)
+}
+
 pub fn Player.heading(self) -> Text { @tab.texts(css(".round h2")).join("") }
 pub fn Player.hint(self) -> Text { @tab.texts(css(".hint"))[0] }
 

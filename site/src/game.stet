@@ -103,10 +103,12 @@ fn watch_round() {
 }
 
 // The points for the camera to keep in view. Once the case is loose, that includes where it's
-// going.
+// going, and during a round, the job's line and target.
 pub fn worth_seeing() -> List<Vector> {
-  if @tape.is_held { return @tape.pose.points }
-  @tape.pose.points + [cups.place - Vector(0.5, 0.0), cups.place + Vector(0.7, 0.0)]
+  var points = copy @tape.pose.points
+  if not @tape.is_held { points.extend([cups.place - Vector(0.5, 0.0), cups.place + Vector(0.7, 0.0)]) }
+  if @job is some(job) { points.extend([job.target(), Vector(job.line, job.y)]) }
+  points
 }
 
 fn steer(seconds: F64) {

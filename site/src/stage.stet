@@ -95,10 +95,16 @@ fn animate(canvas: HTMLCanvasElement) {
     fit(canvas, sharpness)
     follow_drags()
     game.advance(seconds)
-    @camera.follow(game.worth_seeing(), seconds, not @drags.is_empty())
+    @camera.follow(game.worth_seeing(), seconds, not @drags.is_empty(), cover: covered_pixels())
     brush.begin(@camera.origin() * sharpness, @camera.scale * sharpness)
-    scene.draw(brush, game.tape, game.pyramid, game.ear.recent)
+    scene.draw(brush, game.tape, game.pyramid, game.round, game.ear.recent)
   }
+}
+
+// In a round, the camera keeps clear of the bar and the hint, but it always has half the canvas.
+fn covered_pixels() -> F64 {
+  if game.round is none { return 0.0 }
+  min(F64(document.element("div#overlay").client_height), @camera.size.y / 2.0)
 }
 
 // Matches the canvas's pixels, and the camera, to the size that the page has given it.

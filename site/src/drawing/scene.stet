@@ -4,22 +4,25 @@ import ../physics/cups { Cups }
 import ../physics/grip { Grip }
 import ../physics/room { Catch }
 import ../physics/tape { Tape }
+import ../round { Round }
 import ../vector { Vector }
 import ./blade
 import ./brush { Brush }
 import ./bursts
 import ./case
 import ./cat
+import ./chalk
 import ./furniture
 import ./scenery
 
-pub fn draw(brush: Brush, tape: Tape, pyramid: Cups, heard: [Noise]) {
+pub fn draw(brush: Brush, tape: Tape, pyramid: Cups, round: Round?, heard: [Noise]) {
   scenery.draw(brush)
   cat.draw(brush, tape.pose.tip(), heard)
   draw_shadow(brush, tape)
   furniture.draw(brush)
   for cup in pyramid.all { furniture.draw_cup(brush, cup) }
   draw_catches(brush, tape.grip)
+  if round is some(current) { chalk.draw(brush, current) }
   blade.draw(brush, tape)
   case.draw(brush, tape)
   if tape.grip is :pinched(fingers) | :carried(fingers, _, _) {
