@@ -95,9 +95,21 @@ fn animate(canvas: HTMLCanvasElement) {
     fit(canvas, sharpness)
     follow_drags()
     game.advance(seconds)
-    @camera.follow(game.worth_seeing(), seconds, not @drags.is_empty(), cover: covered_pixels())
+    move_camera(seconds)
     brush.begin(@camera.origin() * sharpness, @camera.scale * sharpness)
     scene.draw(brush, game.tape, game.pyramid, game.round, game.ear.recent)
+  }
+}
+
+// In a round, the camera moves for each new job. If that moved the case under a still pointer, it
+// could fold the blade, and cost the player a penalty.
+fn move_camera(seconds: F64) {
+  before = copy @camera
+  @camera.follow(game.worth_seeing(), seconds, not @drags.is_empty(), cover: covered_pixels())
+  if game.job is none { return }
+
+  for edit drag in @drags {
+    drag.offset += before.to_room(drag.pixel) - @camera.to_room(drag.pixel)
   }
 }
 

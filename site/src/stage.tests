@@ -1,6 +1,7 @@
 import test_tabs { css, wait }
 import ./playing {
   feats_done, figure, hold_button, is_yellow_at, open_room, pixel_of, point_at, pull_hook_to,
+  slide_to,
 }
 
 with test_tabs
@@ -116,4 +117,45 @@ test "however a feed began, a blade that's drawn out stays out once no button is
   drawn_out = figure(tab, "outside")
   wait(2s)
   expect drawn_out > 1500 and (figure(tab, "outside") - drawn_out).abs() <= 1
+}
+
+test "the camera's moves for a round don't move a case that's held by a still pointer" {
+  set_time_limit(2m)
+  tab = open_room()
+  tab.resize(390, 800)
+  wait(1s)
+
+  // The camera pulls back for the cat. If the case followed, the load would swing.
+  tab.point_at(css("canvas"), 60.0, 380.0)
+  tab.pointer_down()
+  wait(3s)
+  load = figure(tab, "load")
+  round_time = each(200ms, 2s)
+  always(
+    () => (figure(tab, "load") - load).abs() <= 3,
+    () => {
+      tab.press("j")
+      wait(round_time)
+      tab.press("j")
+      wait(2s)
+    },
+  )
+}
+
+test "a drag can begin on the round's bar, and win a job" {
+  set_time_limit(2m)
+  tab = open_room()
+  slide_to(tab, 1550)
+  tab.press("j")
+  wait(1s)
+
+  // The canvas shows 335 pixels to a meter, so this lowers the case by 38 cm.
+  for step in 0..=16 {
+    tab.point_at(css("canvas"), 100.0, 10.0 + 8.0 * F64(step))
+    if step == 0 { tab.pointer_down() }
+    wait(100ms)
+  }
+
+  wait(3s)
+  expect tab.has_text(css(".round h2"), "Job 2 of 6")
 }
