@@ -77,6 +77,17 @@ pub fn Player.nudge_the_books(edit self) {
   @slide_to(2030)
 }
 
+// Goes on from the cat to the last job, and takes the case to where it will be let go.
+pub fn Player.play_up_to_the_cups(edit self, x: F64) {
+  @poke_the_moon()
+  @tap_the_lampshade()
+  @rattle_the_teapot()
+  @nudge_the_books()
+  @slide_to(600)
+  @move_to(x, 1.08)
+  expect @heading() == "Job 6 of 6 Topple the cups"
+}
+
 pub fn Player.skate(self) {
   @tab.click("Hook on")
   wait(2s)

@@ -10,12 +10,13 @@ pub table Feat | title: Str        | hint: Str {
   upside_down  | "The weak way"    | "Turn the blade over, and feed it out until it folds."
   bounce       | "Bounce it off"   | "The right way up, feed out 1.8 m and bounce the case."
   long_shot    | "Beat the limit"  | "Stand out 2.5 m. Try starting low and tilting up."
+  steady_hand  | "Steady hand"     | "Press Odd jobs, and finish the round without a penalty."
 }
 
 Feat is Json
 
-// The distances are in millimeters.
-pub data Score { done: List<Feat> = [], standout: Int = 0, skate: Int = 0 }
+// The distances are in millimeters, and `round` is a finished round's time in milliseconds.
+pub data Score { done: List<Feat> = [], standout: Int = 0, skate: Int = 0, round: Int? = none }
 pub Score is Json
 
 // Keeps the best of both, and returns the feats that are new.
@@ -30,11 +31,23 @@ pub fn Score.absorb(edit self, other: Score) -> List<Feat> {
 
   claim @standout == max(old @standout, other.standout) and @skate == max(old @skate, other.skate)
 
+  // The best round is one of the two, and neither of them is faster.
+  claim @round == old @round or @round == other.round
+  claim every time in [old @round, other.round] {
+    if time is some(given) { @round is some(best) and best <= given }
+  }
+
   new = other.done.filter(feat => not @done.has(feat))
   @done.extend(new)
   @standout = max(@standout, other.standout)
   @skate = max(@skate, other.skate)
+  if other.beats_round_of(self) { @round = other.round }
   new
+}
+
+pub fn Score.beats_round_of(self, other: Score) -> Bool {
+  time = @round else return false
+  time < (other.round else return true)
 }
 
 pub fn Score.next_feat(self) -> Feat? { Feat.all.first_where(feat => not @done.has(feat)) }

@@ -1,4 +1,5 @@
 // The page's state, and everything that the player can do to it.
+import ./feats { Score }
 import ./noises { Ear }
 import ./physics/cups { Cups }
 import ./physics/hand { Shake }
@@ -61,6 +62,10 @@ pub live score = @judge.score
 pub var round: Round? = none
 pub live job = @round?.job()
 
+// The best that this page's rounds have earned, and whether the latest to finish set the record.
+pub var round_score = Score {}
+pub var is_new_best = false
+
 // Time that has passed, but is too short to make up a tick.
 var spare_seconds = 0.0
 
@@ -73,7 +78,8 @@ fn fresh_tape() -> Tape {
   fresh
 }
 
-pub fn advance(real_seconds: F64) {
+// `best` is what's saved, for a round that finishes to be compared with.
+pub fn advance(real_seconds: F64, best: Score) {
   seconds = if @is_slow { real_seconds / 5.0 } else { real_seconds }
   steer(seconds)
   joints = @tape.pose.points.size
@@ -83,7 +89,7 @@ pub fn advance(real_seconds: F64) {
     @tape.advance()
     move_cups()
     @judge.watch(@tape)
-    watch_round()
+    watch_round(best)
     if @ear.listen(@tape) is some(noise) { sound.play(noise) }
   }
 
@@ -98,8 +104,13 @@ fn move_cups() {
   @pyramid.advance(@tape.case_middle(), @tape.case_velocity())
 }
 
-fn watch_round() {
-  if edit @round is some(round) { _ = round.watch(@tape, @pyramid) }
+fn watch_round(best: Score) {
+  edit current = @round else return
+  won = current.watch(@tape, @pyramid) else return
+  if won == :cups {
+    @is_new_best = current.score().beats_round_of(best)
+    _ = @round_score.absorb(current.score())
+  }
 }
 
 // The points for the camera to keep in view. Once the case is loose, that includes where it's
@@ -211,6 +222,8 @@ pub fn let_go(part: Part) {
 pub fn toggle_slow_motion() { @is_slow = not @is_slow }
 
 pub fn begin_or_quit_round() { @round = if @job is none { Round() } else { none } }
+
+pub fn dismiss_finish() { @round = none }
 
 // The records are saved apart from the referee, so they stay.
 pub fn start_over() {

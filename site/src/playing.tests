@@ -52,7 +52,7 @@ pub fn hold_button(tab: BrowserTab, label: Str, time: Duration) {
   wait(500ms)
 }
 
-// The header's Best standout and Best skate.
+// The header's Best standout, Best skate and Best round.
 pub fn records(tab: BrowserTab) -> List<Text> { tab.texts(css("header > .records dd")) }
 
 pub fn hold_key(tab: BrowserTab, key: Str, time: Duration) {

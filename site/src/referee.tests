@@ -59,6 +59,7 @@ fn after_hint(feat: Feat) -> Score {
       session.run(2.0)
       session.feed_to(2500)
     }
+    :steady_hand => panic("a round earns this one, and not the referee")
   }
 
   session.run(5.0)
@@ -66,7 +67,7 @@ fn after_hint(feat: Feat) -> Score {
 }
 
 test "each hint earns its own feat, and no other but the fold that it may need first" {
-  feat = each(Feat.all)
+  feat = each(Feat.all.filter(other => other != :steady_hand))
   expected: List<Feat> = if feat is :waggle | :pop { [:fold, feat] } else { [feat] }
   expect after_hint(feat).done == expected
 }

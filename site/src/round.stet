@@ -1,4 +1,5 @@
 // One round of odd jobs, which watches a tape tick by tick and never touches it.
+import ./feats { Score }
 import ./jobs { Job }
 import ./physics/cups { Cups }
 import ./physics/tape { Tape }
@@ -30,6 +31,15 @@ pub fn Round.job(self) -> Job? { Job.all.get(@jobs_won) }
 
 pub fn Round.penalty_ticks(self) -> Int { @penalties * penalty_seconds * ticks_a_second }
 pub fn Round.total_ticks(self) -> Int { @clock_ticks + @penalty_ticks() }
+
+// What the round has earned, which is nothing until it's finished.
+pub fn Round.score(self) -> Score {
+  if @job() is not none { return Score {} }
+  Score {
+    done: if @penalties == 0 { [:steady_hand] } else { [] },
+    round: milliseconds(@total_ticks()),
+  }
+}
 
 // Both of these round up, so a time never reads as better than it was.
 pub fn milliseconds(ticks: Int) -> Int { (1000 * ticks).ceil_div(ticks_a_second) }

@@ -266,3 +266,16 @@ test "a time shows in tenths of a second, rounded up" {
   expect [0, 1, 36, 37, 360, 361, 3599, 44_640].map(ticks => in_seconds(milliseconds(ticks)))
     == ["0.0 s", "0.1 s", "0.1 s", "0.2 s", "1.0 s", "1.1 s", "10.0 s", "124.0 s"]
 }
+
+test "only a finished round has a time, and only one without a penalty earns Steady hand" {
+  expect Round { jobs_won: 5, clock_ticks: 9000 }.score() == Score {}
+  expect Round { jobs_won: 6, clock_ticks: 9001 }.score()
+    == Score { done: [:steady_hand], round: 25_003 }
+  expect Round { jobs_won: 6, clock_ticks: 9000, penalties: 2 }.score() == Score { round: 35_000 }
+}
+
+test "a round is a new best if it's the first, or faster, but not if it ties" {
+  expect [none, some(25_003), some(25_000), some(24_998)].map(
+    best => Score { round: 25_000 }.beats_round_of(Score { round: best })
+  ) == [true, true, false, false]
+}

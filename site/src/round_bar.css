@@ -23,6 +23,11 @@ dd { min-width: 3.1em; font-size: 1.1rem; font-weight: 700; font-variant-numeric
 .penalty { width: 3rem }
 .penalty strong { padding: 0.15rem 0.4rem; border-radius: 0.4rem; background: var(--red); color: var(--night); font-size: 1rem }
 
+.finished { box-shadow: inset 0 -2px var(--yellow) }
+.finished h2, .finished dl div:last-child dd { color: var(--yellow) }
+
+button { height: 1.5rem; min-height: 0; pointer-events: auto }
+
 @media (width < 44rem) {
   .round { column-gap: 0.5rem }
   dl { gap: 0.5rem }
@@ -32,4 +37,7 @@ dd { min-width: 3.1em; font-size: 1.1rem; font-weight: 700; font-variant-numeric
 @media (width < 44rem) and (height >= 30rem) {
   .round { justify-content: space-between }
   h2 { flex-basis: 100% }
+  .finished h2 { flex-basis: auto }
+  .finished dl { order: 1; flex-basis: 100%; justify-content: space-between }
+  .finished dd { min-width: 0 }
 }

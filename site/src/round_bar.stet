@@ -1,4 +1,4 @@
-// The bar along the top of the room, which says how a round is going.
+// The bar along the top of the room, which says how a round is going, and then how it went.
 import ./game
 import ./jobs { Job }
 import ./round { Round, in_seconds, milliseconds, penalty_seconds, ticks_a_second }
@@ -7,22 +7,32 @@ import ./round { Round, in_seconds, milliseconds, penalty_seconds, ticks_a_secon
 const flag_ticks = 2 * ticks_a_second
 
 pub view RoundBar() {
-  if game.round is some(round) and game.job is some(job) {
-    <section class="round" aria-label="Odd jobs round">
-      <h2 aria-live="polite">
+  round = game.round else return
+
+  <section class="round" class.finished={game.job is none} aria-label="Odd jobs round">
+    <h2 aria-live="polite">
+      if game.job is some(job) {
         <small>"Job {round.jobs_won + 1} of {Job.all.size} "</small>{job.title}
-      </h2>
-      <dl>
-        <Time label="Clock" ticks={round.clock_ticks}/>
-        <Time label="Penalties" ticks={round.penalty_ticks()}/>
-      </dl>
+      } else {
+        <small>"Finished "</small>
+        if game.is_new_best { "A new best!" } else { "Not a new best" }
+      }
+    </h2>
+    <dl>
+      <Time label="Clock" ticks={round.clock_ticks}/>
+      <Time label="Penalties" ticks={round.penalty_ticks()}/>
+      if game.job is none { <Time label="Time" ticks={round.total_ticks()}/> }
+    </dl>
+    if game.job is none {
+      <button class="small" on.click={game.dismiss_finish()}>"Dismiss"</button>
+    } else {
       <p class="penalty" role="status">
         if round.penalized_at is some(at) and round.clock_ticks - at < flag_ticks {
           <strong>"+{penalty_seconds} s"</strong>
         }
       </p>
-    </section>
-  }
+    }
+  </section>
 }
 
 view Time(label: Str, ticks: Int) {

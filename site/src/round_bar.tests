@@ -1,6 +1,6 @@
 import test_tabs { becomes_true, css, wait }
 import ./errands { Player }
-import ./playing { feats_done, figure, hold_key, threshold }
+import ./playing { feats_done, figure, hold_key, records, threshold }
 
 with test_tabs
 
@@ -68,6 +68,7 @@ test "two folds cost 10 seconds, and quitting leaves the blade folded" {
   wait(1s)
   expect figure(tab, "outside") == marks and threshold(tab).starts_with("Straightens")
   expect tab.is_visible("Odd jobs") and tab.count(css(".round")) == 0
+  expect records(tab)[2] == "None"
 }
 
 test "a round can begin with a fold, keeps the tape's time, and ends with Start over" {

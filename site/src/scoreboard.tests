@@ -12,7 +12,7 @@ test "a feat is announced, ticked off and remembered, and the hint moves on" {
   expect tab.is_visible("Find the limit: done!")
   tab.reload()
   expect "2.15 m" <= tab.texts(css(".records dd"))[0] <= "2.25 m"
-  expect tab.has_text(css(".hint"), "Walk the kink") and tab.has_text(css("#feats"), "1/8")
+  expect tab.has_text(css(".hint"), "Walk the kink") and tab.has_text(css("#feats"), "1/9")
   tab.click(css("#feats"))
   expect tab.texts(css(".done strong")) == ["Find the limit"]
 }
@@ -24,7 +24,7 @@ test "starting over resets the tape, and keeps the records" {
   tab.click("Start over")
   wait(3s)
   expect figure(tab, "outside") == 600
-  expect tab.texts(css(".records dd")) == ["1.10 m", "0.00 m"]
+  expect tab.texts(css(".records dd")) == ["1.10 m", "0.00 m", "None"]
 }
 
 test "a feat outlasts a restart or a reload that comes in the very next moment" {
@@ -43,8 +43,8 @@ test "a record from another tab isn't beaten by a worse one here" {
   hold_button(tab, "Feed out", 1.2s)
   tab.click("Release")
   wait(1s)
-  expect tab.texts(css(".records dd")) == ["2.49 m", "3.10 m"]
-  expect tab.count(css(".toast")) == 0 and tab.has_text(css("#feats"), "1/8")
+  expect tab.texts(css(".records dd")) == ["2.49 m", "3.10 m", "None"]
+  expect tab.count(css(".toast")) == 0 and tab.has_text(css("#feats"), "1/9")
 }
 
 test "slow motion runs at a fifth of the speed" {
@@ -91,7 +91,7 @@ test "there's no standout until the player feeds one, and then it's as far as th
   set_time_limit(2m)
   tab = open_room()
   wait(3s)
-  expect records(tab) == ["0.00 m", "0.00 m"]
+  expect records(tab) == ["0.00 m", "0.00 m", "None"]
   tab.key_down("d")
   expect becomes_true(6s, () => threshold(tab).starts_with("Straightens"))
   expect "2.17 m" <= records(tab)[0] <= "2.19 m"
@@ -176,7 +176,7 @@ test "on a phone, a feat's message leaves the header clear, and Feats lists the 
   tab.key_up("d")
   message = tab.bounding_box(css(".toast"))
   header = tab.bounding_boxes(css("header button, header .records div"))
-  expect header.size == 8 and not header.any(box => box.overlaps(message))
+  expect header.size == 9 and not header.any(box => box.overlaps(message))
   standout = records(tab)[0]
   expect "2.17 m" <= standout <= "2.19 m"
   for label in ["Slow motion", "Mute", "Start over", "How to play"] { tab.click(label) }
@@ -186,7 +186,7 @@ test "on a phone, a feat's message leaves the header clear, and Feats lists the 
   tab.resize(844, 390)
   tab.click(css("#feats"))
   expect tab.texts(css("dialog dt, dialog dd"))
-    == ["Best standout", standout, "Best skate", "0.00 m"]
+    == ["Best standout", standout, "Best skate", "0.00 m", "Best round", "None"]
 }
 
 fn expect_uncovered(tab: BrowserTab, selector: Str) {
@@ -195,7 +195,7 @@ fn expect_uncovered(tab: BrowserTab, selector: Str) {
   for box in boxes { expect not messages.any(message => message.overlaps(box)) }
 }
 
-test "at any size, even three messages cover no button, record or gauge, and Feats opens on both records" {
+test "at any size, even three messages cover no button, record or gauge, and Feats opens on the records" {
   set_time_limit(3m)
   tab = open_room()
   slide_to(tab, 2400)
@@ -215,7 +215,7 @@ test "at any size, even three messages cover no button, record or gauge, and Fea
 
     tab.click(css("#feats"))
     wait(300ms)
-    expect tab.texts(css("dialog dd")) == ["2.49 m", "3.10 m"]
+    expect tab.texts(css("dialog dd")) == ["2.49 m", "3.10 m", "None"]
     expect_uncovered(tab, "dialog .records div, dialog footer button")
     dialog = tab.bounding_box(css("dialog"))
     for box in tab.bounding_boxes(css("dialog .records div")) {
@@ -225,4 +225,14 @@ test "at any size, even three messages cover no button, record or gauge, and Fea
 
     tab.click("Back to the tape")
   }
+}
+
+test "a score from before Odd jobs is kept, and has no Best round" {
+  tab = open_room()
+  score = `{"done":["fold"],"standout":2180,"skate":0}`
+  tab.store(:local, "score", score)
+  tab.reload()
+  wait(1s)
+  expect records(tab) == ["2.18 m", "0.00 m", "None"] and tab.has_text(css("#feats"), "1/9")
+  expect feats_done(tab) == ["Find the limit"] and tab.stored(:local, "score") == score
 }

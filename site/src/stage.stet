@@ -5,6 +5,7 @@ import ./drawing/brush { Brush }
 import ./drawing/scene
 import ./game { Part }
 import ./physics/tape { Tape }
+import ./scoreboard
 import ./vector { Vector }
 
 // A hidden tab gets no frames, so a longer gap than this isn't made up.
@@ -94,7 +95,7 @@ fn animate(canvas: HTMLCanvasElement) {
     sharpness = min(window.device_pixel_ratio, 2.0)
     fit(canvas, sharpness)
     follow_drags()
-    game.advance(seconds)
+    game.advance(seconds, scoreboard.best)
     move_camera(seconds)
     brush.begin(@camera.origin() * sharpness, @camera.scale * sharpness)
     scene.draw(brush, game.tape, game.pyramid, game.round, game.ear.recent)
