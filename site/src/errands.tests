@@ -1,5 +1,6 @@
 // Helpers for tests that play a round on the page, with the keys.
 import test_tabs { BrowserTab, css, wait }
+import ./jobs { Job }
 import ./playing { figure, hold_key, open_room }
 import ./vector { Vector }
 
@@ -34,9 +35,13 @@ pub fn Player.move_to(edit self, x: F64, y: F64) {
   @place.y += @walk("down", "up", y - @place.y)
 }
 
-pub fn Player.slide_to(self, mark: Int) {
+fn Player.start_slide_to(self, mark: Int) {
   gap = mark - figure(@tab, "outside")
   hold_key(@tab, if gap > 0 { "d" } else { "a" }, 2ms * gap.abs())
+}
+
+pub fn Player.slide_to(self, mark: Int) {
+  @start_slide_to(mark)
   wait(1.5s)
   expect (figure(@tab, "outside") - mark).abs() < 30
 }
@@ -46,43 +51,51 @@ pub fn Player.turn_over(self) {
   wait(1s)
 }
 
+// Takes the hook from the last job's target to this one's, and returns before its second is up.
+pub fn Player.reach_for(edit self, job: Job) {
+  match job {
+    :cat => {
+      @move_to(1.6, 0.7)
+      @start_slide_to(1550)
+    }
+    :moon => {
+      @slide_to(600)
+      @move_to(1.25, 1.46)
+      @turn_over()
+      @start_slide_to(950)
+    }
+    :lampshade => {
+      @turn_over()
+      @move_to(1.85, 1.55)
+      @start_slide_to(1950)
+    }
+    :teapot => {
+      @slide_to(1000)
+      @move_to(2.75, 1.15)
+      @start_slide_to(2000)
+    }
+    :books => {
+      @slide_to(1000)
+      @move_to(2.75, 2.1)
+      @move_to(4.47, 2.1)
+      @start_slide_to(2030)
+    }
+    :cups => panic("the cups aren't poked")
+  }
+}
+
 pub fn Player.boop_the_cat(edit self) {
-  @move_to(1.6, 0.7)
-  @slide_to(1550)
-}
-
-pub fn Player.poke_the_moon(edit self) {
-  @slide_to(600)
-  @move_to(1.25, 1.46)
-  @turn_over()
-  @slide_to(950)
-}
-
-pub fn Player.tap_the_lampshade(edit self) {
-  @turn_over()
-  @move_to(1.85, 1.55)
-  @slide_to(1950)
-}
-
-pub fn Player.rattle_the_teapot(edit self) {
-  @slide_to(1000)
-  @move_to(2.75, 1.15)
-  @slide_to(2000)
-}
-
-pub fn Player.nudge_the_books(edit self) {
-  @slide_to(1000)
-  @move_to(2.75, 2.1)
-  @move_to(4.47, 2.1)
-  @slide_to(2030)
+  @reach_for(:cat)
+  wait(1.5s)
 }
 
 // Goes on from the cat to the last job, and takes the case to where it will be let go.
 pub fn Player.play_up_to_the_cups(edit self, x: F64) {
-  @poke_the_moon()
-  @tap_the_lampshade()
-  @rattle_the_teapot()
-  @nudge_the_books()
+  for job in [Job.moon, Job.lampshade, Job.teapot, Job.books] {
+    @reach_for(job)
+    wait(1.5s)
+  }
+
   @slide_to(600)
   @move_to(x, 1.08)
   expect @heading() == "Job 6 of 6 Topple the cups"

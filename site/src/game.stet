@@ -107,6 +107,8 @@ fn move_cups() {
 fn watch_round(best: Score) {
   edit current = @round else return
   won = current.watch(@tape, @pyramid) else return
+  @ear.hear_win(won)
+  sound.play(:won(won))
   if won == :cups {
     @is_new_best = current.score().beats_round_of(best)
     _ = @round_score.absorb(current.score())
@@ -117,7 +119,10 @@ fn watch_round(best: Score) {
 // going, and during a round, the job's line and target.
 pub fn worth_seeing() -> List<Vector> {
   var points = copy @tape.pose.points
-  if not @tape.is_held { points.extend([cups.place - Vector(0.5, 0.0), cups.place + Vector(0.7, 0.0)]) }
+  if not @tape.is_held {
+    points.extend([cups.place - Vector(0.5, 0.0), cups.place + Vector(0.7, 0.0)])
+  }
+
   if @job is some(job) { points.extend([job.target(), Vector(job.line, job.y)]) }
   points
 }
@@ -221,7 +226,9 @@ pub fn let_go(part: Part) {
 
 pub fn toggle_slow_motion() { @is_slow = not @is_slow }
 
-pub fn begin_or_quit_round() { @round = if @job is none { Round() } else { none } }
+pub fn begin_or_quit_round() {
+  @round = if @job is none { Round() } else { none }
+}
 
 pub fn dismiss_finish() { @round = none }
 

@@ -1,11 +1,13 @@
 // The sudden things that a tape does, picked out so that they can be shown and heard.
+import math { tau }
+import ./jobs { Job }
 import ./physics/pose { tick }
 import ./physics/tape { Tape }
 import ./vector { Vector }
 
 pub const lifetime_seconds = 0.9
 
-pub type Kind = snap | pop | clack | click
+pub type Kind = snap | pop | clack | click | won(Job)
 pub data Noise { kind: Kind, at: Vector, age: F64 = 0.0 }
 
 pub type Ear {
@@ -33,6 +35,16 @@ pub fn Ear.listen(edit self, tape: Tape) -> Kind? {
   if @recent.any(other => other.kind == noise.kind) { return none }
   @recent.push(noise)
   noise.kind
+}
+
+pub fn Ear.hear_win(edit self, job: Job) {
+  @recent.push(Noise { kind: :won(job), at: job.target() })
+}
+
+// How far a job's target has rocked, from -1 to 1. It dies away with the noise of winning it.
+pub fn wobble(heard: [Noise], job: Job) -> F64 {
+  noise = heard.last_where(noise => noise.kind == :won(job)) else return 0.0
+  (3.0 * tau * noise.age / lifetime_seconds).sin() * (1.0 - noise.age / lifetime_seconds)
 }
 
 fn Ear.change_in(self, tape: Tape, fold_at: Vector?) -> Noise? {

@@ -22,6 +22,7 @@ pub fn play(kind: Kind) {
     :pop => strike([330.0, 890.0], 0.12, 0.12, 1.9)
     :clack => strike([120.0, 410.0, 1150.0, 2480.0, 4300.0], 0.11, 0.09, 0.7)
     :click => strike([1900.0, 3300.0], 0.06, 0.04, 1.0)
+    :won(_) => strike([784.0, 988.0, 1175.0], 0.08, 0.6, 1.0)
   }
 }
 

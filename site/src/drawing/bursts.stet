@@ -6,10 +6,16 @@ import ../vector { Vector }
 import ./brush { Brush }
 
 table caption(kind: Kind) -> (Str, Str) {
-  :snap  => ("SNAP!", "#9fe6ff")
-  :pop   => ("pop", "#ffdc55")
-  :clack => ("CLACK!", "#ffffff")
-  :click => ("click", "#beffc8")
+  :snap            => ("SNAP!", "#9fe6ff")
+  :pop             => ("pop", "#ffdc55")
+  :clack           => ("CLACK!", "#ffffff")
+  :click           => ("click", "#beffc8")
+  :won(:cat)       => ("BOOP!", "#ff5fc8")
+  :won(:moon)      => ("BOING!", "#ff5fc8")
+  :won(:lampshade) => ("TINK!", "#ff5fc8")
+  :won(:teapot)    => ("CLINK!", "#ff5fc8")
+  :won(:books)     => ("THUD!", "#ff5fc8")
+  :won(:cups)      => ("STRIKE!", "#ff5fc8")
 }
 
 pub fn draw(brush: Brush, noise: Noise) {

@@ -1,4 +1,4 @@
-// The cat in the armchair, who watches the hook and jumps at a loud noise.
+// The cat in the armchair, who watches the hook and jumps at a loud noise or a boop.
 import math { pi }
 import ../noises { Noise, lifetime_seconds }
 import ../vector { Vector }
@@ -8,7 +8,8 @@ const seat = Vector(3.25, 0.41)
 const fur = "#1b1d22"
 
 pub fn draw(brush: Brush, hook: Vector, heard: [Noise]) {
-  age = heard.last_where(noise => noise.kind is :snap | :clack)?.age else lifetime_seconds
+  age = heard.last_where(noise => noise.kind is :snap | :clack | :won(:cat))?.age
+    else lifetime_seconds
   fright = 1.0 - age / lifetime_seconds
   leap = Vector(0.0, 0.14 * (pi * min(age / 0.4, 1.0)).sin())
   gaze = (hook - seat - Vector(0.0, 0.24)).limited_to(0.3) / 0.3

@@ -1,6 +1,7 @@
-import test_tabs { BrowserTab, TestColor, css, wait }
+import test_tabs { BrowserTab, TestColor, becomes_true, css, wait }
 import ../camera { Camera }
 import ../errands { Player }
+import ../jobs { Job }
 import ../playing { hold_key }
 
 with test_tabs
@@ -78,4 +79,42 @@ test "on a phone, either way round, the case, the line and the ring are all in v
   camera = settled_camera(tab, [Vector(1.695, 1.08), Vector(3.25, 0.63)])
   expect shows_ring(tab, camera, 3.25, 0.63) and shows_line(tab, camera, 1.8)
   expect shows(tab, camera, 1.685, 1.15, is_red)
+}
+
+// The cat is black, the first book is red, and the other things are pale.
+fn is_color_of(job: Job, color: TestColor) -> Bool {
+  match job {
+    :cat => color.r < 40 and color.g < 40
+    :books => color.r > 130 and color.b < 100
+    else => color.g > 180
+  }
+}
+
+test "each thing moves when it's won, and then settles back" {
+  set_time_limit(5m)
+  var player = Player()
+  tab = copy player.tab
+  tab.resize(2600, 800)
+  tab.press("j")
+
+  // Each has a point just beside it, and the highest point that the camera has to show next.
+  for (job, x, y, highest) in [
+    (Job.cat, 3.25, 0.76, 1.44),
+    (Job.moon, 2.3, 1.51, 1.44),
+    (Job.lampshade, 4.06, 1.275, 1.53),
+    (Job.teapot, 4.93, 0.885, 1.85),
+    (Job.books, 6.58, 1.85, 2.115),
+  ] {
+    player.reach_for(job)
+    expect becomes_true(2s, () => not player.heading().ends_with(job.title))
+
+    // Slow motion gives the camera time to get there.
+    tab.press("z")
+    wait(1s)
+    camera = settled_camera(tab, [Vector(1.0, highest)])
+    expect becomes_true(2s, () => shows(tab, camera, x, y, color => is_color_of(job, color)))
+    tab.press("z")
+    wait(1s)
+    expect not shows(tab, camera, x, y, color => is_color_of(job, color))
+  }
 }

@@ -1,4 +1,5 @@
 // The furniture that the tape can touch, drawn where the physics has it.
+import ../noises { Noise, wobble }
 import ../physics/cups { Cup }
 import ../physics/room { Block }
 import ../vector { Vector }
@@ -9,13 +10,13 @@ const light_wood = "#c18f5c"
 const wood = "#a5744a"
 const dark_wood = "#6b472c"
 
-pub fn draw(brush: Brush) {
-  draw_table(brush, room.table_top)
+pub fn draw(brush: Brush, heard: [Noise]) {
+  draw_table(brush, room.table_top, wobble(heard, :teapot))
   draw_sideboard(brush, room.sideboard)
-  draw_shelf(brush, room.shelf)
+  draw_shelf(brush, room.shelf, wobble(heard, :books))
 }
 
-fn draw_table(brush: Brush, top: Block) {
+fn draw_table(brush: Brush, top: Block, rattle: F64) {
   width = top.right - top.left
   brush.oval(shadow, top.left + width / 2.0, 0.04, width * 0.56, 0.045)
   for x in [top.left + 0.17, top.right - 0.21] { brush.box(dark_wood, x, 0.08, 0.04, 0.6) }
@@ -24,7 +25,11 @@ fn draw_table(brush: Brush, top: Block) {
     brush.box(wood, x, 0.0, 0.055, top.bottom, radius: 0.006)
   }
 
-  brush.placed(Vector(top.left + 0.7, top.top), 0.0, () => draw_teapot(brush))
+  brush.placed(
+    Vector(top.left + 0.7, top.top + 0.08 * rattle.abs()),
+    0.45 * rattle,
+    () => draw_teapot(brush),
+  )
   draw_board(brush, top)
 }
 
@@ -49,11 +54,13 @@ fn draw_sideboard(brush: Brush, body: Block) {
   draw_board(brush, Block { ..body, bottom: body.top - 0.05 })
 }
 
-fn draw_shelf(brush: Brush, board: Block) {
+fn draw_shelf(brush: Brush, board: Block, sway: F64) {
   covers = ["#a04f44", "#c9b99a", "#4d7f9b", "#56976a"]
   for book in 0..9 {
     height = 0.19 + F64(book * 3 % 4) * 0.025
-    brush.box(covers[book % 4], board.left + 0.5 + F64(book) * 0.06, board.top, 0.054, height)
+    brush.placed(Vector(board.left + 0.5 + F64(book) * 0.06, board.top), 0.4 * sway, () => {
+      brush.box(covers[book % 4], 0.0, 0.0, 0.054, height)
+    })
   }
 
   for x in [board.left + 0.2, board.left + 0.85] {

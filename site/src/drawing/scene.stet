@@ -16,10 +16,10 @@ import ./furniture
 import ./scenery
 
 pub fn draw(brush: Brush, tape: Tape, pyramid: Cups, round: Round?, heard: [Noise]) {
-  scenery.draw(brush)
+  scenery.draw(brush, heard)
   cat.draw(brush, tape.pose.tip(), heard)
   draw_shadow(brush, tape)
-  furniture.draw(brush)
+  furniture.draw(brush, heard)
   for cup in pyramid.all { furniture.draw_cup(brush, cup) }
   draw_catches(brush, tape.grip)
   if round is some(current) { chalk.draw(brush, current) }

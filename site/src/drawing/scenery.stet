@@ -1,4 +1,5 @@
 // The room behind the tape, none of which the tape can touch.
+import ../noises { Noise, wobble }
 import ../physics/room
 import ../vector { Vector }
 import ./brush { Brush }
@@ -12,14 +13,14 @@ const floor_back = 0.12
 // Far enough to fill any canvas.
 const far = 30.0
 
-pub fn draw(brush: Brush) {
+pub fn draw(brush: Brush, heard: [Noise]) {
   draw_wall(brush)
   draw_floor(brush)
-  brush.placed(Vector(2.05, 0.86), 0.0, () => draw_window(brush))
+  brush.placed(Vector(2.05, 0.86), 0.0, () => draw_window(brush, wobble(heard, :moon)))
   brush.placed(Vector(4.5, 1.2), 0.0, () => draw_painting(brush))
   brush.placed(Vector(0.5, 0.07), 0.0, () => draw_plant(brush))
   brush.placed(Vector(6.07, 0.09), 0.0, () => draw_plant(brush))
-  brush.placed(Vector(3.92, 0.08), 0.0, () => draw_lamp(brush))
+  brush.placed(Vector(3.92, 0.08), 0.0, () => draw_lamp(brush, wobble(heard, :lampshade)))
   brush.placed(Vector(3.25, 0.06), 0.0, () => draw_armchair(brush))
 }
 
@@ -61,11 +62,12 @@ fn draw_floor(brush: Brush) {
   }
 }
 
-fn draw_window(brush: Brush) {
+fn draw_window(brush: Brush, bounce: F64) {
   brush.box("#4c7176", 0.0, 0.0, 0.86, 1.2)
   brush.box("#121c38", 0.04, 0.04, 0.78, 1.12)
-  brush.glow("150 175 255", Vector(0.25, 0.58), 0.22, 0.5)
-  brush.disc("#eeead2", 0.25, 0.58, 0.05)
+  moon = Vector(0.25, 0.58 + 0.12 * bounce)
+  brush.glow("150 175 255", moon, 0.22, 0.5)
+  brush.disc("#eeead2", moon.x, moon.y, 0.05)
   for star in 1..26 {
     (x, y) = (F64(star * star * 29 % 73), F64(star * 61 % 80))
     brush.disc("#aab6e0", 0.06 + x / 100.0, 0.34 + y / 100.0, 0.003)
@@ -104,13 +106,15 @@ fn draw_plant(brush: Brush) {
   brush.box("#bd6a47", -0.14, 0.22, 0.28, 0.055, radius: 0.01)
 }
 
-fn draw_lamp(brush: Brush) {
+fn draw_lamp(brush: Brush, swing: F64) {
   brush.glow("255 205 130", Vector(0.0, 1.3), 1.25, 0.36)
   brush.oval(shadow, 0.0, 0.0, 0.17, 0.02)
   brush.box("#15191b", -0.009, 0.0, 0.018, 1.25)
   brush.box("#15191b", -0.12, 0.0, 0.24, 0.025, radius: 0.012)
-  brush.shape("#fbe7bd", [(-0.18, 1.22), (0.18, 1.22), (0.11, 1.46), (-0.11, 1.46)])
-  brush.box("#e5bf80", -0.183, 1.212, 0.366, 0.016, radius: 0.008)
+  brush.placed(Vector(0.0, 1.22), 0.45 * swing, () => {
+    brush.shape("#fbe7bd", [(-0.18, 0.0), (0.18, 0.0), (0.11, 0.24), (-0.11, 0.24)])
+    brush.box("#e5bf80", -0.183, -0.008, 0.366, 0.016, radius: 0.008)
+  })
 }
 
 fn draw_armchair(brush: Brush) {
