@@ -72,8 +72,12 @@ canvas.dragging { cursor: grabbing }
 .toasts { --toasts-inset: calc(var(--toasts-top) + var(--round-bar-height)) 1rem auto auto; --toasts-top: 7rem }
 .toast { border-color: var(--yellow); color: var(--yellow); font-weight: 700 }
 
+/* Under a round's bar they have less room, and a target to keep clear of. */
+main:has(.round) .toast { width: fit-content; margin-left: auto; padding-block: 0.2rem }
+
 dialog p { color: var(--dim) }
 dl.shortcuts { display: grid; grid-template-columns: 1fr 1fr; column-gap: 1.5rem }
+dl.shortcuts > div { padding-block: 0.1rem }
 
 .dock {
   display: grid;
@@ -86,6 +90,7 @@ dl.shortcuts { display: grid; grid-template-columns: 1fr 1fr; column-gap: 1.5rem
 
 @media (width < 68rem) {
   header > .records { order: 1; flex-basis: 100%; justify-content: space-between; margin: 0 0 0 0.75rem }
+  .toasts { --toasts-top: 8.5rem }
 }
 
 @media (width < 44rem) {

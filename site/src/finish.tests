@@ -90,6 +90,8 @@ test "of two tabs that finish at once, the faster is kept, even if the slower sa
   expect clean.heading() == "Finished A new best!" and clean.tenths()[2] < time
   expect records(clean.tab)[2] == best and records(clumsy.tab)[2] == best
 
+  clumsy.expect_clear_bar_at_any_size()
+
   // Beginning again puts the finish away, but the tab still stands up for its record.
   clean.tab.press("j")
   expect clean.heading() == "Job 1 of 6 Boop the cat"

@@ -21,7 +21,7 @@ dd { min-width: 3.1em; font-size: 1.1rem; font-weight: 700; font-variant-numeric
 
 /* Its place is kept, so that nothing shifts when it shows. */
 .penalty { width: 3rem }
-.penalty strong { padding: 0.15rem 0.4rem; border-radius: 0.4rem; background: var(--red); color: var(--night); font-size: 1rem }
+.penalty strong { display: block; text-align: center; border-radius: 0.4rem; background: var(--red); color: var(--night); font-size: 1rem }
 
 .finished { box-shadow: inset 0 -2px var(--yellow) }
 .finished h2, .finished dl div:last-child dd { color: var(--yellow) }

@@ -105,3 +105,33 @@ test "J or a reload abandons a round, and the next one starts from the cat" {
   player.tab.click("Odd jobs")
   expect player.heading() == "Job 1 of 6 Boop the cat" and player.tenths() == [0, 0]
 }
+
+test "at any size, the longest title, a penalty and three messages cover nothing" {
+  set_time_limit(3m)
+  var player = Player()
+  player.slide_to(2400)
+  player.slide_to(400)
+  player.tab.press("j")
+  player.boop_the_cat()
+  player.turn_over()
+  expect feats_done(player.tab).size == 3
+
+  // This keeps the penalty's flag up.
+  player.tab.press("z")
+  player.expect_clear_bar_at_any_size()
+}
+
+test "How to play fits a phone, explains the round, and lists its key" {
+  tab = Player().tab
+  tab.resize(390, 800)
+  tab.click("How to play")
+  wait(300ms)
+  dialog = tab.bounding_box(css("dialog"))
+  for box in tab.bounding_boxes(css("dialog h2, dialog footer")) {
+    expect dialog.y <= box.y and box.y + box.height <= dialog.y + dialog.height
+  }
+
+  for words in ["a round of six jobs", "A fold costs 5 seconds", "Odd jobs or quit"] {
+    expect tab.has_text(css("dialog"), words)
+  }
+}

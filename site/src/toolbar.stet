@@ -57,6 +57,16 @@ view Help() {
     "The blade is stiff because it's curved. It turns red near its limit, and then one spot snaps "
     "flat into a blue hinge, which stays until nearly all of the load is gone."
   </p>
+  <p>
+    <strong>"Odd jobs"</strong>
+    " is a round of six jobs. Win the first five by holding the hook in the pink ring for a second, "
+    "with the case's mouth behind the chalk line. The blade has to be straight, touching nothing, "
+    "and neither pinched nor hooked. For the cups, hook on and release from behind the line."
+  </p>
+  <p>
+    "The clock runs from the cat to the cups. A fold costs 5 seconds, and then folds are free until "
+    "the blade has stood for a second again. They're free during the last job too."
+  </p>
   <shortcuts.Sheet commands={keys.commands}/>
 }
 
