@@ -46,6 +46,8 @@ pub fn Score.absorb(edit self, other: Score) -> List<Feat> {
 }
 
 pub fn Score.beats_round_of(self, other: Score) -> Bool {
+  claim result == (@round is some(mine) and (if other.round is some(theirs) { mine < theirs }))
+
   time = @round else return false
   time < (other.round else return true)
 }

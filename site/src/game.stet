@@ -227,6 +227,8 @@ pub fn let_go(part: Part) {
 pub fn toggle_slow_motion() { @is_slow = not @is_slow }
 
 pub fn begin_or_quit_round() {
+  claim identical(@tape, old @tape)
+
   @round = if @job is none { Round() } else { none }
 }
 

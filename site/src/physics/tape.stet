@@ -185,7 +185,10 @@ pub fn Tape.advance(edit self) {
   // The marks that are out are the length that's paid out, to the nearest millimeter.
   claim @reel.outside == marks_in(@pose.paid_out)
   claim @way_up == old @way_up
-  claim (@went_loose_at is none) == (@is_held == old @is_held)
+  claim identical(
+    @went_loose_at,
+    if old @is_held and not @is_held { some(old @mouth()) } else { none },
+  )
 
   @roll()
   @hand.advance()
