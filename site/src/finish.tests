@@ -52,7 +52,7 @@ test "a clean round sets the record, and a slower one with a second try at the c
 
   tab.click("Start over")
   expect player.heading() == "Finished Not a new best"
-  tab.click("Dismiss")
+  tab.click("Dismiss the finish")
   expect player.heading() == ""
   tab.press("j")
   expect player.heading() == "Job 1 of 6 Boop the cat"

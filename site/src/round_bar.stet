@@ -24,7 +24,9 @@ pub view RoundBar() {
       if game.job is none { <Time label="Time" ticks={round.total_ticks()}/> }
     </dl>
     if game.job is none {
-      <button class="small" on.click={game.dismiss_finish()}>"Dismiss"</button>
+      <button class="small" aria-label="Dismiss the finish" on.click={game.dismiss_finish()}>
+        "Dismiss"
+      </button>
     } else {
       <p class="penalty" role="status">
         if round.penalized_at is some(at) and round.clock_ticks - at < flag_ticks {
