@@ -26,6 +26,8 @@ pub type Round {
   claim 0 <= @jobs_won <= 6 and @clock_ticks >= 0 and @penalties >= 0
   // Nothing that happens before the cat is won is held against the player.
   claim if @jobs_won == 0 { @clock_ticks == 0 and @penalties == 0 }
+  // The first fold is never let off.
+  claim if @are_folds_free { @penalties > 0 }
   // A run that began in an earlier job is no good.
   claim if @is_fair_run { @jobs_won >= 5 }
   // There's no other way to win a job.
