@@ -1,0 +1,52 @@
+fn reel_at(marks: Int) -> Reel {
+  var reel = Reel()
+  reel.turn(marks)
+  reel
+}
+
+fn number(text: Str) -> Int { text.parse_digits(10) else panic("{text} isn't a number") }
+
+// Reads a length as a player would, in sixteenths of an inch, and expects it to be well formed.
+fn read_back(text: Str) -> Int {
+  expect text.ends_with("\"")
+  words = text.replace("\"", "").split(' ').list().map(word => Text(word))
+  feet = number(words[0].strip_suffix("'") else panic("{text} has no feet"))
+  inches = number(words[1])
+  expect inches < 12 and words.size <= 3
+  whole = (feet * 12 + inches) * 16
+  (top, some(bottom)) =
+    (words.get(2) else return whole).cut('/') else panic("{text} has no fraction")
+  expect number(top) % 2 == 1 and number(top) < number(bottom) and number(bottom) is 2 | 4 | 8 | 16
+  whole + number(top) * 16 / number(bottom)
+}
+
+fn in_millimeters(sixteenths: Int) -> F64 { F64(sixteenths) * 25.4 / 16.0 }
+
+test "the gauge reads in feet, inches and sixteenths" {
+  (marks, outside, wound) = each(
+    (0, `0' 0"`, `16' 4 7/8"`),
+    (12, `0' 0 1/2"`, `16' 4 3/8"`),
+    (600, `1' 11 5/8"`, `14' 5 1/4"`),
+    (609, `2' 0"`, `14' 4 7/8"`),
+    (2030, `6' 7 15/16"`, `9' 8 15/16"`),
+    (5000, `16' 4 7/8"`, `0' 0"`),
+  )
+  expect Units.imperial.readings(reel_at(marks)) == (outside, wound)
+}
+
+test "the wound length gives way, where rounding both would lose a sixteenth" {
+  // These are 1.26 and 3,148.35 sixteenths.
+  expect Units.imperial.readings(reel_at(2)) == (`0' 0 1/16"`, `16' 4 13/16"`)
+}
+
+test "at every mark, the readings are well formed, right to a sixteenth, and add up" {
+  for marks in 0..=5000 {
+    readings = Units.imperial.readings(reel_at(marks))
+    (outside, wound) = (read_back(readings.0), read_back(readings.1))
+    expect in_millimeters(outside).is_near(F64(marks), 25.4 / 32.0)
+    expect in_millimeters(wound).is_near(F64(5000 - marks), 25.4 / 16.0)
+    expect outside + wound == read_back(`16' 4 7/8"`)
+  }
+}
+
+expect Units.metric.readings(reel_at(600)) == ("600", "4,400")
