@@ -52,6 +52,10 @@ dialog .records { flex-wrap: wrap; margin-top: 1rem; padding-top: 0.75rem; borde
 /* Its width is fixed, so that Quit is just where Odd jobs was. */
 .odd-jobs { width: 6.75rem; border: 1px solid; background: none; color: var(--pink); font-weight: 700 }
 
+/* It stands in for an icon, so it's as wide as one. */
+.unit { width: 1rem; font-size: 1rem; font-weight: 700; line-height: 1 }
+[aria-pressed="true"] > .unit { color: var(--yellow) }
+
 .stage { position: relative }
 
 /* The round's bar and the hint lie over the room, so the canvas never changes size under a drag. */
@@ -95,11 +99,12 @@ dl.shortcuts > div { padding-block: 0.1rem }
 
 @media (width < 44rem) {
   main > header { gap: 0.25rem 0; padding-right: 0.75rem }
-  main > header > button { width: auto; min-width: 0; padding-inline: 0.4rem }
+  main > header > button { width: auto; min-width: 0; padding-inline: 0.35rem }
   main > header > .odd-jobs { order: 2; width: 6.25rem; margin-left: 0.75rem }
   header > .records { flex: 1 0 calc(100% - 8rem); column-gap: 0.5rem }
   header > .records > div { flex-direction: column; gap: 0; font-size: 0.8rem; line-height: 1.25 }
-  h1 { padding-inline: 0.75rem 0.5rem; font-size: min(3.7vw, 1.2rem) }
+  /* The title shrinks to leave 14.75rem for its own padding and the buttons beside it. */
+  h1 { padding-inline: 0.75rem 0.5rem; font-size: clamp(0.7rem, min(3.7vw, (100vw - 14.75rem) / 10.6), 1.2rem) }
   .toasts { --toasts-top: 10.25rem }
   .dock { grid-template-columns: 1fr; gap: 0.6rem; padding-inline: 0.75rem }
 }

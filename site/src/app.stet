@@ -10,6 +10,7 @@ import ./scoreboard { Hint, Records }
 import ./sound
 import ./stage { Stage }
 import ./toolbar { StartOver, Toolbar }
+import ./unit_choice
 
 // A fresh tape would be a way round the fold rules, so once the page is open, only Start over
 // makes one.
@@ -39,7 +40,7 @@ view Page() {
       </div>
     </div>
     <div class="dock">
-      <MarksGauge reel={game.tape.reel}/>
+      <MarksGauge reel={game.tape.reel} units={unit_choice.current}/>
       <BendGauge spot={game.weakest} uprightness={game.tape.uprightness}/>
       <Controls/>
     </div>

@@ -1,12 +1,17 @@
 // The instruments under the room.
 import ./rules/reel { Reel, full_tape }
 import ./rules/weak_spot { WeakSpot }
+import ./units { Units }
 
-pub view MarksGauge(reel: Reel) {
+pub view MarksGauge(reel: Reel, units: Units) {
+  live figures = units.readings(reel)
+
   <section class="gauge marks" aria-label="Marks">
     <p class="reading">
-      <span id="outside"><strong>{reel.outside.with_commas()}</strong>" mm out"</span>
-      <span id="wound"><strong>{reel.wound.with_commas()}</strong>" wound"</span>
+      <span id="outside">
+        <strong>{@figures.0}</strong>{if units == :metric { " mm out" } else { " out" }}
+      </span>
+      <span id="wound"><strong>{@figures.1}</strong>" wound"</span>
     </p>
     <div class="bar">
       <div class="fill" style.width="{100.0 * F64(reel.outside) / F64(full_tape)}%"></div>

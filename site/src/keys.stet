@@ -2,8 +2,18 @@
 import widgets/shortcuts { Command }
 import ./game { Hold }
 import ./physics/tape { Tape }
+import ./unit_choice
 
-pub type Action = hold(Hold) | turn_over | bounce | waggle | hook | release | slow_motion | odd_jobs
+pub type Action =
+  | hold(Hold)
+  | turn_over
+  | bounce
+  | waggle
+  | hook
+  | release
+  | slow_motion
+  | odd_jobs
+  | feet_and_inches
 
 pub const commands: List<Command<Action>> = [
   Command { id: :hold(:feed_out), label: "Feed out", keys: "d" },
@@ -21,6 +31,7 @@ pub const commands: List<Command<Action>> = [
   Command { id: :release, label: "Release", keys: "r" },
   Command { id: :slow_motion, label: "Slow motion", keys: "z" },
   Command { id: :odd_jobs, label: "Odd jobs or quit", keys: "j" },
+  Command { id: :feet_and_inches, label: "Feet and inches", keys: "u" },
 ]
 
 var listener = shortcuts.Listener()
@@ -40,6 +51,7 @@ pub fn press(event: KeyEvent) {
     :release => game.toggle_lock()
     :slow_motion => game.toggle_slow_motion()
     :odd_jobs => game.begin_or_quit_round()
+    :feet_and_inches => unit_choice.toggle()
   }
 }
 

@@ -176,7 +176,7 @@ test "on a phone, a feat's message leaves the header clear, and Feats lists the 
   tab.key_up("d")
   message = tab.bounding_box(css(".toast"))
   header = tab.bounding_boxes(css("header button, header .records div"))
-  expect header.size == 9 and not header.any(box => box.overlaps(message))
+  expect header.size == 10 and not header.any(box => box.overlaps(message))
   standout = records(tab)[0]
   expect "2.17 m" <= standout <= "2.19 m"
   for label in ["Slow motion", "Mute", "Start over", "How to play"] { tab.click(label) }

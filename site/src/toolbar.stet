@@ -8,6 +8,7 @@ import ./game
 import ./keys
 import ./scoreboard { FeatList, Records }
 import ./sound
+import ./unit_choice
 
 pub view Toolbar() {
   var shows_feats = false
@@ -25,6 +26,13 @@ pub view Toolbar() {
     <span class="sr-only">"Feats "</span>
     "{scoreboard.feats_done}/{Feat.all.size}"
   </button>
+  <Tool
+    label="Feet and inches"
+    aria-pressed={unit_choice.is_imperial}
+    on.click={unit_choice.toggle()}
+  >
+    <span class="unit" aria-hidden="true">"ft"</span>
+  </Tool>
   <Tool label="Slow motion" aria-pressed={game.is_slow} on.click={game.toggle_slow_motion()}>
     <Icon name={icons.snail}/>
   </Tool>

@@ -1,0 +1,89 @@
+// Feet and inches, on the page.
+import test_tabs { BrowserTab, css, wait }
+import ./playing { figure, hold_button, open_room }
+
+with test_tabs
+
+const button = "Feet and inches"
+
+fn gauge(tab: BrowserTab) -> List<Text> { tab.texts(css(".marks span")) }
+fn is_on(tab: BrowserTab) -> Bool { tab.attribute(button, "aria-pressed") == "true" }
+
+// Reaches a mark exactly, with the button off. A tap moves the blade 50 mm, and a hold in slow
+// motion adds a few to that.
+fn creep_to(tab: BrowserTab, mark: Int) {
+  while figure(tab, "outside") != mark {
+    start = figure(tab, "outside")
+    odd_marks = min((mark - start).floor_mod(50), 8)
+    if odd_marks == 0 {
+      tab.press(if mark > start { "d" } else { "a" })
+    } else {
+      tab.press("z")
+      tab.set_frame_rate(60)
+      tab.key_down("d")
+      while figure(tab, "outside") < start + odd_marks { wait(10ms) }
+      tab.key_up("d")
+      tab.set_frame_rate(12)
+      tab.press("z")
+    }
+
+    wait(500ms)
+  }
+}
+
+test "U turns feet and inches on, and the button turns them off again" {
+  tab = open_room()
+  expect gauge(tab) == ["600 mm out", "4,400 wound"] and not is_on(tab)
+  (bar, bending) = (tab.bounding_box(css(".marks .fill")), tab.texts(css(".bend span")))
+  tab.press("u")
+  expect gauge(tab) == [`1' 11 5/8" out`, `14' 5 1/4" wound`] and is_on(tab)
+  expect tab.bounding_box(css(".marks .fill")) == bar and tab.texts(css(".bend span")) == bending
+  tab.click(button)
+  expect gauge(tab) == ["600 mm out", "4,400 wound"] and not is_on(tab)
+}
+
+test "the gauge reads the whole tape at either end" {
+  set_time_limit(2m)
+  tab = open_room()
+  tab.press("u")
+  hold_button(tab, "Wind in", 2s)
+  expect gauge(tab) == [`0' 0" out`, `16' 4 7/8" wound`]
+  hold_button(tab, "Feed out", 11s)
+  expect gauge(tab) == [`16' 4 7/8" out`, `0' 0" wound`]
+}
+
+test "the gauge leaves off an empty fraction, and carries twelve inches into a foot" {
+  set_time_limit(2m)
+  tab = open_room()
+  (mark, outside, wound) =
+    each((12, `0' 0 1/2" out`, `16' 4 3/8" wound`), (609, `2' 0" out`, `14' 4 7/8" wound`))
+  creep_to(tab, mark)
+  tab.press("u")
+  expect gauge(tab) == [outside, wound]
+}
+
+test "the setting outlasts Start over and a reload, and other tabs follow it" {
+  (tab, other) = (open_room(), open_room())
+  for wanted in [true, false] {
+    tab.click(button)
+    tab.click("Start over")
+    expect is_on(tab) == wanted
+    tab.reload()
+    wait(2s)
+    expect is_on(tab) == wanted and is_on(other) == wanted
+    expect gauge(tab)[0] == if wanted { `1' 11 5/8" out` } else { "600 mm out" }
+  }
+}
+
+test "the button works even if its setting can't be saved" {
+  tab = open_room()
+  tab.set_storage_full(true)
+  tab.press("u")
+  expect gauge(tab)[0] == `1' 11 5/8" out`
+}
+
+test "How to play lists the key" {
+  tab = open_room()
+  tab.click("How to play")
+  expect tab.texts(css(".shortcuts > div:last-child > *")) == [button, "U"]
+}
