@@ -6,6 +6,7 @@ import ./feats { Feat, Score }
 import ./game
 import ./job_hints
 import ./round { in_seconds }
+import ./unit_choice
 
 live saved = storage.slot("score", Score {})
 
@@ -53,13 +54,10 @@ fn announce(latest: Score, kept: Score) -> Bool {
   merged != kept
 }
 
-// A record is rounded down, so that it never reads as more than was done.
-fn meters(millimeters: Int) -> Text { "{(F64(millimeters / 10) / 100.0).to_fixed(2)} m" }
-
 pub view Records() {
   <dl class="records">
-    <div><dt>"Best standout"</dt><dd>{meters(@best.standout)}</dd></div>
-    <div><dt>"Best skate"</dt><dd>{meters(@best.skate)}</dd></div>
+    <div><dt>"Best standout"</dt><dd>{unit_choice.current.record(@best.standout)}</dd></div>
+    <div><dt>"Best skate"</dt><dd>{unit_choice.current.record(@best.skate)}</dd></div>
     <div><dt>"Best round"</dt><dd>{@best.round.map(time => in_seconds(time)) else "None"}</dd></div>
   </dl>
 }

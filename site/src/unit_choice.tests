@@ -1,6 +1,6 @@
 // Feet and inches, on the page.
 import test_tabs { BrowserTab, css, wait }
-import ./playing { figure, hold_button, open_room }
+import ./playing { figure, hold_button, open_room, records }
 
 with test_tabs
 
@@ -37,6 +37,7 @@ test "U turns feet and inches on, and the button turns them off again" {
   (bar, bending) = (tab.bounding_box(css(".marks .fill")), tab.texts(css(".bend span")))
   tab.press("u")
   expect gauge(tab) == [`1' 11 5/8" out`, `14' 5 1/4" wound`] and is_on(tab)
+  expect records(tab) == [`0' 0"`, `0' 0"`, "None"]
   expect tab.bounding_box(css(".marks .fill")) == bar and tab.texts(css(".bend span")) == bending
   tab.click(button)
   expect gauge(tab) == ["600 mm out", "4,400 wound"] and not is_on(tab)
@@ -73,6 +74,26 @@ test "the setting outlasts Start over and a reload, and other tabs follow it" {
     expect is_on(tab) == wanted and is_on(other) == wanted
     expect gauge(tab)[0] == if wanted { `1' 11 5/8" out` } else { "600 mm out" }
   }
+}
+
+test "saved records read in whole inches, rounded down, in the header and in Feats" {
+  tab = open_room()
+  score = `{"done":["whip"],"standout":2133,"skate":3105}`
+  tab.store(:local, "score", score)
+  tab.reload()
+  tab.press("u")
+  expect records(tab) == [`6' 11"`, `10' 2"`, "None"]
+  tab.click(css("#feats"))
+  expect tab.texts(css("dialog dd")) == [`6' 11"`, `10' 2"`, "None"]
+  tab.reload()
+  tab.click("Start over")
+  expect records(tab) == [`6' 11"`, `10' 2"`, "None"]
+  tab.press("u")
+  expect records(tab) == ["2.13 m", "3.10 m", "None"] and tab.stored(:local, "score") == score
+
+  tab.store(:local, "score", `{"done":[],"standout":2134,"skate":3105}`)
+  tab.press("u")
+  expect records(tab)[0] == `7' 0"`
 }
 
 test "the button works even if its setting can't be saved" {

@@ -25,6 +25,14 @@ pub fn Units.readings(self, reel: Reel) -> (Text, Text) {
   (feet_and_inches(outside / 16, outside % 16), feet_and_inches(wound / 16, wound % 16))
 }
 
+// A record is rounded down, so that it never reads as more than was done.
+pub fn Units.record(self, millimeters: Int) -> Text {
+  match self {
+    :metric => "{millimeters / 1000}.{(millimeters / 10 % 100).zero_pad(2)} m"
+    :imperial => feet_and_inches(Int(i128(millimeters) * 5 / five_inches_mm))
+  }
+}
+
 fn feet_and_inches(inches: Int, sixteenths: Int = 0) -> Text {
   "{inches / 12}' {inches % 12}{fraction(sixteenths)}\""
 }

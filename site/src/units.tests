@@ -50,3 +50,28 @@ test "at every mark, the readings are well formed, right to a sixteenth, and add
 }
 
 expect Units.metric.readings(reel_at(600)) == ("600", "4,400")
+
+test "a record is rounded down" {
+  (millimeters, metric, imperial) = each(
+    (0, "0.00 m", `0' 0"`),
+    (25, "0.02 m", `0' 0"`),
+    (1524, "1.52 m", `5' 0"`),
+    (2009, "2.00 m", `6' 7"`),
+    (2133, "2.13 m", `6' 11"`),
+    (2134, "2.13 m", `7' 0"`),
+    (3105, "3.10 m", `10' 2"`),
+  )
+  expect Units.metric.record(millimeters) == metric
+  expect Units.imperial.record(millimeters) == imperial
+}
+
+test "no record up to 20 m reads as more than was done, or as a whole step less" {
+  for millimeters in 0..=20000 {
+    sixteenths = read_back(Units.imperial.record(millimeters))
+    expect sixteenths % 16 == 0 and 0 <= millimeters * 10 - sixteenths / 16 * 254 < 254
+    expect Units.metric.record(millimeters) == "{(F64(millimeters / 10) / 100.0).to_fixed(2)} m"
+  }
+}
+
+// Storage could hold any number.
+expect Units.imperial.record(Int.max_value()) == `30260406945061600' 5"`
