@@ -1,5 +1,8 @@
+import ./feats { asked_length }
 import ./physics/room { Catch }
+import ./rules/reel { Reel }
 import ./rules/section { Bend }
+import ./units { Units, goal_in_inches }
 import ./vector { Vector }
 
 data Session { tape: Tape = Tape(Vector(1.6, 1.08)), referee: Referee = Referee() }
@@ -16,8 +19,8 @@ fn Session.feed_to(edit self, mark: Int) {
   @run(8.0)
 }
 
-// Does what a feat's hint says, with a fresh tape and referee.
-fn after_hint(feat: Feat) -> Score {
+// Does what a feat's hint says, with a fresh tape and referee. `marks` replaces the hint's length.
+fn after_hint(feat: Feat, marks: Int? = none) -> Score {
   var session = Session {}
   session.feed_to(600)
   match feat {
@@ -31,7 +34,7 @@ fn after_hint(feat: Feat) -> Score {
       session.feed_to(300)
     }
     :whip => {
-      session.feed_to(1100)
+      session.feed_to(marks else 1100)
       session.tape.release()
     }
     :skate => {
@@ -44,7 +47,7 @@ fn after_hint(feat: Feat) -> Score {
       session.feed_to(1300)
     }
     :bounce => {
-      session.feed_to(1800)
+      session.feed_to(marks else 1800)
       session.tape.shake(:bounce)
     }
     :long_shot => {
@@ -57,7 +60,7 @@ fn after_hint(feat: Feat) -> Score {
 
       session.tape.tilt_to(1.0)
       session.run(2.0)
-      session.feed_to(2500)
+      session.feed_to(marks else 2500)
     }
     :steady_hand => panic("a round earns this one, and not the referee")
   }
@@ -70,6 +73,14 @@ test "each hint earns its own feat, and no other but the fold that it may need f
   feat = each(Feat.all.filter(other => other != :steady_hand))
   expected: List<Feat> = if feat is :waggle | :pop { [:fold, feat] } else { [feat] }
   expect after_hint(feat).done == expected
+}
+
+test "a hint in feet and inches is enough, from the first mark at which the gauge meets it" {
+  feat = each(Feat.whip, Feat.bounce, Feat.long_shot)
+  (_, millimeters) = asked_length(feat) else panic("its hint has a length")
+  var reel = Reel()
+  while Units.imperial.readings(reel).0 != goal_in_inches(millimeters) { reel.turn(1) }
+  expect after_hint(feat, marks: reel.outside).done == [feat]
 }
 
 test "the long shot sets a record of its own length" {

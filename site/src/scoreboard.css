@@ -16,6 +16,9 @@ dd { margin: 0; font-weight: 700; font-variant-numeric: tabular-nums; white-spac
 
 .hint strong, .done { color: var(--yellow) }
 
+/* Feet at the end of a line would read as the whole length. */
+.length { white-space: nowrap }
+
 .feats { display: grid; gap: 0.7rem; margin: 0; padding: 0 }
 .feats li { display: grid; grid-template-columns: auto 1fr; align-items: center; gap: 0.75rem; margin: 0 }
 .feats small { display: block; color: var(--dim) }

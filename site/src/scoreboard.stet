@@ -2,11 +2,12 @@
 import icons { Icon }
 import storage
 import widgets/toasts
-import ./feats { Feat, Score }
+import ./feats { Feat, Score, asked_length }
 import ./game
 import ./job_hints
 import ./round { in_seconds }
 import ./unit_choice
+import ./units { goal_in_inches }
 
 live saved = storage.slot("score", Score {})
 
@@ -71,11 +72,20 @@ pub view Hint() {
     } else if game.tape.grip is :hooked(place) {
       "Hooked on {place.label}. Back away for a longer run, and press Release."
     } else if @best.next_feat() is some(feat) {
-      <strong>"{feat.title}. "</strong>{feat.hint}
+      <strong>"{feat.title}. "</strong><FeatHint feat={feat}/>
     } else {
       "That's every feat. Now, how far can it really go?"
     }
   </p>
+}
+
+view FeatHint(feat: Feat) {
+  if unit_choice.is_imperial and asked_length(feat) is some((words, millimeters)) {
+    (before, some(after)) = feat.hint.cut_text(words) else panic("the hint doesn't say {words}")
+    {before}<span class="length">{goal_in_inches(millimeters)}</span>{after}
+  } else {
+    {feat.hint}
+  }
 }
 
 pub view FeatList() {
@@ -87,7 +97,7 @@ pub view FeatList() {
         <div>
           <strong>{feat.title}</strong>
           if is_done { <span class="sr-only">" (done)"</span> }
-          <small>{feat.hint}</small>
+          <small><FeatHint feat={feat}/></small>
         </div>
       </li>
     }

@@ -1,5 +1,6 @@
 // Feet and inches, on the page.
 import test_tabs { BrowserTab, css, wait }
+import ./feats { Feat }
 import ./playing { figure, hold_button, open_room, records }
 
 with test_tabs
@@ -94,6 +95,47 @@ test "saved records read in whole inches, rounded down, in the header and in Fea
   tab.store(:local, "score", `{"done":[],"standout":2134,"skate":3105}`)
   tab.press("u")
   expect records(tab)[0] == `7' 0"`
+}
+
+fn hints_in_feats(tab: BrowserTab) -> List<Text> {
+  tab.click(css("#feats"))
+  hints = tab.texts(css(".feats small"))
+  tab.click("Back to the tape")
+  hints
+}
+
+test "Feats asks for each length in whole inches, rounded up, and its other hints stay" {
+  tab = open_room()
+  metric = hints_in_feats(tab)
+  expect metric == Feat.all.map(feat => Text(feat.hint))
+  tab.press("u")
+  imperial = hints_in_feats(tab)
+  expect imperial.size == metric.size
+  expect imperial.filter(hint => not metric.has(hint)) == [
+    `Shake the case from side to side, or press Waggle, to walk a kink 1' 0".`,
+    `With over 3' 4" out, press Release.`,
+    `The right way up, feed out 5' 11" and bounce the case.`,
+    `Stand out 8' 3". Try starting low and tilting up.`,
+  ]
+
+  // A hint that gains a length needs a row in `asked_length`.
+  for hint in imperial {
+    expect not hint
+      .replace(".", " ")
+      .replace(",", " ")
+      .split(' ')
+      .list()
+      .any(word => word is "mm" | "cm" | "m" | "meter" | "meters")
+  }
+}
+
+test "the hint over the room follows the button" {
+  tab = open_room()
+  tab.store(:local, "score", `{"done":["fold","waggle","pop"],"standout":0,"skate":0}`)
+  tab.press("u")
+  expect tab.texts(css(".hint")) == [`Whip it home. With over 3' 4" out, press Release.`]
+  tab.press("u")
+  expect tab.texts(css(".hint")) == ["Whip it home. With over a meter out, press Release."]
 }
 
 test "the button works even if its setting can't be saved" {

@@ -33,6 +33,11 @@ pub fn Units.record(self, millimeters: Int) -> Text {
   }
 }
 
+// A length that's asked for is rounded up, so that doing what it says is enough.
+pub fn goal_in_inches(millimeters: u16) -> Text {
+  feet_and_inches((Int(millimeters) * 5).ceil_div(five_inches_mm))
+}
+
 fn feet_and_inches(inches: Int, sixteenths: Int = 0) -> Text {
   "{inches / 12}' {inches % 12}{fraction(sixteenths)}\""
 }

@@ -75,3 +75,7 @@ test "no record up to 20 m reads as more than was done, or as a whole step less"
 
 // Storage could hold any number.
 expect Units.imperial.record(Int.max_value()) == `30260406945061600' 5"`
+
+test "a goal is rounded up, unless it's a whole number of inches already" {
+  expect [u16(300), 1000, 1524, 1525].map(goal_in_inches) == [`1' 0"`, `3' 4"`, `5' 0"`, `5' 1"`]
+}
