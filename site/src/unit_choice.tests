@@ -1,7 +1,8 @@
 // Feet and inches, on the page.
-import test_tabs { BrowserTab, css, wait }
+import test_tabs { BoundingBox, BrowserTab, css, wait }
+import ./errands { Player, is_within }
 import ./feats { Feat }
-import ./playing { figure, hold_button, open_room, records }
+import ./playing { figure, hold_button, open_room, records, slide_to, threshold }
 
 with test_tabs
 
@@ -149,4 +150,69 @@ test "How to play lists the key" {
   tab = open_room()
   tab.click("How to play")
   expect tab.texts(css(".shortcuts > div:last-child > *")) == [button, "U"]
+}
+
+test "changing units in a round leaves the fold, the job, the penalty and what's saved" {
+  set_time_limit(2m)
+  var player = Player()
+  tab = copy player.tab
+  tab.press("j")
+  player.boop_the_cat()
+  player.turn_over()
+  wait(3s)
+  (marks, clock, score) = (gauge(tab), player.tenths()[0], tab.stored(:local, "score"))
+  expect score is some(saved) and saved.contains("upside_down")
+  for _ in 0..2 {
+    tab.press("u")
+    wait(1s)
+  }
+
+  expect gauge(tab) == marks and threshold(tab).starts_with("Straightens")
+  expect player.heading().starts_with("Job 2 of 6") and player.tenths() == [clock + 20, 50]
+  expect tab.stored(:local, "score") == score and tab.stored(:local, "rounds") is none
+}
+
+// The canvas is among these, since one that changed size would move a case that's being dragged.
+fn fixtures(tab: BrowserTab) -> List<BoundingBox> {
+  tab.bounding_boxes(css("header button, canvas, .gauge, .bar, .controls > *"))
+}
+
+test "at any size, the button is in reach, and long readings fit and move nothing" {
+  set_time_limit(4m)
+
+  // No mark has longer readings than the second.
+  (mark, outside, wound) = each(
+    (2030, `6' 7 15/16" out`, `9' 8 15/16" wound`),
+    (3326, `10' 10 15/16" out`, `5' 5 15/16" wound`),
+  )
+  (tab, fresh) = (open_room(), open_room())
+  tab.store(:local, "score", `{"done":["fold"],"standout":3330,"skate":10650}`)
+  fresh.hide()
+  slide_to(tab, mark - 250)
+  creep_to(tab, mark)
+  for (width, height) in [
+    (390, 800), (844, 390), (360, 700), (430, 930), (667, 375), (768, 1024), (1280, 800),
+  ] {
+    for either in [tab, fresh] { either.resize(width, height) }
+    metric = fixtures(fresh)
+    tab.click(button)
+    tab.hover(css("h1"))
+    expect gauge(tab) == [outside, wound] and fixtures(tab) == metric
+    expect not tab.overflows_horizontally(css("html"))
+
+    window = BoundingBox { x: 0.0, y: 0.0, width: F64(width), height: F64(height) }
+    parts = tab.bounding_boxes(css("h1, header button, header dd, .marks span"))
+    for part in parts {
+      expect is_within(part, window) and parts.count(other => other.overlaps(part)) == 1
+    }
+
+    for reading in tab.bounding_boxes(css(".marks span")) {
+      expect is_within(reading, tab.bounding_box(css(".marks")))
+    }
+
+    // The header's first row still holds the title and all of the small buttons.
+    title = tab.bounding_box(css("h1"))
+    expect tab.bounding_box("How to play").y < title.y + title.height
+    tab.click(button)
+  }
 }
