@@ -100,3 +100,30 @@ test "of two tabs that finish at once, the faster is kept, even if the slower sa
   clumsy.tab.reload()
   expect records(clumsy.tab)[2] == best and feats_done(clumsy.tab).has("Steady hand")
 }
+
+test "under a finish, a change of units that adds a line to the hint doesn't move a held case" {
+  set_time_limit(10m)
+  tab = ready_to_finish(false).tab
+  tab.show()
+  tab.press("r")
+  wait(3s)
+  tab.click("Start over")
+  tab.store(:local, "score", `{"done":["fold"],"standout":0,"skate":0}`)
+  tab.press("u")
+
+  // At this width, Walk the kink's hint only fits on one line in feet and inches.
+  tab.resize(550, 320)
+  wait(5s)
+  tab.point_at(css("canvas"), 20.0, 100.0)
+  tab.pointer_down()
+  wait(3s)
+  (load, hint) = (figure(tab, "load"), tab.bounding_box(css(".hint")))
+  always(
+    () => figure(tab, "load") == load,
+    () => {
+      tab.press("u")
+      wait(2s)
+    },
+  )
+  expect tab.count(css(".finished")) == 1 and tab.bounding_box(css(".hint")).height > hint.height
+}

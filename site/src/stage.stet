@@ -117,6 +117,10 @@ fn move_camera(seconds: F64) {
 // In a round, the camera keeps clear of the bar and the hint, but it always has half the canvas.
 fn covered_pixels() -> F64 {
   if game.round is none { return 0.0 }
+
+  // Under a finish, the camera does move what a pointer holds, and a change of units can add a line
+  // to the hint. So it waits for the drag to end.
+  if game.job is none and not @drags.is_empty() { return @camera.cover }
   min(F64(document.element("div#overlay").client_height), @camera.size.y / 2.0)
 }
 
