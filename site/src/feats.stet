@@ -17,11 +17,11 @@ Feat is Json
 
 // The length that a feat's hint asks for, in the hint's own words and in millimeters.
 pub table asked_length(feat: Feat) -> (Str, u16)? {
-  :waggle => ("30 cm", 300)
-  :whip => ("a meter", 1000)
-  :bounce => ("1.8 m", 1800)
+  :waggle    => ("30 cm", 300)
+  :whip      => ("a meter", 1000)
+  :bounce    => ("1.8 m", 1800)
   :long_shot => ("2.5 m", 2500)
-  else => none
+  else       => none
 }
 
 // The distances are in millimeters, and `round` is a finished round's time in milliseconds.
