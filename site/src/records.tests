@@ -1,0 +1,61 @@
+// What does and doesn't set Best standout and Best skate, played on the page.
+import test_tabs { BrowserTab, becomes_true, css, wait }
+import ./errands { Player }
+import ./playing { feats_done, figure, hold_key, records }
+
+with test_tabs
+
+fn wait_for_mark(tab: BrowserTab, mark: Int) {
+  expect becomes_true(5s, () => figure(tab, "outside") >= mark)
+}
+
+test "a blade that's fed out as it falls stands no further than a still one" {
+  set_time_limit(2m)
+  tab = Player().tab
+  hold_key(tab, "up", 1.7s)
+  wait(2s)
+  tab.key_down("d")
+  if each(true, false) {
+    wait_for_mark(tab, 1800)
+    tab.point_at(css("canvas"), 100.0, 130.0)
+    tab.pointer_down()
+    wait_for_mark(tab, 2000)
+    for frame in 1..=24 {
+      tab.point_at(css("canvas"), 100.0, 130.0 + 450.0 * F64(frame * frame) / 576.0)
+      wait(50ms)
+    }
+  } else {
+    wait_for_mark(tab, 2050)
+    hold_key(tab, "down", 2s)
+  }
+
+  wait(1s)
+  expect "2.00 m" <= records(tab)[0] <= "2.18 m" and not feats_done(tab).has("Beat the limit")
+}
+
+test "a level blade counts up to where it snaps, even in a hand that trembles" {
+  set_time_limit(2m)
+  tab = Player().tab
+  is_trembling = each(false, true)
+  tab.point_at(css("canvas"), 100.0, 130.0)
+  if is_trembling { tab.pointer_down() }
+  tab.key_down("d")
+  for frame in 1..=100 {
+    tab.point_at(css("canvas"), 100.0, 130.0 + F64(frame % 2))
+    wait(50ms)
+  }
+
+  expect records(tab)[0] == "2.18 m"
+}
+
+test "a blade that's tilted up counts up to where it snaps" {
+  set_time_limit(2m)
+  tab = Player().tab
+  hold_key(tab, "down", 1s)
+  wait(1s)
+  hold_key(tab, "w", 1.35s)
+  wait(2s)
+  hold_key(tab, "d", 5s)
+  expect tab.is_visible("Tilt 54°") and records(tab)[0] == "2.66 m"
+  expect feats_done(tab).has("Beat the limit")
+}
