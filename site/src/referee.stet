@@ -49,6 +49,11 @@ pub fn Referee.watch(edit self, tape: Tape) {
 
   claim if @has_earned(old self, :long_shot) { stands_out(tape) and tape.reel.outside >= 2500 }
 
+  // Nor does one whose case is on the move, or has only just stopped.
+  claim if @score.standout != old @score.standout or @has_earned(old self, :long_shot) {
+    @still_seconds >= 2.0
+  }
+
   // A short blade can't be bounced off.
   claim if @has_earned(old self, :bounce) {
     not tape.folds.all.is_empty() and tape.reel.outside >= 1500

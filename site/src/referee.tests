@@ -430,6 +430,68 @@ test "however it's aimed, a blade that has hung in the last second sets no recor
   }
 }
 
+// With the case still, a fed blade snaps at about `snap`. It gets furthest after a rest at `pause`.
+table Stance | degrees: F64 | height: F64 | snap: Int | pause: Int {
+  level      | 0.0          | 2.4         | 2187      | 2120
+  steep      | 54.0         | 0.6         | 2664      | 2580
+  turned     | 0.0          | 2.4         | 1170      | 1150
+}
+
+type Motion = sink | rise | back_away | tip_down | bounce | waggle
+
+fn Stance.ready(self) -> Session {
+  var session = Session { tape: Tape(Vector(1.6, @height)) }
+  if self == :turned { session.tape.turn_over() }
+  session.tape.tilt_to(@degrees.to_radians())
+  session.run(2.0)
+  session
+}
+
+// Moves the case for one tick, at a speed in meters or radians a second.
+fn Session.move(edit self, motion: Motion, speed: F64) {
+  (place, stride) = (@tape.hand.position, speed * tick)
+  match motion {
+    :sink => @tape.hold_at(place - Vector(0.0, stride))
+    :rise => @tape.hold_at(place + Vector(0.0, stride))
+    :back_away => @tape.hold_at(place - Vector(stride, 0.0))
+    :tip_down => @tape.tilt_to(@tape.hand.tilt - stride)
+    :bounce => @tape.shake(:bounce)
+    :waggle => @tape.shake(:waggle)
+  }
+
+  @run(1.5 * tick)
+}
+
+fn Session.feed_until_fold(edit self) -> Score {
+  @tape.feed_to(5000)
+  _ = @run_until_fold(6.0)
+  @referee.score
+}
+
+// A move begins `lead` before the snap, and a light one goes a few millimeters.
+test "however the case is moved during a feed, it earns no longer a standout than a still one" (
+  stance: Stance,
+  motion: Motion,
+  lead: Tenths,
+  lightness: Tenths,
+  brevity: Tenths,
+) {
+  set_time_limit(5m)
+  var moved = stance.ready()
+  moved.tape.feed_to(5000)
+  start = stance.snap - 100 - 14 * lead * lead
+  while moved.tape.reel.outside < start { moved.run(1.5 * tick) }
+
+  // An early move leaves the blade swaying, but then so does a pause in the feed.
+  var still = copy moved
+  if lead > 7 { still.feed_to(stance.pause) }
+
+  for _ in 0..20 + 30 * (10 - brevity) { moved.move(motion, 0.9 / F64(1 + lightness)) }
+  (earned, fair) = (moved.feed_until_fold(), still.feed_until_fold())
+  expect earned.standout <= fair.standout and fair.standout >= stance.snap - 5
+  expect fair.done.has(:long_shot) or not earned.done.has(:long_shot)
+}
+
 test "whatever the jolt, Bounce it off takes 1.5 m" {
   set_time_limit(2m)
   (mark, is_enough) = each((600, false), (1200, false), (1499, false), (1500, true), (1700, true))
