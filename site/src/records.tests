@@ -24,6 +24,8 @@ test "a blade that's fed out as it falls stands no further than a still one" {
       tab.point_at(css("canvas"), 100.0, 130.0 + 450.0 * F64(frame * frame) / 576.0)
       wait(50ms)
     }
+
+    tab.pointer_up()
   } else {
     wait_for_mark(tab, 2050)
     hold_key(tab, "down", 2s)
@@ -34,9 +36,13 @@ test "a blade that's fed out as it falls stands no further than a still one" {
 }
 
 test "a level blade counts up to where it snaps, even in a hand that trembles" {
-  set_time_limit(2m)
+  set_time_limit(5m)
   tab = Player().tab
-  is_trembling = each(false, true)
+
+  // On a phone, the camera has to pull back as the blade comes out.
+  (is_trembling, width) = each((false, 1280), (true, 1280), (true, 390))
+  tab.resize(width, 800)
+  wait(1s)
   tab.point_at(css("canvas"), 100.0, 130.0)
   if is_trembling { tab.pointer_down() }
   tab.key_down("d")

@@ -5,9 +5,18 @@ import ./physics/pose { tick }
 import ./physics/tape { Tape }
 import ./vector { Vector }
 
+// A hand is still while it stays within this many meters of where it stopped. It isn't nothing,
+// since the camera carries a dragged case a hair further for seconds after it seems to have
+// settled.
+const stillness = 0.001
+
+// A case that drops takes weight off the blade, and any move leaves it swaying. After this long,
+// the sway is no more help than a pause in the feed is.
+const settling_seconds = 2.0
+
 pub type Referee {
   pub readonly score: Score = Score {},
-  // Where the hand is and how it's aimed, and how long that has been so.
+  // Where the hand stopped and how it was aimed, and how long it has stayed so.
   hand: (Vector, F64)? = none,
   still_seconds: F64 = 0.0,
   standing_seconds: F64 = 0.0,
@@ -54,6 +63,14 @@ pub fn Referee.watch(edit self, tape: Tape) {
     @still_seconds >= 2.0
   }
 
+  // That time only runs while the hand is within a millimeter of one place, and doesn't turn.
+  claim @still_seconds == 0.0
+    or (identical(@still_seconds, old @still_seconds + tick)
+      and identical(@hand, old @hand)
+      and @hand is some((place, aim))
+      and tape.hand.shaken_position().distance_to(place) <= 0.001
+      and tape.hand.aim == aim)
+
   // A short blade can't be bounced off.
   claim if @has_earned(old self, :bounce) {
     not tape.folds.all.is_empty() and tape.reel.outside >= 1500
@@ -70,9 +87,13 @@ pub fn Referee.watch(edit self, tape: Tape) {
 }
 
 fn Referee.watch_hand(edit self, tape: Tape) {
-  hand = (tape.hand.shaken_position(), tape.hand.aim)
-  @still_seconds = if @hand == hand { @still_seconds + tick } else { 0.0 }
-  @hand = hand
+  (position, aim) = (tape.hand.shaken_position(), tape.hand.aim)
+  if @hand is some((place, angle)) and position.distance_to(place) <= stillness and aim == angle {
+    @still_seconds += tick
+  } else {
+    @still_seconds = 0.0
+    @hand = (position, aim)
+  }
 }
 
 fn Referee.watch_folds(edit self, tape: Tape) {
@@ -119,7 +140,7 @@ fn Referee.watch_pop(edit self, tape: Tape) {
 }
 
 fn Referee.watch_standout(edit self, tape: Tape) {
-  if @level_seconds >= 1.0 and tape.reel.outside >= 1000 {
+  if @level_seconds >= 1.0 and @still_seconds >= settling_seconds and tape.reel.outside >= 1000 {
     @score.standout = max(@score.standout, tape.reel.outside)
     if tape.reel.outside >= 2500 { @award(:long_shot) }
   }

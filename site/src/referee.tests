@@ -141,11 +141,13 @@ test "a kink has been walked once it's 30 cm from where it was, and no sooner" {
 }
 
 test "a blade has to stand for a second to count" {
-  var session = Session {}
-  session.tape.pinch(0)
-  session.tape.move_fingers(Vector(2.91, 1.08))
+  // The case is still throughout, and the blade rests on the table until it's wound clear.
+  var session = Session { tape: Tape(Vector(2.7, 0.85)) }
+  session.feed_to(1800)
+  session.referee = Referee()
   session.run(3.0)
-  session.tape.unhook()
+  session.tape.feed_to(1200)
+  while not session.tape.is_in_midair() { session.run(1.5 * tick) }
   session.run(0.95)
   expect session.referee.score.standout == 0
   session.run(0.1)
@@ -371,14 +373,17 @@ test "a blade that points down sets no record, but can still earn the feats for 
   expect session.referee.score.done.has(feat) and session.referee.score.standout == 0
 }
 
-test "each dip of the tilt starts the blade's second again" {
+test "each dip of the tilt or of the case starts the case's two seconds again" {
   var session = Session {}
   session.tape.feed_to(1200)
+  (angle, height) = each((-0.2, 1.08), (0.0, 1.078))
   for _ in 0..5 {
-    session.tape.tilt_to(-0.2)
+    session.tape.tilt_to(angle)
+    session.tape.hold_at(Vector(1.6, height))
     session.run(0.01)
     session.tape.tilt_to(0.0)
-    session.run(0.98)
+    session.tape.hold_at(Vector(1.6, 1.08))
+    session.run(1.98)
   }
 
   expect session.referee.score.standout == 0
@@ -433,7 +438,7 @@ test "however it's aimed, a blade that has hung in the last second sets no recor
 // With the case still, a fed blade snaps at about `snap`. It gets furthest after a rest at `pause`.
 table Stance | degrees: F64 | height: F64 | snap: Int | pause: Int {
   level      | 0.0          | 2.4         | 2187      | 2120
-  steep      | 54.0         | 0.6         | 2664      | 2580
+  steep      | 54.0         | 0.6         | 2664      | 2540
   turned     | 0.0          | 2.4         | 1170      | 1150
 }
 
@@ -484,7 +489,9 @@ test "however the case is moved during a feed, it earns no longer a standout tha
 
   // An early move leaves the blade swaying, but then so does a pause in the feed.
   var still = copy moved
-  if lead > 7 { still.feed_to(stance.pause) }
+  if lead > 7 {
+    for gap in [150, 60, 20, 0] { still.feed_to(stance.pause - gap) }
+  }
 
   for _ in 0..20 + 30 * (10 - brevity) { moved.move(motion, 0.9 / F64(1 + lightness)) }
   (earned, fair) = (moved.feed_until_fold(), still.feed_until_fold())

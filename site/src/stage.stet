@@ -12,6 +12,9 @@ import ./vector { Vector }
 const longest_frame_seconds = 0.1
 const reach_in_pixels = 22.0
 
+// A hand that trembles by a pixel, in any direction, is keeping the case still.
+const tremble_in_pixels = 1.5
+
 var camera = Camera(Vector(1.0, 1.0), [game.starting_place])
 
 // A pointer that's down. `offset` runs from it to the part that it holds.
@@ -55,8 +58,10 @@ fn press(event: PointerEvent) {
 }
 
 fn move(event: PointerEvent) {
+  pixel = Vector(event.x, event.y)
   for edit drag in @drags {
-    if drag.id == event.id { drag.pixel = Vector(event.x, event.y) }
+    is_tremble = drag.part == :case and pixel.distance_to(drag.pixel) < tremble_in_pixels
+    if drag.id == event.id and not is_tremble { drag.pixel = pixel }
   }
 
   follow_drags()
@@ -103,11 +108,12 @@ fn animate(canvas: HTMLCanvasElement) {
 }
 
 // In a round, the camera moves for each new job. If that moved the case under a still pointer, it
-// could fold the blade, and cost the player a penalty.
+// could fold the blade, and cost the player a penalty. It also pulls back as the blade is fed out,
+// which would cost them the standout.
 fn move_camera(seconds: F64) {
   before = copy @camera
   @camera.follow(game.worth_seeing(), seconds, not @drags.is_empty(), cover: covered_pixels())
-  if game.job is none { return }
+  if game.job is none and not game.holds.has(:feed_out) { return }
 
   for edit drag in @drags {
     drag.offset += before.to_room(drag.pixel) - @camera.to_room(drag.pixel)
