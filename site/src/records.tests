@@ -1,9 +1,20 @@
 // What does and doesn't set Best standout and Best skate, played on the page.
-import test_tabs { BrowserTab, becomes_true, css, wait }
-import ./errands { Player }
+import test_tabs { BrowserTab, becomes_true, css, open_tab, wait }
 import ./playing { feats_done, figure, hold_key, records }
 
 with test_tabs
+
+fn fresh_page() -> BrowserTab {
+  tab = open_tab("/")
+  tab.set_frame_rate(20)
+  wait(2s)
+  tab
+}
+
+fn hold_and_pause(tab: BrowserTab, key: Str, time: Duration) {
+  hold_key(tab, key, time)
+  wait(1s)
+}
 
 fn wait_for_mark(tab: BrowserTab, mark: Int) {
   expect becomes_true(5s, () => figure(tab, "outside") >= mark)
@@ -11,7 +22,7 @@ fn wait_for_mark(tab: BrowserTab, mark: Int) {
 
 test "a blade that's fed out as it falls stands no further than a still one" {
   set_time_limit(2m)
-  tab = Player().tab
+  tab = fresh_page()
   hold_key(tab, "up", 1.7s)
   wait(2s)
   tab.key_down("d")
@@ -37,7 +48,7 @@ test "a blade that's fed out as it falls stands no further than a still one" {
 
 test "a level blade counts up to where it snaps, even in a hand that trembles" {
   set_time_limit(5m)
-  tab = Player().tab
+  tab = fresh_page()
 
   // On a phone, the camera has to pull back as the blade comes out.
   (is_trembling, width) = each((false, 1280), (true, 1280), (true, 390))
@@ -56,12 +67,38 @@ test "a level blade counts up to where it snaps, even in a hand that trembles" {
 
 test "a blade that's tilted up counts up to where it snaps" {
   set_time_limit(2m)
-  tab = Player().tab
-  hold_key(tab, "down", 1s)
-  wait(1s)
+  tab = fresh_page()
+  hold_and_pause(tab, "down", 1s)
   hold_key(tab, "w", 1.35s)
   wait(2s)
   hold_key(tab, "d", 5s)
   expect tab.is_visible("Tilt 54°") and records(tab)[0] == "2.66 m"
   expect feats_done(tab).has("Beat the limit")
+}
+
+test "a case that swings from the table's edge hasn't skated" {
+  set_time_limit(2m)
+  tab = fresh_page()
+  hold_and_pause(tab, "down", 350ms)
+  hold_and_pause(tab, "right", 2s)
+  tab.press("h")
+  wait(2s)
+  hold_and_pause(tab, "down", 150ms)
+  hold_and_pause(tab, "right", 250ms)
+  tab.press("r")
+  wait(300ms)
+  tab.press("r")
+  wait(20s)
+  expect 480 < figure(tab, "outside") < 560 and tab.is_visible("Fetch it")
+  expect records(tab)[1] == "0.00 m" and not feats_done(tab).has("Go skating")
+}
+
+test "a case that runs along the floor has skated" {
+  set_time_limit(2m)
+  tab = fresh_page()
+  tab.press("h")
+  wait(2s)
+  tab.press("r")
+  wait(5s)
+  expect "3.80 m" <= records(tab)[1] <= "4.31 m" and feats_done(tab) == ["Go skating"]
 }
