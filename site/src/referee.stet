@@ -76,6 +76,13 @@ pub fn Referee.watch(edit self, tape: Tape) {
     not tape.folds.all.is_empty() and tape.reel.outside >= 1500
   }
 
+  // A case that's held, or is in the air, adds nothing to a skate, its record or its feat.
+  claim if tape.is_held or not tape.is_case_on_floor() {
+    @score.skate == old @score.skate
+      and not @has_earned(old self, :skate)
+      and identical(@skated_meters, if tape.is_held { 0.0 } else { old @skated_meters })
+  }
+
   @watch_hand(tape)
   @watch_folds(tape)
   @watch_walk(tape)

@@ -4,7 +4,7 @@ import math { pi, tau }
 import ../vector { Vector }
 import ./contact { Pad }
 import ./hand { Hand }
-import ./pose { gravity, tick }
+import ./pose { Pose, gravity, tick }
 import ./step { Step }
 
 pub const width = 0.22
@@ -64,12 +64,19 @@ pub fn middle(uprightness: F64) -> Vector {
 }
 
 pub fn add_contact_forces(edit step: Step, uprightness: F64) {
-  (x, y) = (width / 2.0 - corner.radius, height / 2.0 - corner.radius)
-  for offset in [Vector(-x, -y), Vector(x, -y), Vector(-x, y), Vector(x, y)] {
-    contact.add_forces(edit step, :on_case(middle(uprightness) + offset), corner)
-  }
-
+  for place in corners(uprightness) { contact.add_forces(edit step, :on_case(place), corner) }
   contact.add_forces(edit step, :on_case(middle(uprightness)), body)
+}
+
+pub fn is_on_floor(pose: Pose, uprightness: F64) -> Bool {
+  corners(uprightness).any(place => pose.on_case(place).y < corner.radius)
+}
+
+// The centers of the four rounded corners.
+fn corners(uprightness: F64) -> [Vector; 4] {
+  (x, y) = (width / 2.0 - corner.radius, height / 2.0 - corner.radius)
+  at = middle(uprightness)
+  [at + Vector(-x, -y), at + Vector(x, -y), at + Vector(-x, y), at + Vector(x, y)]
 }
 
 // An arm coasts straight on. `Step.add_mass` would swing it round with a spinning case, which

@@ -92,6 +92,8 @@ pub fn Tape.is_in_midair(self) -> Bool {
   @is_held and @grip == :free and not blade.is_touching_room(@pose)
 }
 
+pub fn Tape.is_case_on_floor(self) -> Bool { case.is_on_floor(@pose, @uprightness) }
+
 // Whether Tilt reads -5° or higher, once it's rounded, and the case has got there. The wrist lags
 // far behind a sudden tilt, and also gives a little under the blade, so the case may point 7° down.
 pub fn Tape.is_level_or_higher(self) -> Bool {
