@@ -162,11 +162,11 @@ fn Referee.watch_whip(edit self, tape: Tape) {
   }
 }
 
-// Only the ground that's covered on the floor counts, and not the flight down to it.
+// Only the ground that's covered on the floor counts, and not a flight, a hop or a swing.
 fn Referee.watch_skate(edit self, tape: Tape) {
   if tape.is_held {
     @skated_meters = 0.0
-  } else if tape.case_middle().y < 0.15 {
+  } else if tape.is_case_on_floor() {
     @skated_meters += tape.case_velocity().x.abs() * tick
     @score.skate = max(@score.skate, (@skated_meters * 1000.0).to_int_clamped())
     if @skated_meters >= 1.0 { @award(:skate) }

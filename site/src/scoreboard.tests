@@ -78,7 +78,7 @@ test "two tabs that set records at once keep the best of both, even if one saves
   skater.click("Release")
   wait(4s)
   records = feeder.texts(css(".records dd"))
-  expect records[0] >= "2.15 m" and records[1] >= "4.00 m"
+  expect records[0] >= "2.15 m" and records[1] >= "3.80 m"
 
   feeder.store(:local, "score", `{"done":[],"standout":0,"skate":0}`)
   wait(100ms)
