@@ -1,5 +1,5 @@
 // Helpers for tests that play with the page.
-import test_tabs { BrowserTab, TestColor, css, open_tab, wait }
+import test_tabs { BrowserTab, TestColor, css, open_blank_tab, open_tab, wait }
 import ./camera { Camera }
 import ./vector { Vector }
 
@@ -7,6 +7,17 @@ import ./vector { Vector }
 pub fn open_room() -> BrowserTab {
   tab = open_tab("/")
   tab.set_frame_rate(12)
+  wait(2s)
+  tab
+}
+
+// The same on a touch screen, at 20 frames a second.
+pub fn open_phone(width: Int = 390, height: Int = 800) -> BrowserTab {
+  tab = open_blank_tab()
+  tab.add_touch_screen()
+  tab.resize(width, height)
+  tab.visit("/")
+  tab.set_frame_rate(20)
   wait(2s)
   tab
 }
