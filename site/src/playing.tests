@@ -12,8 +12,8 @@ pub fn open_room() -> BrowserTab {
 }
 
 // The same on a touch screen, at 20 frames a second.
-pub fn open_phone(width: Int = 390, height: Int = 800) -> BrowserTab {
-  tab = open_blank_tab()
+pub fn open_phone(width: Int = 390, height: Int = 800, browser: Str = "phone") -> BrowserTab {
+  tab = open_blank_tab(browser: browser)
   tab.add_touch_screen()
   tab.resize(width, height)
   tab.visit("/")
