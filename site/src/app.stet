@@ -9,6 +9,7 @@ import ./round_bar { RoundBar }
 import ./scoreboard { Hint, Records }
 import ./sound
 import ./stage { Stage }
+import ./taps
 import ./toolbar { StartOver, Toolbar }
 import ./unit_choice
 
@@ -19,6 +20,7 @@ claim never uses Tape.new except [StartOver, game.opening_tape]
 view Page() {
   <main
     class="dark"
+    on.mount={taps.listen()}
     on.pointerdown={if not event.touch { sound.wake() }}
     on.pointerup={sound.wake()}
     on.keydown={

@@ -63,8 +63,10 @@ view TiltSlider() {
 view HoldButton(hold: Hold, children: view(), ...button) {
   <button
     ...
+    class="hold"
     class.held={game.holds.has(hold)}
     on.pointerdown={if event.button == 0 { game.begin(hold, :pointer(event.id)) }}
+    on.pointermove={if not is_over_element(event) { game.end(hold, :pointer(event.id)) }}
     on.pointerup={game.end(hold, :pointer(event.id))}
     on.pointerleave={game.end(hold, :pointer(event.id))}
     on.pointercancel={game.end(hold, :pointer(event.id))}
@@ -86,4 +88,9 @@ view HoldButton(hold: Hold, children: view(), ...button) {
   >
     children()
   </button>
+}
+
+// A pointer that's down isn't reported as leaving until it lifts.
+fn is_over_element(event: PointerEvent) -> Bool {
+  0.0 <= event.x <= event.width and 0.0 <= event.y <= event.height
 }
