@@ -15,10 +15,26 @@ const reach_in_pixels = 22.0
 // A hand that trembles by a pixel, in any direction, is keeping the case still.
 const tremble_in_pixels = 1.5
 
+// When a phone turns, or its browser's bar slides in, a still finger is next reported at least this
+// far away. One that really sets off is reported much sooner.
+const leap_in_pixels = 40.0
+
 var camera = Camera(Vector(1.0, 1.0), [game.starting_place])
 
-// A pointer that's down. `offset` runs from it to the part that it holds.
-data Drag { id: Int, part: Part, pixel: Vector, offset: Vector }
+// Where a pointer was on the canvas and in the window, and the window's size at the time.
+data Sighting { on_canvas: Vector, in_window: Vector, window_size: (Int, Int) }
+
+fn Sighting.new(event: PointerEvent) -> Sighting {
+  Sighting {
+    on_canvas: Vector(event.x, event.y),
+    in_window: Vector(event.client_x, event.client_y),
+    window_size: Window.size(),
+  }
+}
+
+// A pointer that's down, and the place in the room where it's holding a part. That's kept, and not
+// worked out from the pointer, so it stays put however the room comes to be shown.
+data Drag { id: Int, part: Part, place: Vector, last: Sighting }
 
 var drags: List<Drag> = []
 
@@ -41,8 +57,7 @@ pub view Stage() {
 
 // A press that misses the blade takes the case, which so needn't be hidden under a finger.
 fn press(event: PointerEvent) {
-  pixel = Vector(event.x, event.y)
-  point = @camera.to_room(pixel)
+  point = @camera.to_room(Vector(event.x, event.y))
   found = game.tape.joint_near(point, reach_in_pixels / @camera.scale)
   part: Part = if found is none { :case } else { :blade }
   if @drags.any(drag => drag.part == part) { return }
@@ -54,16 +69,19 @@ fn press(event: PointerEvent) {
     held = game.tape.pose.points[joint]
   }
 
-  @drags.push(Drag { id: event.id, part, pixel, offset: held - point })
+  @drags.push(Drag { id: event.id, part, place: held, last: Sighting(event) })
 }
 
 fn move(event: PointerEvent) {
-  pixel = Vector(event.x, event.y)
-  for edit drag in @drags {
-    is_tremble = drag.part == :case and pixel.distance_to(drag.pixel) < tremble_in_pixels
-    if drag.id == event.id and not is_tremble { drag.pixel = pixel }
-  }
+  edit drag = @drags[@drags.find_where(other => other.id == event.id) else return]
+  latest = Sighting(event)
+  travel = latest.in_window - drag.last.in_window
+  if drag.part == :case and travel.length() < tremble_in_pixels { return }
 
+  is_leap =
+    event.touch and latest.window_size != drag.last.window_size and travel.length() > leap_in_pixels
+  if not is_leap { drag.place += Vector(travel.x, -travel.y) / @camera.scale }
+  drag.last = latest
   follow_drags()
 }
 
@@ -77,9 +95,7 @@ fn lift(event: PointerEvent) {
 
 // The room can scroll under a pointer that's still, so this is done for every frame too.
 fn follow_drags() {
-  for drag in @drags {
-    game.drag(drag.part, @camera.to_room(drag.pixel) + drag.offset)
-  }
+  for drag in @drags { game.drag(drag.part, drag.place) }
 }
 
 // With Ctrl, the wheel is left to zoom the page.
@@ -107,16 +123,15 @@ fn animate(canvas: HTMLCanvasElement) {
   }
 }
 
-// In a round, the camera moves for each new job. If that moved the case under a still pointer, it
-// could fold the blade, and cost the player a penalty. It also pulls back as the blade is fed out,
-// which would cost them the standout.
+// The camera carries along what's held, so that a drag to the canvas's edge keeps going. It doesn't
+// in a round, where that could cost a penalty, or during a feed, where it would cost the standout.
 fn move_camera(seconds: F64) {
   before = copy @camera
   @camera.follow(game.worth_seeing(), seconds, not @drags.is_empty(), cover: covered_pixels())
-  if game.job is none and not game.holds.has(:feed_out) { return }
+  if game.job is not none or game.holds.has(:feed_out) { return }
 
   for edit drag in @drags {
-    drag.offset += before.to_room(drag.pixel) - @camera.to_room(drag.pixel)
+    drag.place += @camera.to_room(drag.last.on_canvas) - before.to_room(drag.last.on_canvas)
   }
 }
 
