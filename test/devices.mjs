@@ -7,7 +7,7 @@ await withPage(async ({ send, run, frames, figure }) => {
   const down = (key, code, modifiers = 0) => send("Input.dispatchKeyEvent", { type: "keyDown", key, code, modifiers })
   const up = (key, code, modifiers = 0) => send("Input.dispatchKeyEvent", { type: "keyUp", key, code, modifiers })
   const held = () => run(`[...document.querySelectorAll(".held")].map(button => button.textContent.trim())`)
-  const alt = 1
+  const [alt, meta] = [1, 4]
 
   // A Mac's Option makes D type "∂", and a Polish AltGr makes A type "ą".
   for (const [key, code, typed, button] of [["d", "KeyD", "∂", "Feed out"], ["a", "KeyA", "ą", "Wind in"]]) {
@@ -21,5 +21,35 @@ await withPage(async ({ send, run, frames, figure }) => {
     await frames(60)
     assert.deepEqual(await held(), [])
     assert.ok(Math.abs(await figure("#outside") - mark) <= 50, `${button} runs on by 5 cm at most`)
+  }
+
+  const isTilting = async () => {
+    const tilt = await figure("#tilt")
+    await frames(4)
+    return await figure("#tilt") !== tilt
+  }
+  const isHeld = async () => (await held()).length > 0 || await isTilting()
+
+  // Each key that types something and begins a hold. The second A is a French keyboard's.
+  await run(`document.querySelector(".feed").focus()`)
+  const keys = [
+    ["d", "KeyD"], ["a", "KeyA"], ["a", "KeyQ"], ["w", "KeyW"], ["s", "KeyS"], [" ", "Space"], ["Enter", "NumpadEnter"],
+  ]
+  for (const typed of ["∂", "Dead", "в", "\u00a0", "D", "a", "Unidentified"]) {
+    for (const [key, code] of keys) {
+      await down(key, code)
+      for (const other of [key, " ", "Enter"]) await up(other, "KeyX")
+      assert.ok(await isHeld(), `${code} holds on as other keys come up`)
+      await up(typed, code, alt)
+      assert.ok(!await isHeld(), `${code} lets go as "${typed}"`)
+    }
+  }
+
+  // A Mac doesn't report a key that comes up while Command is down.
+  for (const [key, code] of keys) {
+    await down(key, code)
+    await down("Meta", "MetaLeft", meta)
+    await up("Meta", "MetaLeft")
+    assert.ok(!await isHeld(), `${code} lets go with Command`)
   }
 })

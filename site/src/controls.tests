@@ -264,6 +264,17 @@ test "a button stays down under a pointer as the focus leaves it, but not under 
   expect_sliding(tab, if by_finger { 1 } else { 0 })
 }
 
+test "a button that's held by Space or Enter stays down as the other is tapped" {
+  tab = open_room()
+  (held, tapped) = each(("space", "enter"), ("enter", "space"))
+  tab.focus("Feed out")
+  tab.key_down(held)
+  tab.press(tapped)
+  expect_sliding(tab, 1)
+  tab.key_up(held)
+  expect_sliding(tab, 0)
+}
+
 test "a button that's let go behind a dialog stops feeding" {
   set_time_limit(2m)
   tab = open_room()
