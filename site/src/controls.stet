@@ -58,8 +58,8 @@ view TiltSlider() {
   </label>
 }
 
-// It works for as long as it's held, by a pointer or a key. A screen reader can only click it,
-// which counts as the briefest of holds.
+// It works for as long as it's held, by a pointer or a key. The key's coming up is left to
+// `keys.lift`. A screen reader can only click it, which counts as the briefest of holds.
 view HoldButton(hold: Hold, children: view(), ...button) {
   <button
     ...
@@ -73,16 +73,15 @@ view HoldButton(hold: Hold, children: view(), ...button) {
     on.keydown={
       if event.key is " " | "Enter" {
         event.prevent_default()
-        game.begin(hold, :button_key)
+        game.begin(hold, :button_key(event.code))
       }
     }
-    on.keyup={if event.key is " " | "Enter" { game.end(hold, :button_key) }}
-    on.blur={game.end(hold, :button_key)}
+    on.blur={game.end_all(holder => holder is :button_key(_))}
     on.contextmenu={event.prevent_default()}
     on.click={
       if event.click_count == 0 {
-        game.begin(hold, :button_key)
-        game.end(hold, :button_key)
+        game.begin(hold, :screen_reader)
+        game.end(hold, :screen_reader)
       }
     }
   >

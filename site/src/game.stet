@@ -36,8 +36,9 @@ pub type Hold =
   | move_up
   | move_down
 
-// What's keeping a hold going: its own key, Space or Enter on its button, or a pointer there.
-pub type Holder = shortcut | button_key | pointer(id: Int)
+// What's keeping a hold going: its own key, or Space, Enter, a pointer or a screen reader on its
+// button. A key is known by its place on the keyboard, since what it types can change while it's down.
+pub type Holder = shortcut(code: Text) | button_key(code: Text) | pointer(id: Int) | screen_reader
 
 data Press { hold: Hold, holder: Holder }
 
@@ -165,6 +166,12 @@ pub fn end(hold: Hold, holder: Holder) {
   }
 }
 
+pub fn end_all(has_let_go: fn(Holder) -> Bool) {
+  for press in copy @presses {
+    if has_let_go(press.holder) { end(press.hold, press.holder) }
+  }
+}
+
 // The mark that a hold slides the blade toward, if it slides it at all.
 fn Hold.goal(self) -> Int? {
   match self {
@@ -178,7 +185,7 @@ fn Hold.goal(self) -> Int? {
 task end_holds_on_leaving {
   loop {
     await Window.wait_for(["blur", "visibilitychange"])
-    for press in copy @presses { end(press.hold, press.holder) }
+    end_all(_ => true)
   }
 }
 

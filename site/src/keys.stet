@@ -43,7 +43,7 @@ pub fn press(event: KeyEvent) {
   action = @listener.press(event, commands) else return
   if event.repeat { return }
   match action {
-    :hold(hold) => game.begin(hold, :shortcut)
+    :hold(hold) => game.begin(hold, :shortcut(event.code))
     :turn_over => game.turn_over()
     :bounce => game.shake(:bounce)
     :waggle => game.shake(:waggle)
@@ -55,12 +55,12 @@ pub fn press(event: KeyEvent) {
   }
 }
 
-// A hold ends even if a modifier has gone down since it began.
+// A Mac doesn't report a key that comes up while Command is down, so that ends every key's hold.
 pub fn lift(event: KeyEvent) {
   claim before Tape.new(_) { false }
 
-  lifted = shortcuts.keys_of(KeyEvent { key: event.key, code: event.code }) else return
-  for command in commands {
-    if command.keys == lifted and command.id is :hold(hold) { game.end(hold, :shortcut) }
-  }
+  game.end_all(holder => match holder {
+    :shortcut(code) | :button_key(code) => code == event.code or event.key == "Meta"
+    :pointer(_) | :screen_reader => false
+  })
 }
