@@ -52,4 +52,29 @@ await withPage(async ({ send, run, frames, figure }) => {
     await up("Meta", "MetaLeft")
     assert.ok(!await isHeld(), `${code} lets go with Command`)
   }
+
+  const resize = (width, height) =>
+    send("Emulation.setDeviceMetricsOverride", { width, height, deviceScaleFactor: 1, mobile: true })
+  const touch = (type, x, y) => send("Input.dispatchTouchEvent", { type, touchPoints: [{ x, y }] })
+  const swingOfLoad = async () => {
+    const loads = []
+    for (let i = 0; i < 30; i++) loads.push(await frames(1).then(() => figure("#load")))
+    return Math.max(...loads) - Math.min(...loads)
+  }
+
+  // In a round, a bar slides in and then the phone turns. Each puts a still finger somewhere new.
+  await resize(390, 800)
+  await run(`document.querySelector("[aria-label='Start over']").click()`)
+  await run(`document.querySelector(".odd-jobs").click()`)
+  await frames(180)
+  await touch("touchStart", 30, 400)
+  for (const [width, height, x, y] of [[390, 744, 30, 344], [844, 390, 400, 200]]) {
+    await resize(width, height)
+    await frames(2)
+    await touch("touchMove", x, y)
+    assert.ok(await swingOfLoad() <= 2, `the case stays put at ${width} by ${height}`)
+  }
+
+  await touch("touchMove", 400, 150)
+  assert.ok(await swingOfLoad() > 20, "the same leap moves the case once the window has settled")
 })
