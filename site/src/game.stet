@@ -37,7 +37,7 @@ pub type Hold =
   | move_down
 
 // What's keeping a hold going: its own key, or Space, Enter, a pointer or a screen reader on its
-// button. A key is known by its place on the keyboard, since what it types can change while it's down.
+// button. A key is known by its place on the keyboard, since what it types can change meanwhile.
 pub type Holder = shortcut(code: Text) | button_key(code: Text) | pointer(id: Int) | screen_reader
 
 data Press { hold: Hold, holder: Holder }

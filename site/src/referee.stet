@@ -11,7 +11,7 @@ import ./vector { Vector }
 const stillness = 0.001
 
 // A case that drops takes weight off the blade, and any move leaves it swaying. After this long,
-// the sway is no more help than a pause in the feed is.
+// the sway is about as much help as a pause in the feed is.
 const settling_seconds = 2.0
 
 pub type Referee {

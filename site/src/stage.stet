@@ -93,7 +93,7 @@ fn lift(event: PointerEvent) {
   @drags.retain(drag => drag.id != event.id)
 }
 
-// The room can scroll under a pointer that's still, so this is done for every frame too.
+// The camera can carry what a still pointer holds, so this is done for every frame too.
 fn follow_drags() {
   for drag in @drags { game.drag(drag.part, drag.place) }
 }

@@ -44,9 +44,8 @@ fn lift(event: browser.PointerEvent) {
   button = finger.button else return
   is_tap = not finger.has_strayed and button_under(event) == button
   @is_click_unwanted = finger.has_company or not is_tap
-  if is_tap
-      and finger.has_company
-      and document.query_selector_all(buttons).find(button) is some(index) {
+  if is_tap and finger.has_company {
+    index = document.query_selector_all(buttons).find(button) else panic("it's under the finger")
     Window.click_match(buttons, index)
   }
 }
