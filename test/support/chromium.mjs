@@ -6,7 +6,7 @@ import { createServer } from "node:http"
 import { tmpdir } from "node:os"
 import { extname, join } from "node:path"
 
-const { SITE, PORT, CHROME_PATH = "chromium" } = process.env
+const { SITE, CHROME_PATH = "chromium" } = process.env
 const types = { ".html": "text/html", ".js": "text/javascript", ".css": "text/css" }
 
 async function serve(request, response) {
@@ -33,7 +33,8 @@ function connect(browser) {
 }
 
 export async function withPage(steps) {
-  const server = createServer(serve).listen(Number(PORT), "127.0.0.1")
+  const server = createServer(serve).listen(0, "127.0.0.1")
+  await once(server, "listening")
   const profile = await mkdtemp(join(tmpdir(), "tape-"))
   const browser = spawn(
     CHROME_PATH,
@@ -53,7 +54,7 @@ export async function withPage(steps) {
     const figure = selector =>
       run(`Number(document.querySelector("${selector}")?.textContent.replace(/[^-0-9]/g, ""))`)
 
-    await send("Page.navigate", { url: `http://127.0.0.1:${PORT}/` })
+    await send("Page.navigate", { url: `http://127.0.0.1:${server.address().port}/` })
     while (await figure("#outside") !== 600) await frames(1)
     await steps({ send, run, frames, figure })
   } finally {
