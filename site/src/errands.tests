@@ -1,7 +1,7 @@
 // Helpers for tests that play a round on the page, with the keys.
 import test_tabs { BoundingBox, BrowserTab, css, wait }
 import ./jobs { Job }
-import ./playing { figure, hold_key, open_room }
+import ./playing { Screen, figure, hold_key }
 import ./vector { Vector }
 
 // `place` is where the hand holds the case.
@@ -10,8 +10,8 @@ pub data Player { tab: BrowserTab, place: Vector = Vector(1.6, 1.08) }
 // At this rate, a key moves the case 4.5 cm a frame, and the blade 2.5 cm.
 const frames_a_second = 20
 
-pub fn Player.new() -> Player {
-  tab = open_room()
+pub fn Player.new(screen: Screen = :with_mouse) -> Player {
+  tab = screen.open()
   tab.set_frame_rate(frames_a_second)
   wait(200ms)
   Player { tab }

@@ -1,7 +1,7 @@
 // Whole rounds, played on the page.
 import test_tabs { css, wait }
 import ./errands { Player }
-import ./playing { feats_done, figure, records }
+import ./playing { Screen, feats_done, figure, records }
 import ./vector { Vector }
 
 with test_tabs
@@ -59,8 +59,8 @@ test "a clean round sets the record, and a slower one with a second try at the c
 }
 
 // It's left hooked on for the cups, and hidden, which stops its tape.
-fn ready_to_finish(with_a_fold: Bool) -> Player {
-  var player = Player()
+fn ready_to_finish(with_a_fold: Bool, screen: Screen = :with_mouse) -> Player {
+  var player = Player(screen: screen)
   player.tab.press("j")
   player.boop_the_cat()
   if with_a_fold {
@@ -77,7 +77,7 @@ fn ready_to_finish(with_a_fold: Bool) -> Player {
 
 test "of two tabs that finish at once, the faster is kept, even if the slower saves over it" {
   set_time_limit(10m)
-  (clean, clumsy) = (ready_to_finish(false), ready_to_finish(true))
+  (clean, clumsy) = (ready_to_finish(false, screen: :with_touch), ready_to_finish(true))
   for player in [clumsy, clean] {
     player.tab.show()
     player.tab.press("r")
@@ -90,7 +90,7 @@ test "of two tabs that finish at once, the faster is kept, even if the slower sa
   expect clean.heading() == "Finished A new best!" and clean.tenths()[2] < time
   expect records(clean.tab)[2] == best and records(clumsy.tab)[2] == best
 
-  clumsy.expect_clear_bar_at_any_size()
+  for player in [clumsy, clean] { player.expect_clear_bar_at_any_size() }
 
   // Beginning again puts the finish away, but the tab still stands up for its record.
   clean.tab.press("j")

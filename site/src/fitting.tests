@@ -1,7 +1,7 @@
 // How the page fits a touch screen.
 import test_tabs { BoundingBox, BrowserTab, css, wait }
 import ./errands { Player, is_within }
-import ./playing { open_phone, records }
+import ./playing { open_phone, open_room, records }
 
 with test_tabs
 
@@ -87,4 +87,58 @@ test "on a phone that's on its side, three messages cover nothing, in a round or
       tab.tap(button)
     }
   }
+}
+
+// No button is less tall than this on a touch screen.
+fn expect_tall(tab: BrowserTab, selector: Str, least: F64) {
+  boxes = tab.bounding_boxes(css(selector))
+  expect not boxes.is_empty() and boxes.all(box => box.height >= least)
+}
+
+// A button's icon and words are centered, so the words are as far from one side as the icon is
+// from the other.
+fn expect_clear_labels(tab: BrowserTab) {
+  icons = tab.bounding_boxes(css("header button > :first-child, .controls button > :first-child"))
+  for i, button in tab.bounding_boxes(css("header button, .controls button")) {
+    expect is_within(icons[i], button) and icons[i].x - button.x >= 5.0
+  }
+}
+
+test "at any size, a touch screen has no more rows than a mouse, and at least as much room" {
+  set_time_limit(5m)
+  (mouse, touch) = (open_room(), open_phone())
+  is_in_round = each(false, true)
+  for tab in [mouse, touch] {
+    tab.store(:local, "score", `{"done":[],"standout":3330,"skate":10650}`)
+    tab.store(:local, "rounds", `{"done":[],"standout":0,"skate":0,"round":199900}`)
+    if is_in_round {
+      for key in ["u", "j"] { tab.press(key) }
+    }
+  }
+
+  // The style sheet has one layout for windows under 480 pixels high, and one for the rest.
+  for (height, control_height) in [(440, 38.875), (800, 46.375)] {
+    for width in 320..=1280 by 16 {
+      for tab in [mouse, touch] { tab.resize(width, height) }
+      expect room_height(touch) >= room_height(mouse)
+      for parts in [header_parts, ".controls > *"] {
+        expect rows(touch, parts).size <= rows(mouse, parts).size
+      }
+
+      expect not touch.overflows_horizontally(css("html"))
+      expect_clear_labels(touch)
+      expect_tall(touch, "header button", 44.0)
+      expect_tall(touch, ".controls button", control_height)
+    }
+  }
+}
+
+test "on a touch screen, a message's button and a dialog's are tall enough for a finger too" {
+  set_time_limit(2m)
+  player = Player(screen: :with_touch)
+  player.slide_to(2400)
+  expect_tall(player.tab, ".toast button", 27.4)
+  player.tab.tap("How to play")
+  wait(300ms)
+  expect_tall(player.tab, "dialog footer button", 44.0)
 }

@@ -22,6 +22,14 @@ pub fn open_phone(width: Int = 390, height: Int = 800, browser: Str = "phone") -
   tab
 }
 
+// A touch screen has larger buttons, so a test of what fits has to try both.
+pub type Screen = with_mouse | with_touch
+
+// Tabs that this opens share what's saved.
+pub fn Screen.open(self) -> BrowserTab {
+  if self == :with_touch { open_phone(browser: "tab") } else { open_room() }
+}
+
 // Where a point of the room is on the canvas, until the camera moves.
 pub fn pixel_of(tab: BrowserTab, x: F64, y: F64) -> Vector {
   box = tab.bounding_box(css("canvas"))

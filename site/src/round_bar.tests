@@ -1,6 +1,6 @@
 import test_tabs { becomes_true, css, wait }
 import ./errands { Player }
-import ./playing { feats_done, figure, hold_key, records, threshold }
+import ./playing { Screen, feats_done, figure, hold_key, records, threshold }
 
 with test_tabs
 
@@ -108,7 +108,7 @@ test "J or a reload abandons a round, and the next one starts from the cat" {
 
 test "at any size, the longest title, a penalty and three messages cover nothing" {
   set_time_limit(3m)
-  var player = Player()
+  var player = Player(screen: each(Screen.all))
   player.slide_to(2400)
   player.slide_to(400)
   player.tab.press("j")
@@ -122,7 +122,7 @@ test "at any size, the longest title, a penalty and three messages cover nothing
 }
 
 test "How to play fits a phone, explains the round, and lists its key" {
-  tab = Player().tab
+  tab = each(Screen.all).open()
   tab.resize(390, 800)
   tab.click("How to play")
   wait(300ms)

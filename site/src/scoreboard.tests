@@ -1,6 +1,7 @@
 import test_tabs { BrowserTab, becomes_true, css, wait }
 import ./playing {
-  feats_done, figure, hold_button, hold_key, open_room, point_at, records, slide_to, threshold,
+  Screen, feats_done, figure, hold_button, hold_key, open_room, point_at, records, slide_to,
+  threshold,
 }
 
 with test_tabs
@@ -197,7 +198,7 @@ fn expect_uncovered(tab: BrowserTab, selector: Str) {
 
 test "at any size, even three messages cover no button, record or gauge, and Feats opens on the records" {
   set_time_limit(3m)
-  tab = open_room()
+  tab = each(Screen.all).open()
   slide_to(tab, 2400)
   tab.click("Waggle")
   wait(2.5s)

@@ -2,7 +2,7 @@
 import test_tabs { BoundingBox, BrowserTab, css, wait }
 import ./errands { Player, is_within }
 import ./feats { Feat }
-import ./playing { figure, hold_button, open_room, records, slide_to, threshold }
+import ./playing { Screen, figure, hold_button, open_room, records, slide_to, threshold }
 
 with test_tabs
 
@@ -185,7 +185,8 @@ test "at any size, the button is in reach, and long readings fit and move nothin
     (2030, `6' 7 15/16" out`, `9' 8 15/16" wound`),
     (3326, `10' 10 15/16" out`, `5' 5 15/16" wound`),
   )
-  (tab, fresh) = (open_room(), open_room())
+  screen = each(Screen.all)
+  (tab, fresh) = (screen.open(), screen.open())
   tab.store(:local, "score", `{"done":["fold"],"standout":3330,"skate":10650}`)
   fresh.hide()
   slide_to(tab, mark - 250)
