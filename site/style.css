@@ -125,3 +125,26 @@ dl.shortcuts > div { padding-block: 0.1rem }
 @media (height < 30rem) and (width < 44rem) {
   .toasts { --toasts-top: 3rem }
 }
+
+/* They need it too on a phone that's small, or is showing its browser's bars, either way round. */
+@media (pointer: coarse) and (height < 30rem) and ((width < 50rem) or (height < 22rem)) {
+  .toasts { --toasts-top: 3rem }
+}
+
+@media (pointer: coarse) and (30rem <= height < 39rem) and (22.5rem <= width < 44rem) {
+  .toasts { --toasts-top: 5.75rem }
+}
+
+/* On a touch screen the look has larger words and buttons. Only the buttons' height is kept, and
+   padding gives way to that, so whatever fits with a mouse fits here too. */
+@media (pointer: coarse) {
+  main { font-size: 0.875rem }
+  .records dt, .round dt { font-size: 0.8125rem }
+  main > header { row-gap: 0; padding-block: 0.2rem }
+  .dock { row-gap: 0.4rem; padding-block: 0.35rem 0.5rem }
+  .toast button { min-height: 1.75rem; margin-block: -1px }
+
+  /* These widen into whatever their row has to spare. */
+  main > header > .icon { flex: 1 1 1.7rem; min-width: 0; max-width: 2.75rem; padding-inline: 0 }
+  #feats { flex-grow: 1; max-width: 4rem }
+}

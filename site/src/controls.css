@@ -42,3 +42,7 @@ input { width: 100%; min-height: 0 }
 @media (height < 30rem) {
   button, label { flex-basis: 4rem; min-height: 2.4rem }
 }
+
+@media (height < 30rem) and (pointer: coarse) {
+  button { min-height: 2.45rem }
+}

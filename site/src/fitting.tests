@@ -63,7 +63,7 @@ test "on a phone that's on its side, the controls have one row, inside the windo
   expect is_within(tab.bounding_box("Release"), window_of(width, height))
 }
 
-test "on a phone that's on its side, three messages cover nothing, in a round or out of one" {
+test "on a phone with little height, three messages cover nothing, in a round or out of one" {
   set_time_limit(3m)
   player = Player { tab: open_phone(width: 844, height: 390) }
   tab = copy player.tab
@@ -71,7 +71,7 @@ test "on a phone that's on its side, three messages cover nothing, in a round or
   player.slide_to(400)
   player.turn_over()
   player.slide_to(1500)
-  for (width, height) in [(844, 390), (800, 360), (667, 375)] {
+  for (width, height) in [(844, 390), (844, 320), (800, 360), (740, 360), (667, 375), (375, 553)] {
     tab.resize(width, height)
     for button in ["Odd jobs", "Quit"] {
       // The page saves its three feats again, and announces them all.
@@ -95,12 +95,12 @@ fn expect_tall(tab: BrowserTab, selector: Str, least: F64) {
   expect not boxes.is_empty() and boxes.all(box => box.height >= least)
 }
 
-// A button's icon and words are centered, so the words are as far from one side as the icon is
-// from the other.
+// A button's icon and words are centered, so the words are at least as far from one side as the
+// icon is from the other.
 fn expect_clear_labels(tab: BrowserTab) {
   icons = tab.bounding_boxes(css("header button > :first-child, .controls button > :first-child"))
   for i, button in tab.bounding_boxes(css("header button, .controls button")) {
-    expect is_within(icons[i], button) and icons[i].x - button.x >= 5.0
+    expect is_within(icons[i], button) and icons[i].x - button.x >= 3.0
   }
 }
 

@@ -32,7 +32,7 @@ test "turning the phone, or a bar that slides in, doesn't move a held case or co
   expect threshold(tab) == "Folds over 580" and player.tenths()[1] == 0
 }
 
-test "tilting down costs no penalty at a width where it can make the room shorter" {
+test "tilting down with a finger on the room costs no penalty, on a phone that's on its side" {
   set_time_limit(3m)
   player = second_job(874, 402, 1.4, 1870)
   tab = copy player.tab
