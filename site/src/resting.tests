@@ -1,6 +1,6 @@
 // A pointer that's down and still, away from the picture's edges or at one of them.
 import test_tabs { BrowserTab, css, wait }
-import ./playing { figure, open_phone, pixel_of, records }
+import ./playing { figure, hold_key, open_phone, pixel_of, records }
 import ./vector { Vector }
 
 with test_tabs
@@ -52,6 +52,92 @@ test "the case doesn't slide back from a resting thumb once Feed out is let go" 
   expect records(tab)[0] == "1.90 m"
   tab.finger_up()
   expect (marks_to_hook_on(tab) - 2759).abs() <= 25
+}
+
+// Whatever moves the blade, the camera or the case itself, other than the pointer that's resting.
+type Event =
+  | nothing
+  | feed_and_wind
+  | tilt
+  | pull_by_hooking
+  | quit_round
+  | resize
+  | arrow_key
+  | start_over
+  | skate_and_fetch
+
+// Makes it happen, and returns how far along the room that should leave a case that was at `x`.
+fn Event.happen(self, tab: BrowserTab, x: F64) -> F64 {
+  match self {
+    :nothing => {}
+    :feed_and_wind => for key in ["d", "a"] { hold_key(tab, key, 2s) }
+    :tilt => {
+      hold_key(tab, "d", 1s)
+      for key in ["w", "s"] { hold_key(tab, key, 1s) }
+    }
+    :pull_by_hooking => {
+      _ = marks_to_hook_on(tab)
+      tab.press("h")
+    }
+    :quit_round => {
+      tab.press("j")
+      wait(200ms)
+      tab.press("j")
+    }
+    :resize => tab.resize(360, 800)
+    :arrow_key => {
+      hold_key(tab, "left", 500ms)
+      return x - 0.45
+    }
+    :start_over => {
+      tab.press_in("Start over", "enter")
+      return 1.6
+    }
+    :skate_and_fetch => {
+      _ = marks_to_hook_on(tab)
+      tab.press("r")
+      wait(300ms)
+      tab.press("r")
+      wait(1s)
+      for key in ["h", "r"] {
+        tab.press(key)
+        wait(2s)
+      }
+
+      return 1.6
+    }
+  }
+
+  x
+}
+
+test "whatever else happens, a pointer that rests away from the edges doesn't move the case" {
+  set_time_limit(3m)
+  (event, by_finger) = (each(Event.all), each(false, true))
+  tab = open_phone()
+  tab.set_frame_rate(10)
+
+  // The finger never moves. The mouse drags the case far enough that the camera has to follow.
+  var x = 1.6
+  if by_finger {
+    tab.finger_down(css("canvas"), 100.0, 300.0)
+  } else {
+    tab.point_at(css("canvas"), 150.0, 300.0)
+    tab.pointer_down()
+    tab.point_at(css("canvas"), 290.0, 300.0)
+    x += 140.0 / (pixel_of(tab, 1.0, 0.0).x - pixel_of(tab, 0.0, 0.0).x)
+  }
+
+  wait(1s)
+  x = event.happen(tab, x)
+  wait(2s)
+
+  // Nor does the case jump when the drag goes on.
+  if not by_finger { tab.point_at(css("canvas"), 288.0, 300.0) }
+
+  // 11 cm of the way to the table's leg is inside the case.
+  meters = Vector(x, 1.08).distance_to(Vector(4.28, 0.04)) - 0.11
+  expect F64(marks_to_hook_on(tab)).is_near(1000.0 * meters, 25.0)
 }
 
 test "a case that's dragged to the right edge goes on to the wall, which pushes its blade in" {

@@ -126,6 +126,8 @@ fn animate(canvas: HTMLCanvasElement) {
 // The camera carries along what's held, so that a drag to the canvas's edge keeps going. It doesn't
 // in a round, where that could cost a penalty, or during a feed, where it would cost the standout.
 fn move_camera(seconds: F64) {
+  claim identical(@drags, old @drags) and identical(game.tape, old game.tape)
+
   before = copy @camera
   @camera.follow(game.worth_seeing(), seconds, not @drags.is_empty(), cover: covered_pixels())
   if game.job is not none or game.holds.has(:feed_out) { return }
