@@ -5,9 +5,7 @@ import ./physics/pose { tick }
 import ./physics/tape { Tape }
 import ./vector { Vector }
 
-// A hand is still while it stays within this many meters of where it stopped. It isn't nothing,
-// since the camera carries a dragged case a hair further for seconds after it seems to have
-// settled.
+// A hand is still while it stays within this many meters of where it stopped.
 const stillness = 0.001
 
 // A case that drops takes weight off the blade, and any move leaves it swaying. After this long,

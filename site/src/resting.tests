@@ -29,6 +29,17 @@ fn marks_to_hook_on(tab: BrowserTab) -> Int {
   figure(tab, "outside")
 }
 
+// 11 cm of the way to the table's leg is inside the case.
+fn expect_hooked_from(tab: BrowserTab, x: F64) {
+  meters = Vector(x, 1.08).distance_to(Vector(4.28, 0.04)) - 0.11
+  expect F64(marks_to_hook_on(tab)).is_near(1000.0 * meters, 25.0)
+}
+
+// It's this until the camera pulls back.
+fn pixels_to_a_meter(tab: BrowserTab) -> F64 {
+  pixel_of(tab, 1.0, 0.0).x - pixel_of(tab, 0.0, 0.0).x
+}
+
 test "the case stays under a resting thumb, as another taps Feed out" {
   set_time_limit(3m)
   tab = open_phone()
@@ -96,14 +107,9 @@ fn Event.happen(self, tab: BrowserTab, x: F64) -> F64 {
     :skate_and_fetch => {
       _ = marks_to_hook_on(tab)
       tab.press("r")
-      wait(300ms)
-      tab.press("r")
-      wait(1s)
-      for key in ["h", "r"] {
-        tab.press(key)
-        wait(2s)
-      }
-
+      wait(3s)
+      expect tab.is_visible("Fetch it")
+      tab.press("h")
       return 1.6
     }
   }
@@ -125,7 +131,7 @@ test "whatever else happens, a pointer that rests away from the edges doesn't mo
     tab.point_at(css("canvas"), 150.0, 300.0)
     tab.pointer_down()
     tab.point_at(css("canvas"), 290.0, 300.0)
-    x += 140.0 / (pixel_of(tab, 1.0, 0.0).x - pixel_of(tab, 0.0, 0.0).x)
+    x += 140.0 / pixels_to_a_meter(tab)
   }
 
   wait(1s)
@@ -134,10 +140,7 @@ test "whatever else happens, a pointer that rests away from the edges doesn't mo
 
   // Nor does the case jump when the drag goes on.
   if not by_finger { tab.point_at(css("canvas"), 288.0, 300.0) }
-
-  // 11 cm of the way to the table's leg is inside the case.
-  meters = Vector(x, 1.08).distance_to(Vector(4.28, 0.04)) - 0.11
-  expect F64(marks_to_hook_on(tab)).is_near(1000.0 * meters, 25.0)
+  expect_hooked_from(tab, x)
 }
 
 test "a case that's dragged to the right edge goes on to the wall, which pushes its blade in" {
@@ -166,4 +169,61 @@ test "a hook that's pulled to the edge draws out the whole tape" {
   drag(tab, hook, Vector(380.0, hook.y), 2s)
   wait(5s)
   expect figure(tab, "outside") == 5000
+}
+
+test "a case that's dragged to the top edge goes on to the ceiling" {
+  set_time_limit(2m)
+  tab = open_phone()
+  drag(tab, Vector(150.0, 170.0), Vector(150.0, 10.0), 1s)
+  wait(2s)
+  tab.finger_up()
+
+  // It's 3.8 m from the ceiling to the table's leg, and 3.3 m from as high as the drag alone goes.
+  expect marks_to_hook_on(tab) > 3600
+}
+
+// Lifts the finger once the case has had time to go on, and expects it to be `x` along the room.
+fn expect_case_at(tab: BrowserTab, x: F64) {
+  wait(2s)
+  tab.finger_up()
+  expect_hooked_from(tab, x)
+}
+
+test "a pointer at an edge takes the case no further in a round or a feed, or if it only came down" {
+  set_time_limit(2m)
+  tab = open_phone()
+  (start, key) = each((330.0, "j"), (330.0, "d"), (380.0, ""))
+  if key != "" { tab.key_down(key) }
+  drag(tab, Vector(start, 300.0), Vector(380.0, 300.0), 50ms)
+  expect_case_at(tab, 1.6 + (380.0 - start) / pixels_to_a_meter(tab))
+}
+
+test "the case stops going on once the pointer leaves the edge, or the edge leaves the pointer" {
+  set_time_limit(2m)
+  tab = open_phone()
+  scale = pixels_to_a_meter(tab)
+  drag(tab, Vector(330.0, 300.0), Vector(370.0, 300.0), 50ms)
+
+  // 10 pixels into the edge, it goes a meter a second.
+  wait(450ms)
+  if each(true, false) {
+    tab.finger_move(css("canvas"), 330.0, 300.0)
+    expect_case_at(tab, 2.1)
+  } else {
+    tab.resize(600, 800)
+    expect_case_at(tab, 2.1 + 40.0 / scale)
+  }
+}
+
+test "a hook that's pulled to the edge doesn't take the case from a finger that's resting" {
+  set_time_limit(2m)
+  tab = open_phone()
+  hook = pixel_of(tab, 2.31, 1.077)
+  tab.finger_down(css("canvas"), 100.0, 300.0, finger: 2)
+  drag(tab, hook, Vector(380.0, hook.y), 500ms)
+  wait(500ms)
+  tab.finger_move(css("canvas"), 300.0, hook.y)
+  wait(1s)
+  expect figure(tab, "outside") > 1500
+  expect_case_at(tab, 1.6)
 }

@@ -3,7 +3,9 @@ import browser
 import ./camera { Camera }
 import ./drawing/brush { Brush }
 import ./drawing/scene
+import ./edges { Push }
 import ./game { Part }
+import ./physics/room
 import ./physics/tape { Tape }
 import ./scoreboard
 import ./vector { Vector }
@@ -21,20 +23,23 @@ const leap_in_pixels = 40.0
 
 var camera = Camera(Vector(1.0, 1.0), [game.starting_place])
 
-// Where a pointer was on the canvas and in the window, and the window's size at the time.
-data Sighting { on_canvas: Vector, in_window: Vector, window_size: (Int, Int) }
+// Where a pointer was in the window, and the window's size at the time.
+data Sighting { in_window: Vector, window_size: (Int, Int) }
 
 fn Sighting.new(event: PointerEvent) -> Sighting {
-  Sighting {
-    on_canvas: Vector(event.x, event.y),
-    in_window: Vector(event.client_x, event.client_y),
-    window_size: Window.size(),
-  }
+  Sighting { in_window: Vector(event.client_x, event.client_y), window_size: Window.size() }
 }
 
 // A pointer that's down, and the place in the room where it's holding a part. That's kept, and not
 // worked out from the pointer, so it stays put however the room comes to be shown.
-data Drag { id: Int, part: Part, place: Vector, last: Sighting }
+data Drag { id: Int, part: Part, place: Vector, last: Sighting, push: Push = Push() }
+
+fn Drag.move_by(edit self, step: Vector) {
+  // A key, Fetch it or Start over may have put the case somewhere else since.
+  if @part == :case and not game.tape.is_held_at(@place) { @place = game.tape.hand.position }
+  @place += step
+  game.drag(@part, @place)
+}
 
 var drags: List<Drag> = []
 
@@ -69,6 +74,7 @@ fn press(event: PointerEvent) {
     held = game.tape.pose.points[joint]
   }
 
+  game.drag(part, held)
   @drags.push(Drag { id: event.id, part, place: held, last: Sighting(event) })
 }
 
@@ -80,9 +86,11 @@ fn move(event: PointerEvent) {
 
   is_leap =
     event.touch and latest.window_size != drag.last.window_size and travel.length() > leap_in_pixels
-  if not is_leap { drag.place += Vector(travel.x, -travel.y) / @camera.scale }
   drag.last = latest
-  follow_drags()
+  if is_leap { return }
+
+  drag.push.follow(travel, Vector(event.x, event.y), @camera.size)
+  drag.move_by(Vector(travel.x, -travel.y) / @camera.scale)
 }
 
 fn lift(event: PointerEvent) {
@@ -93,9 +101,18 @@ fn lift(event: PointerEvent) {
   @drags.retain(drag => drag.id != event.id)
 }
 
-// The camera can carry what a still pointer holds, so this is done for every frame too.
-fn follow_drags() {
-  for drag in @drags { game.drag(drag.part, drag.place) }
+// A drag to the canvas's edge keeps going. It doesn't in a round, where that could cost a penalty,
+// or during a feed, where it would cost the standout.
+fn carry_on_at_edges(seconds: F64) {
+  claim if (old @drags).all(drag => not drag.push.is_pushing()) { game.drag never called }
+
+  if game.job is not none or game.holds.has(:feed_out) { return }
+
+  for edit drag in @drags {
+    if not drag.push.is_pushing() { continue }
+    drag.move_by(drag.push.velocity() * seconds)
+    drag.place = room.within_walls(drag.place, 0.0)
+  }
 }
 
 // With Ctrl, the wheel is left to zoom the page.
@@ -106,6 +123,9 @@ fn tilt(event: PointerEvent) {
 }
 
 fn animate(canvas: HTMLCanvasElement) {
+  // Between a pointer's own moves, only an edge can drag what it holds.
+  claim never uses game.drag except [carry_on_at_edges]
+
   pen = canvas.get_context("2d") else return
   brush = Brush { pen }
   var last_frame = await Window.next_frame()
@@ -115,34 +135,26 @@ fn animate(canvas: HTMLCanvasElement) {
     last_frame = now
     sharpness = min(window.device_pixel_ratio, 2.0)
     fit(canvas, sharpness)
-    follow_drags()
+    carry_on_at_edges(seconds)
     game.advance(seconds, scoreboard.best)
-    move_camera(seconds)
+    move_camera(seconds, covered_pixels())
     brush.begin(@camera.origin() * sharpness, @camera.scale * sharpness)
     scene.draw(brush, game.tape, game.pyramid, game.round, game.ear.recent)
   }
 }
 
-// The camera carries along what's held, so that a drag to the canvas's edge keeps going. It doesn't
-// in a round, where that could cost a penalty, or during a feed, where it would cost the standout.
-fn move_camera(seconds: F64) {
+fn move_camera(seconds: F64, cover: F64) {
   claim identical(@drags, old @drags) and identical(game.tape, old game.tape)
 
-  before = copy @camera
-  @camera.follow(game.worth_seeing(), seconds, not @drags.is_empty(), cover: covered_pixels())
-  if game.job is not none or game.holds.has(:feed_out) { return }
-
-  for edit drag in @drags {
-    drag.place += @camera.to_room(drag.last.on_canvas) - before.to_room(drag.last.on_canvas)
-  }
+  @camera.follow(game.worth_seeing(), seconds, not @drags.is_empty(), cover: cover)
 }
 
 // In a round, the camera keeps clear of the bar and the hint, but it always has half the canvas.
 fn covered_pixels() -> F64 {
   if game.round is none { return 0.0 }
 
-  // Under a finish, the camera does move what a pointer holds, and a change of units can add a line
-  // to the hint. So it waits for the drag to end.
+  // Under a finish, a change of units can add a line to the hint. The camera waits for the drag to
+  // end, so that the room stays put under the pointer.
   if game.job is none and not @drags.is_empty() { return @camera.cover }
   min(F64(document.element("div#overlay").client_height), @camera.size.y / 2.0)
 }
@@ -150,7 +162,13 @@ fn covered_pixels() -> F64 {
 // Matches the canvas's pixels, and the camera, to the size that the page has given it.
 fn fit(canvas: HTMLCanvasElement, sharpness: F64) {
   size = Vector(F64(max(canvas.client_width, 1)), F64(max(canvas.client_height, 1)))
-  if size != @camera.size { @camera = Camera(size, game.worth_seeing()) }
+  if size != @camera.size {
+    @camera = Camera(size, game.worth_seeing())
+
+    // The edges have moved, so a pointer that was at one may not be any more.
+    for edit drag in @drags { drag.push = Push() }
+  }
+
   (width, height) = ((size.x * sharpness).to_int_clamped(), (size.y * sharpness).to_int_clamped())
   if canvas.width != width or canvas.height != height {
     canvas.width = width

@@ -116,9 +116,10 @@ pub fn Tape.run_on_to(edit self, mark: Int) { @drive = :running_on(mark.clamp(0,
 pub fn Tape.release(edit self) { @drive = :released }
 pub fn Tape.lock(edit self) { @drive = :locked }
 
-pub fn Tape.hold_at(edit self, position: Vector) {
-  @hand.position = room.within_walls(position, 0.02)
-}
+pub fn Tape.hold_at(edit self, position: Vector) { @hand.position = within_reach(position) }
+pub fn Tape.is_held_at(self, position: Vector) -> Bool { @hand.position == within_reach(position) }
+
+fn within_reach(position: Vector) -> Vector { room.within_walls(position, 0.02) }
 
 pub fn Tape.tilt_to(edit self, angle: F64) {
   @hand.tilt = angle.clamp(-steepest_tilt, steepest_tilt)
@@ -133,7 +134,7 @@ pub fn Tape.turn_over(edit self) {
 pub fn Tape.pinch(edit self, joint: Int) { @grip = :pinched(Fingers(joint, @pose.points[joint])) }
 
 pub fn Tape.move_fingers(edit self, position: Vector) {
-  if edit @grip is :pinched(fingers) { fingers.wanted = room.within_walls(position, 0.02) }
+  if edit @grip is :pinched(fingers) { fingers.wanted = within_reach(position) }
 }
 
 // A hook that's let go by a catch is put on it.
