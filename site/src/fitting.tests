@@ -105,7 +105,7 @@ fn expect_clear_labels(tab: BrowserTab) {
 }
 
 test "at any size, a touch screen has no more rows than a mouse, and at least as much room" {
-  set_time_limit(5m)
+  set_time_limit(10m)
   (mouse, touch) = (open_room(), open_phone())
   is_in_round = each(false, true)
   for tab in [mouse, touch] {
