@@ -1,5 +1,6 @@
 import test_tabs { css, wait }
-import ./playing { color_of, figure, hold_button, is_yellow_at, open_room, slide_to, threshold }
+import ./helpers/page { figure, hold_button, open_room, slide_to, threshold }
+import ./helpers/picture { color_of, is_yellow_at }
 
 with test_tabs
 

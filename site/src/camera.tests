@@ -1,4 +1,4 @@
-type Tenths = Int where 0 <= it <= 10
+import ./helpers/tapes { Tenths }
 
 fn in_room(place: (Tenths, Tenths)) -> Vector {
   Vector(F64(place.0) * room.width, F64(place.1) * room.height) / 10.0

@@ -1,6 +1,7 @@
 import random
 import test_tabs { BrowserTab, becomes_true, css, wait }
-import ./playing { feats_done, figure, hold_button, is_yellow_at, open_room, threshold }
+import ./helpers/page { feats_done, figure, hold_button, open_room, threshold }
+import ./helpers/picture { is_yellow_at }
 
 with test_tabs
 

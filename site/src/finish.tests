@@ -1,7 +1,7 @@
 // Whole rounds, played on the page.
 import test_tabs { css, wait }
-import ./errands { Player }
-import ./playing { Screen, feats_done, figure, records }
+import ./helpers/page { Screen, feats_done, figure, records }
+import ./helpers/player { Player }
 import ./vector { Vector }
 
 with test_tabs

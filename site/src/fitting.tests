@@ -1,7 +1,7 @@
 // How the page fits a touch screen.
 import test_tabs { BoundingBox, BrowserTab, css, wait }
-import ./errands { Player, is_within }
-import ./playing { open_phone, open_room, records }
+import ./helpers/page { open_phone, open_room, records }
+import ./helpers/player { Player, is_within }
 
 with test_tabs
 

@@ -1,5 +1,6 @@
 import test_tabs { BrowserTab, wait }
-import ./playing { color_of, open_room }
+import ./helpers/page { open_room }
+import ./helpers/picture { color_of }
 
 with test_tabs
 

@@ -1,4 +1,4 @@
-import ./physics/trials { fed_to, run, run_until }
+import ./helpers/tapes { fed_to, run, run_until }
 import ./vector { Vector }
 
 test "a hook that's in the ring and doesn't count is told why" {

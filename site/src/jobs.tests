@@ -1,4 +1,4 @@
-import ./physics/trials { fed_to, is_folded, run, run_until }
+import ./helpers/tapes { fed_to, is_folded, run, run_until }
 
 // The five pokes, with their targets and lines as the owner gave them.
 const pokes: List<(Job, F64, F64, F64)> = [

@@ -1,5 +1,6 @@
 import test_tabs { wait }
-import ./playing { figure, hold_button, hold_key, is_yellow_at, open_room, threshold }
+import ./helpers/page { figure, hold_button, hold_key, open_room, threshold }
+import ./helpers/picture { is_yellow_at }
 
 with test_tabs
 

@@ -1,6 +1,6 @@
 // What does and doesn't set Best standout and Best skate, played on the page.
 import test_tabs { BrowserTab, becomes_true, css, open_tab, wait }
-import ./playing { feats_done, figure, hold_key, records }
+import ./helpers/page { feats_done, figure, hold_key, records }
 
 with test_tabs
 

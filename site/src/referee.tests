@@ -1,4 +1,5 @@
 import ./feats { asked_length }
+import ./helpers/tapes { Tenths, is_folded, run }
 import ./physics/room { Catch }
 import ./rules/reel { Reel }
 import ./rules/section { Bend }
@@ -271,7 +272,6 @@ test "an upside-down blade that's jerked into folding the strong way hasn't fold
   expect session.referee.score.done == []
 }
 
-type Tenths = Int where 0 <= it <= 10
 type Jolt = bounce | drop | lift | tilt
 
 // Returns the way that the blade folded, if it did.

@@ -1,7 +1,8 @@
 // The room changes size under a pointer that's holding something, during a round.
 import test_tabs { BrowserTab, css, wait }
-import ./errands { Player }
-import ./playing { figure, hold_key, open_phone, open_room, pixel_of, threshold }
+import ./helpers/page { figure, hold_key, open_phone, open_room, threshold }
+import ./helpers/picture { pixel_of }
+import ./helpers/player { Player }
 import ./vector { Vector }
 
 with test_tabs

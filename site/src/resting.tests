@@ -1,6 +1,7 @@
 // A pointer that's down and still, away from the picture's edges or at one of them.
 import test_tabs { BrowserTab, css, wait }
-import ./playing { figure, hold_key, open_phone, pixel_of, records }
+import ./helpers/page { figure, hold_key, open_phone, records }
+import ./helpers/picture { pixel_of }
 import ./vector { Vector }
 
 with test_tabs

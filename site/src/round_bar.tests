@@ -1,6 +1,6 @@
 import test_tabs { becomes_true, css, wait }
-import ./errands { Player }
-import ./playing { Screen, feats_done, figure, hold_key, records, threshold }
+import ./helpers/page { Screen, feats_done, figure, hold_key, records, threshold }
+import ./helpers/player { Player }
 
 with test_tabs
 

@@ -1,8 +1,8 @@
 import test_tabs { BrowserTab, becomes_true, css, wait }
-import ./playing {
-  Screen, feats_done, figure, hold_button, hold_key, open_room, point_at, records, slide_to,
-  threshold,
+import ./helpers/page {
+  Screen, feats_done, figure, hold_button, hold_key, open_room, records, slide_to, threshold,
 }
+import ./helpers/picture { point_at }
 
 with test_tabs
 

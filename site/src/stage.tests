@@ -1,8 +1,6 @@
 import test_tabs { css, wait }
-import ./playing {
-  feats_done, figure, hold_button, is_yellow_at, open_room, pixel_of, point_at, pull_hook_to,
-  slide_to,
-}
+import ./helpers/page { feats_done, figure, hold_button, open_room, slide_to }
+import ./helpers/picture { is_yellow_at, pixel_of, point_at, pull_hook_to }
 
 with test_tabs
 

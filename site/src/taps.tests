@@ -1,5 +1,5 @@
 import test_tabs { BrowserTab, css, wait }
-import ./playing { feats_done, figure, hold_key, open_phone, threshold }
+import ./helpers/page { feats_done, figure, hold_key, open_phone, threshold }
 
 with test_tabs
 

@@ -1,8 +1,8 @@
 // Feet and inches, on the page.
 import test_tabs { BoundingBox, BrowserTab, css, wait }
-import ./errands { Player, is_within }
 import ./feats { Feat }
-import ./playing { Screen, figure, hold_button, open_room, records, slide_to, threshold }
+import ./helpers/page { Screen, figure, hold_button, open_room, records, slide_to, threshold }
+import ./helpers/player { Player, is_within }
 
 with test_tabs
 

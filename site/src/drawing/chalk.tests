@@ -1,8 +1,8 @@
 import test_tabs { BrowserTab, TestColor, becomes_true, css, wait }
 import ../camera { Camera }
-import ../errands { Player }
+import ../helpers/page { hold_key }
+import ../helpers/player { Player }
 import ../jobs { Job }
-import ../playing { hold_key }
 
 with test_tabs
 

@@ -1,6 +1,6 @@
+import ../helpers/tapes { Tenths, fed_to, run }
 import ../vector { Vector }
 import ./tape { Tape }
-import ./trials { fed_to, run }
 
 fn pinched_at(joint: Int) -> Tape {
   var tape = fed_to(1000, at: Vector(1.6, 1.08))
@@ -21,8 +21,6 @@ test "a locked blade doesn't creep out while its hook is held still" {
   run(edit tape, 5.0)
   expect tape.reel.outside <= 1000
 }
-
-type Tenths = Int where 0 <= it <= 10
 
 test "wherever fingers hold the blade still, the reel only turns the way that it's told to" (
   along: Tenths,

@@ -1,6 +1,6 @@
+import ../helpers/tapes { fed_to, run, run_until }
 import ./room
 import ./tape { Tape }
-import ./trials { fed_to, run, run_until }
 
 fn hooked_on(place: Catch) -> Tape {
   var tape = fed_to(600, at: Vector(1.6, 1.08))

@@ -1,5 +1,5 @@
+import ../helpers/tapes { Tenths, fed_to, is_folded, run, run_until }
 import ./audit { advance_and_audit, is_through_a_board }
-import ./trials { fed_to, is_folded, run, run_until }
 
 // The blade weighs 0.235 N a meter, and the hook adds 0.014 N to the end of it. The expected
 // figures here come from those and the textbook formulas for a cantilever.
@@ -122,8 +122,6 @@ test "the table's edge stops a case that's pushed at it" {
   run(edit tape, 2.0)
   expect room.table_top.clearance(tape.case_middle()).distance > 0.08
 }
-
-type Tenths = Int where 0 <= it <= 10
 
 type Move =
   | feed(Tenths)

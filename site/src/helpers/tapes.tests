@@ -1,7 +1,7 @@
 // Helpers for tests that handle a tape.
+import ../physics/pose { tick }
+import ../physics/tape { Tape }
 import ../vector { Vector }
-import ./pose { tick }
-import ./tape { Tape }
 
 pub fn run(edit tape: Tape, seconds: F64) { _ = run_until(edit tape, seconds, _ => false) }
 
@@ -24,3 +24,6 @@ pub fn fed_to(mark: Int, at: Vector = Vector(1.5, 1.3)) -> Tape {
 }
 
 pub fn is_folded(tape: Tape) -> Bool { not tape.folds.all.is_empty() }
+
+// A generated input that has few enough values for the ends to be tried.
+pub type Tenths = Int where 0 <= it <= 10

@@ -1,8 +1,8 @@
 // Helpers for tests that play a round on the page, with the keys.
 import test_tabs { BoundingBox, BrowserTab, css, wait }
-import ./jobs { Job }
-import ./playing { Screen, figure, hold_key }
-import ./vector { Vector }
+import ../jobs { Job }
+import ../vector { Vector }
+import ./page { Screen, figure, hold_key, slide_to }
 
 // `place` is where the hand holds the case.
 pub data Player { tab: BrowserTab, place: Vector = Vector(1.6, 1.08) }
