@@ -1,17 +1,17 @@
 import test_tabs { css, wait }
-import ./helpers/page { figure, hold_button, open_room, slide_to, threshold }
+import ./helpers/page { figure, hold_button, open_page, slide_to, threshold }
 import ./helpers/picture { color_of, is_yellow_at }
 
 with test_tabs
 
 test "the page opens with 60 cm of blade standing out" {
-  tab = open_room()
+  tab = open_page(frame_rate: 12)
   expect is_yellow_at(tab, 1.78, 1.075) and is_yellow_at(tab, 2.25, 1.07)
   expect not is_yellow_at(tab, 2.35, 1.07)
 }
 
 test "the gauges give the marks and the load" {
-  tab = open_room()
+  tab = open_page(frame_rate: 12)
   expect tab.texts(css(".marks span")) == ["600 mm out", "4,400 wound"]
 
   // By hand, 0.235 N/m × (0.615 m)² / 2 and the hook's 0.014 N × 0.615 m come to 53 N·mm.
@@ -25,7 +25,7 @@ test "the gauges give the marks and the load" {
 }
 
 test "muting is remembered" {
-  tab = open_room()
+  tab = open_page(frame_rate: 12)
   expect tab.attribute("Mute", "aria-pressed") == "false"
   tab.click("Mute")
   tab.reload()
@@ -33,7 +33,7 @@ test "muting is remembered" {
 }
 
 test "the cat jumps when the blade clacks home" {
-  tab = open_room()
+  tab = open_page(frame_rate: 12)
 
   // This is the red of the armchair, just above the cat's head.
   expect color_of(tab, 3.25, 0.82).r > 100
@@ -46,7 +46,7 @@ test "the cat jumps when the blade clacks home" {
 
 test "the whole tape can be fed out and waggled" {
   set_time_limit(2m)
-  tab = open_room()
+  tab = open_page(frame_rate: 12)
   hold_button(tab, "Feed out", 9s)
   tab.click("Waggle")
   tab.set_frame_rate(60)
@@ -55,7 +55,7 @@ test "the whole tape can be fed out and waggled" {
 }
 
 test "the room and the controls fit a phone, either way round" {
-  tab = open_room()
+  tab = open_page(frame_rate: 12)
   (width, height) = each((360, 700), (844, 390))
   tab.resize(width, height)
   release = tab.bounding_box("Release")
@@ -64,7 +64,7 @@ test "the room and the controls fit a phone, either way round" {
 }
 
 test "the coil shrinks as the blade comes out, and a fold is drawn blue and flat" {
-  tab = open_room()
+  tab = open_page(frame_rate: 12)
 
   // The first point is 57 mm from the hub. The coil's radius is 62 mm now, and 50 mm at 2.4 m out.
   expect is_yellow_at(tab, 1.657, 1.155)
@@ -78,7 +78,7 @@ test "the coil shrinks as the blade comes out, and a fold is drawn blue and flat
 
 test "of the header's buttons and its dialogs, only Start over mends a fold" {
   set_time_limit(2m)
-  tab = open_room()
+  tab = open_page(frame_rate: 20)
   slide_to(tab, 2400)
   wait(2s)
   marks = figure(tab, "outside")

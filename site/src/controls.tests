@@ -1,12 +1,12 @@
 import random
 import test_tabs { BrowserTab, becomes_true, css, wait }
-import ./helpers/page { feats_done, figure, hold_button, open_room, threshold }
+import ./helpers/page { feats_done, figure, hold_button, open_page, threshold }
 import ./helpers/picture { is_yellow_at }
 
 with test_tabs
 
 test "a tap moves the blade by 5 cm, with the mouse or the keyboard" {
-  tab = open_room()
+  tab = open_page(frame_rate: 12)
   tab.click("Feed out")
   wait(1s)
   expect figure(tab, "outside") == 650
@@ -16,7 +16,7 @@ test "a tap moves the blade by 5 cm, with the mouse or the keyboard" {
 }
 
 test "holding feeds half a meter a second, and the marks add up in every frame" {
-  tab = open_room()
+  tab = open_page(frame_rate: 12)
   always(
     () => figure(tab, "outside") + figure(tab, "wound") == 5000,
     () => hold_button(tab, "Feed out", 2s),
@@ -28,7 +28,7 @@ test "holding feeds half a meter a second, and the marks add up in every frame" 
 
 test "fed far enough the blade folds, and wound back it pops straight" {
   set_time_limit(2m)
-  tab = open_room()
+  tab = open_page(frame_rate: 12)
   hold_button(tab, "Feed out", 3.6s)
   wait(1s)
   expect threshold(tab) == "Straightens under 25"
@@ -41,7 +41,7 @@ test "fed far enough the blade folds, and wound back it pops straight" {
 }
 
 test "turning over shows the blade's white back, and lowers the limit" {
-  tab = open_room()
+  tab = open_page(frame_rate: 12)
   tab.click("Turn over")
   wait(500ms)
   expect threshold(tab) == "Folds over 180" and not is_yellow_at(tab, 2.25, 1.07)
@@ -51,7 +51,7 @@ test "turning over shows the blade's white back, and lowers the limit" {
 }
 
 test "an interrupted hold stops feeding" {
-  tab = open_room()
+  tab = open_page(frame_rate: 12)
   tab.finger_down("Feed out", 20.0, 20.0)
   wait(500ms)
   if each(true, false) {
@@ -66,7 +66,7 @@ test "an interrupted hold stops feeding" {
 }
 
 test "a bounce folds a long blade, but not a short one" {
-  tab = open_room()
+  tab = open_page(frame_rate: 12)
   always(
     () => threshold(tab).starts_with("Folds"),
     () => {
@@ -82,7 +82,7 @@ test "a bounce folds a long blade, but not a short one" {
 }
 
 test "the slider tilts the blade" {
-  tab = open_room()
+  tab = open_page(frame_rate: 12)
   tab.type("Tilt", "-30")
   wait(2s)
 
@@ -91,7 +91,7 @@ test "the slider tilts the blade" {
 }
 
 test "releasing the lock whips the blade home, unless it's locked again on the way" {
-  tab = open_room()
+  tab = open_page(frame_rate: 12)
   hold_button(tab, "Feed out", 2s)
   tab.click("Release")
   wait(200ms)
@@ -106,7 +106,7 @@ test "releasing the lock whips the blade home, unless it's locked again on the w
 }
 
 test "the case skates away on its hook, and can be fetched back" {
-  tab = open_room()
+  tab = open_page(frame_rate: 12)
   tab.click("Hook on")
   wait(2s)
 
@@ -121,7 +121,7 @@ test "the case skates away on its hook, and can be fetched back" {
 }
 
 test "after unhooking, a release leaves the case in the hand" {
-  tab = open_room()
+  tab = open_page(frame_rate: 12)
   tab.click("Hook on")
   wait(each(300ms, 2s))
   tab.click("Unhook")
@@ -131,7 +131,7 @@ test "after unhooking, a release leaves the case in the hand" {
 }
 
 test "waggling carries the kink away, so the blade stands out from the mouth again" {
-  tab = open_room()
+  tab = open_page(frame_rate: 12)
   hold_button(tab, "Feed out", 3.5s)
 
   // A shaken blade sways, so this looks over a few heights, 14 cm in front of the mouth.
@@ -148,7 +148,7 @@ test "waggling carries the kink away, so the blade stands out from the mouth aga
 
 test "Waggle leaves a blade standing that Bounce folds, and then it's Waggle that walks the kink" {
   set_time_limit(2m)
-  tab = open_room()
+  tab = open_page(frame_rate: 12)
   by_key = each(false, true)
   hold_button(tab, "Feed out", 2.4s)
   if by_key { tab.press("g") } else { tab.click("Waggle") }
@@ -166,7 +166,7 @@ test "Waggle leaves a blade standing that Bounce folds, and then it's Waggle tha
 
 test "no button mends a fold just by being pressed" {
   set_time_limit(2m)
-  tab = open_room()
+  tab = open_page(frame_rate: 12)
   hold_button(tab, "Feed out", 3.6s)
   wait(1s)
   for label in [
@@ -178,7 +178,7 @@ test "no button mends a fold just by being pressed" {
 }
 
 test "a tap that the hook held back isn't carried out after unhooking" {
-  tab = open_room()
+  tab = open_page(frame_rate: 12)
   tab.click("Hook on")
   wait(2s)
   tab.click("Wind in")
@@ -192,7 +192,7 @@ test "a tap that the hook held back isn't carried out after unhooking" {
 }
 
 test "Lock stops a case that's skating" {
-  tab = open_room()
+  tab = open_page(frame_rate: 12)
   tab.click("Hook on")
   wait(2s)
   tab.click("Release")
@@ -232,7 +232,7 @@ fn expect_sliding(tab: BrowserTab, direction: Int) {
 
 test "the blade follows the latest key or button that's still down, unless it was released since" {
   set_time_limit(5m)
-  tab = open_room()
+  tab = open_page(frame_rate: 12)
   var rng = random.new(each(1, 2, 3)), down = List<ReelControl>(), is_released = false
   for _ in 0..30 {
     if rng.below(8) == 0 and not is_released {
@@ -256,7 +256,7 @@ test "the blade follows the latest key or button that's still down, unless it wa
 
 test "a button stays down under a pointer as the focus leaves it, but not under Space" {
   set_time_limit(2m)
-  tab = open_room()
+  tab = open_page(frame_rate: 12)
   by_finger = each(true, false)
   tab.focus("Feed out")
   if by_finger { tab.finger_down("Feed out", 20.0, 20.0) } else { tab.key_down("space") }
@@ -266,7 +266,7 @@ test "a button stays down under a pointer as the focus leaves it, but not under 
 }
 
 test "a button that's held by Space or Enter stays down as the other is tapped" {
-  tab = open_room()
+  tab = open_page(frame_rate: 12)
   (held, tapped) = each(("space", "enter"), ("enter", "space"))
   tab.focus("Feed out")
   tab.key_down(held)
@@ -278,7 +278,7 @@ test "a button that's held by Space or Enter stays down as the other is tapped" 
 
 test "a button that's let go behind a dialog stops feeding" {
   set_time_limit(2m)
-  tab = open_room()
+  tab = open_page(frame_rate: 12)
   by_finger = each(true, false)
   tab.hover("Feed out")
   if by_finger { tab.finger_down("Feed out", 20.0, 20.0) } else { tab.pointer_down() }

@@ -1,6 +1,6 @@
 // Whole rounds, played on the page.
 import test_tabs { css, wait }
-import ./helpers/page { Screen, feats_done, figure, records }
+import ./helpers/page { Screen, feats_done, figure, open_page, records, skate, turn_over }
 import ./helpers/player { Player }
 import ./vector { Vector }
 
@@ -10,13 +10,13 @@ fn as_shown(tenths: Int) -> Text { "{tenths / 10}.{tenths % 10} s" }
 
 test "a clean round sets the record, and a slower one with a second try at the cups doesn't" {
   set_time_limit(10m)
-  var player = Player()
-  tab = copy player.tab
+  tab = open_page(frame_rate: 20)
+  var player = Player { tab }
   tab.press("j")
   player.boop_the_cat()
   player.play_up_to_the_cups(2.5)
   expect records(tab)[2] == "None"
-  player.skate()
+  skate(tab)
   [clock, penalties, time] = player.tenths() else panic("the finish has three times")
   expect player.heading() == "Finished A new best!" and penalties == 0 and time == clock > 400
   expect tab.texts(css(".round dt")) == ["Clock", "Penalties", "Time"]
@@ -39,14 +39,14 @@ test "a clean round sets the record, and a slower one with a second try at the c
   tab.press("j")
   player.boop_the_cat()
   player.play_up_to_the_cups(3.15)
-  player.skate()
+  skate(tab)
   wait(10s)
   expect player.heading() == "Job 6 of 6 Topple the cups"
   expect player.hint().starts_with("That run doesn't count")
   tab.click("Fetch it")
   wait(3s)
   expect player.hint().contains("Hook on to stack the cups")
-  player.skate()
+  skate(tab)
   expect player.heading() == "Finished Not a new best" and player.tenths()[2] > time + 100
   expect records(tab)[2] == as_shown(time)
 
@@ -60,18 +60,19 @@ test "a clean round sets the record, and a slower one with a second try at the c
 
 // It's left hooked on for the cups, and hidden, which stops its tape.
 fn ready_to_finish(with_a_fold: Bool, screen: Screen = :with_mouse) -> Player {
-  var player = Player(screen: screen)
-  player.tab.press("j")
+  tab = open_page(frame_rate: 20, screen: screen)
+  var player = Player { tab }
+  tab.press("j")
   player.boop_the_cat()
   if with_a_fold {
-    player.turn_over()
-    player.turn_over()
+    turn_over(tab)
+    turn_over(tab)
   }
 
   player.play_up_to_the_cups(2.5)
-  player.tab.click("Hook on")
+  tab.click("Hook on")
   wait(2s)
-  player.tab.hide()
+  tab.hide()
   player
 }
 

@@ -1,7 +1,7 @@
 // How the page fits a touch screen.
 import test_tabs { BoundingBox, BrowserTab, css, wait }
-import ./helpers/page { open_phone, open_room, records }
-import ./helpers/player { Player, is_within }
+import ./helpers/page { open_page, records, slide_to, turn_over }
+import ./helpers/player { is_within }
 
 with test_tabs
 
@@ -40,14 +40,14 @@ fn expect_two_rows(tab: BrowserTab) {
 test "on an upright phone, the header has two rows, and leaves the room its height" {
   set_time_limit(2m)
   (width, height, least) = each((390, 800, 400.0), (375, 667, 267.0), (360, 700, 300.0))
-  tab = open_phone(width: width, height: height)
+  tab = open_page(frame_rate: 20, screen: :with_touch, size: (width, height))
   expect_two_rows(tab)
   expect room_height(tab) >= least
 }
 
 test "it still has two with long records in feet and inches, during a round" {
   set_time_limit(2m)
-  tab = open_phone()
+  tab = open_page(frame_rate: 20, screen: :with_touch)
   tab.store(:local, "score", `{"done":[],"standout":3330,"skate":10650}`)
   tab.tap("Feet and inches")
   tab.tap("Odd jobs")
@@ -58,19 +58,18 @@ test "it still has two with long records in feet and inches, during a round" {
 test "on a phone that's on its side, the controls have one row, inside the window" {
   set_time_limit(2m)
   (width, height, least) = each((844, 390, 200.0), (800, 360, 170.0))
-  tab = open_phone(width: width, height: height)
+  tab = open_page(frame_rate: 20, screen: :with_touch, size: (width, height))
   expect rows(tab, ".controls > *") == [8] and room_height(tab) >= least
   expect is_within(tab.bounding_box("Release"), window_of(width, height))
 }
 
 test "on a phone with little height, three messages cover nothing, in a round or out of one" {
   set_time_limit(3m)
-  player = Player { tab: open_phone(width: 844, height: 390) }
-  tab = copy player.tab
-  player.slide_to(2400)
-  player.slide_to(400)
-  player.turn_over()
-  player.slide_to(1500)
+  tab = open_page(frame_rate: 20, screen: :with_touch, size: (844, 390))
+  slide_to(tab, 2400)
+  slide_to(tab, 400)
+  turn_over(tab)
+  slide_to(tab, 1500)
   for (width, height) in [(844, 390), (844, 320), (800, 360), (740, 360), (667, 375), (375, 553)] {
     tab.resize(width, height)
     for button in ["Odd jobs", "Quit"] {
@@ -106,7 +105,8 @@ fn expect_clear_labels(tab: BrowserTab) {
 
 test "at any size, a touch screen has no more rows than a mouse, and at least as much room" {
   set_time_limit(10m)
-  (mouse, touch) = (open_room(), open_phone())
+  (mouse, touch) =
+    (open_page(frame_rate: 12), open_page(frame_rate: 20, screen: :with_touch, browser: "phone"))
   is_in_round = each(false, true)
   for tab in [mouse, touch] {
     tab.store(:local, "score", `{"done":[],"standout":3330,"skate":10650}`)
@@ -135,10 +135,10 @@ test "at any size, a touch screen has no more rows than a mouse, and at least as
 
 test "on a touch screen, a message's button and a dialog's are tall enough for a finger too" {
   set_time_limit(2m)
-  player = Player(screen: :with_touch)
-  player.slide_to(2400)
-  expect_tall(player.tab, ".toast button", 27.4)
-  player.tab.tap("How to play")
+  tab = open_page(frame_rate: 20, screen: :with_touch)
+  slide_to(tab, 2400)
+  expect_tall(tab, ".toast button", 27.4)
+  tab.tap("How to play")
   wait(300ms)
-  expect_tall(player.tab, "dialog footer button", 44.0)
+  expect_tall(tab, "dialog footer button", 44.0)
 }

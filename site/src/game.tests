@@ -1,5 +1,5 @@
 import test_tabs { BrowserTab, wait }
-import ./helpers/page { open_room }
+import ./helpers/page { open_page, skate }
 import ./helpers/picture { color_of }
 
 with test_tabs
@@ -13,12 +13,7 @@ const pyramid_places: List<(F64, F64)> = [
 ]
 
 // A window this wide shows the whole room, so the camera stays put.
-fn open_wide_room() -> BrowserTab {
-  tab = open_room()
-  tab.resize(2600, 800)
-  wait(200ms)
-  tab
-}
+const whole_room = (2600, 800)
 
 fn is_paper_at(tab: BrowserTab, x: F64, y: F64) -> Bool {
   color = color_of(tab, x, y)
@@ -33,18 +28,12 @@ fn standing_cups(tab: BrowserTab) -> Int {
   })
 }
 
-fn skate(tab: BrowserTab) {
-  tab.click("Hook on")
-  wait(2s)
-  tab.click("Release")
-  wait(5s)
-}
-
 test "the case scatters the cups, and they're stacked again once it's hooked on for another run" {
   set_time_limit(2m)
-  tab = open_wide_room()
+  tab = open_page(frame_rate: 12, size: whole_room)
   expect standing_cups(tab) == 10
   skate(tab)
+  wait(2s)
   expect standing_cups(tab) == 0
 
   // Some now lie on the floor beyond the stack.
@@ -65,8 +54,9 @@ test "the case scatters the cups, and they're stacked again once it's hooked on 
 
 test "the cups aren't stacked again while the case is among them, except by starting over" {
   set_time_limit(2m)
-  tab = open_wide_room()
+  tab = open_page(frame_rate: 12, size: whole_room)
   skate(tab)
+  wait(2s)
 
   // This picks the case up where it lies.
   tab.press("up")

@@ -1,11 +1,11 @@
 import test_tabs { wait }
-import ./helpers/page { figure, hold_button, hold_key, open_room, threshold }
+import ./helpers/page { figure, hold_button, hold_key, open_page, threshold }
 import ./helpers/picture { is_yellow_at }
 
 with test_tabs
 
 test "a held key feeds until it's let go, even with Shift down by then" {
-  tab = open_room()
+  tab = open_page(frame_rate: 12)
   tab.key_down("d")
   wait(1s)
   tab.key_down("shift")
@@ -15,7 +15,7 @@ test "a held key feeds until it's let go, even with Shift down by then" {
 }
 
 test "letting go of the feed key doesn't lock a blade that has been released" {
-  tab = open_room()
+  tab = open_page(frame_rate: 12)
   tab.key_down("d")
   tab.press("r")
   tab.key_repeat("d")
@@ -25,14 +25,14 @@ test "letting go of the feed key doesn't lock a blade that has been released" {
 }
 
 test "a key that repeats only turns the blade over once" {
-  tab = open_room()
+  tab = open_page(frame_rate: 12)
   tab.key_down("t")
   tab.key_repeat("t")
   expect threshold(tab) == "Folds over 180"
 }
 
 test "the arrows move the case, unless the slider has them" {
-  tab = open_room()
+  tab = open_page(frame_rate: 12)
   tab.key_down("right")
   wait(1s)
   tab.key_up("right")
@@ -44,7 +44,7 @@ test "the arrows move the case, unless the slider has them" {
 }
 
 test "keys do nothing behind the help" {
-  tab = open_room()
+  tab = open_page(frame_rate: 12)
   tab.click("How to play")
   tab.press("t")
   tab.click("Back to the tape")
@@ -52,7 +52,7 @@ test "keys do nothing behind the help" {
 }
 
 test "a mouse that wanders over the button doesn't stop its key" {
-  tab = open_room()
+  tab = open_page(frame_rate: 12)
   tab.key_down("d")
   tab.hover("Feed out")
   tab.hover("Bounce")
@@ -61,7 +61,7 @@ test "a mouse that wanders over the button doesn't stop its key" {
 }
 
 test "S and W tilt the case, Down lowers it, H hooks on and Z slows time" {
-  tab = open_room()
+  tab = open_page(frame_rate: 12)
   for (key, tilt) in [("s", "-40"), ("w", "0")] {
     tab.key_down(key)
     wait(1s)
@@ -81,8 +81,7 @@ test "S and W tilt the case, Down lowers it, H hooks on and Z slows time" {
 }
 
 test "a lift that a blade can take doesn't fold it in slow motion" {
-  tab = open_room()
-  tab.set_frame_rate(30)
+  tab = open_page(frame_rate: 30)
   hold_button(tab, "Feed out", 1.2s)
   wait(1s)
   tab.press("z")
@@ -93,7 +92,7 @@ test "a lift that a blade can take doesn't fold it in slow motion" {
 // The marks that are out and the tilt after a key is held for half a second of the tape's time, and
 // then the marks that it takes to reach the table's leg, which say where the case has got to.
 fn outcome_of(key: Str, is_slow: Bool) -> List<Int> {
-  tab = open_room()
+  tab = open_page(frame_rate: 12)
   if is_slow { tab.press("z") }
   tab.key_down(key)
   wait(if is_slow { 2500ms } else { 500ms })
@@ -116,7 +115,7 @@ test "in slow motion, every held key does just what it would, and takes five tim
 }
 
 test "tapping A doesn't end a held D" {
-  tab = open_room()
+  tab = open_page(frame_rate: 12)
   tab.key_down("d")
   wait(1s)
   tab.press("a")
@@ -127,7 +126,7 @@ test "tapping A doesn't end a held D" {
 }
 
 test "a held D carries on even after A has wound the blade right in" {
-  tab = open_room()
+  tab = open_page(frame_rate: 12)
   tab.key_down("d")
   hold_key(tab, "a", 2s)
   expect figure(tab, "outside") == 0
@@ -136,7 +135,7 @@ test "a held D carries on even after A has wound the blade right in" {
 }
 
 test "clicking Feed out doesn't end a held D" {
-  tab = open_room()
+  tab = open_page(frame_rate: 12)
   tab.key_down("d")
   tab.click("Feed out")
   wait(1s)
@@ -145,7 +144,7 @@ test "clicking Feed out doesn't end a held D" {
 
 test "with D and A both down, a released blade stays released as either is let go" {
   set_time_limit(2m)
-  tab = open_room()
+  tab = open_page(frame_rate: 12)
   tab.key_down("d")
   wait(1s)
   tab.key_down("a")
@@ -160,7 +159,7 @@ test "with D and A both down, a released blade stays released as either is let g
 
 test "leaving the window with D and A both down stops the blade, without turning it round" {
   set_time_limit(2m)
-  tab = open_room()
+  tab = open_page(frame_rate: 12)
   (first, second, run_on) = each(("a", "d", 50), ("d", "a", -50))
   tab.key_down(first)
   tab.key_down(second)

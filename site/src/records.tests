@@ -1,15 +1,8 @@
 // What does and doesn't set Best standout and Best skate, played on the page.
-import test_tabs { BrowserTab, becomes_true, css, open_tab, wait }
-import ./helpers/page { feats_done, figure, hold_key, records }
+import test_tabs { BrowserTab, becomes_true, css, wait }
+import ./helpers/page { feats_done, figure, hold_key, open_page, records }
 
 with test_tabs
-
-fn fresh_page() -> BrowserTab {
-  tab = open_tab("/")
-  tab.set_frame_rate(20)
-  wait(2s)
-  tab
-}
 
 fn hold_and_pause(tab: BrowserTab, key: Str, time: Duration) {
   hold_key(tab, key, time)
@@ -22,7 +15,7 @@ fn wait_for_mark(tab: BrowserTab, mark: Int) {
 
 test "a blade that's fed out as it falls stands no further than a still one" {
   set_time_limit(2m)
-  tab = fresh_page()
+  tab = open_page(frame_rate: 20)
   hold_key(tab, "up", 1.7s)
   wait(2s)
   tab.key_down("d")
@@ -48,7 +41,7 @@ test "a blade that's fed out as it falls stands no further than a still one" {
 
 test "a level blade counts up to where it snaps, even in a hand that trembles" {
   set_time_limit(5m)
-  tab = fresh_page()
+  tab = open_page(frame_rate: 20)
 
   // On a phone, the camera has to pull back as the blade comes out.
   (is_trembling, width) = each((false, 1280), (true, 1280), (true, 390))
@@ -67,7 +60,7 @@ test "a level blade counts up to where it snaps, even in a hand that trembles" {
 
 test "a blade that's tilted up counts up to where it snaps" {
   set_time_limit(2m)
-  tab = fresh_page()
+  tab = open_page(frame_rate: 20)
   hold_and_pause(tab, "down", 1s)
   hold_key(tab, "w", 1.35s)
   wait(2s)
@@ -78,7 +71,7 @@ test "a blade that's tilted up counts up to where it snaps" {
 
 test "a case that swings from the table's edge hasn't skated" {
   set_time_limit(2m)
-  tab = fresh_page()
+  tab = open_page(frame_rate: 20)
   hold_and_pause(tab, "down", 350ms)
   hold_and_pause(tab, "right", 2s)
   tab.press("h")
@@ -95,7 +88,7 @@ test "a case that swings from the table's edge hasn't skated" {
 
 test "a case that runs along the floor has skated" {
   set_time_limit(2m)
-  tab = fresh_page()
+  tab = open_page(frame_rate: 20)
   tab.press("h")
   wait(2s)
   tab.press("r")

@@ -1,6 +1,6 @@
 // The room changes size under a pointer that's holding something, during a round.
 import test_tabs { BrowserTab, css, wait }
-import ./helpers/page { figure, hold_key, open_phone, open_room, threshold }
+import ./helpers/page { figure, hold_key, open_page, slide_to, threshold }
 import ./helpers/picture { pixel_of }
 import ./helpers/player { Player }
 import ./vector { Vector }
@@ -9,12 +9,13 @@ with test_tabs
 
 // The clock is running, and a long blade is standing.
 fn second_job(width: Int, height: Int, case_height: F64, mark: Int) -> Player {
-  var player = Player { tab: open_phone(width: width, height: height) }
-  player.tab.press("j")
+  tab = open_page(frame_rate: 20, screen: :with_touch, size: (width, height))
+  var player = Player { tab }
+  tab.press("j")
   player.boop_the_cat()
-  player.slide_to(600)
+  slide_to(tab, 600)
   player.move_to(1.6, case_height)
-  player.slide_to(mark)
+  slide_to(tab, mark)
   wait(3s)
   expect player.heading().starts_with("Job 2 of 6")
   player
@@ -64,7 +65,7 @@ fn expect_unmoved(tab: BrowserTab, steps: fn()) {
 test "at any change of size, what a pointer holds stays put, and the drag carries on from there" {
   set_time_limit(5m)
   (holds_hook, by_finger) = (each(false, true), each(false, true))
-  tab = open_room()
+  tab = open_page(frame_rate: 12)
   (start, box) =
     (pixel_of(tab, if holds_hook { 2.31 } else { 1.6 }, 1.077), tab.bounding_box(css("canvas")))
   tab.point_at(css("canvas"), start.x, start.y)

@@ -1,6 +1,6 @@
 // A pointer that's down and still, away from the picture's edges or at one of them.
 import test_tabs { BrowserTab, css, wait }
-import ./helpers/page { figure, hold_key, open_phone, records }
+import ./helpers/page { figure, hold_key, open_page, records }
 import ./helpers/picture { pixel_of }
 import ./vector { Vector }
 
@@ -43,7 +43,7 @@ fn pixels_to_a_meter(tab: BrowserTab) -> F64 {
 
 test "the case stays under a resting thumb, as another taps Feed out" {
   set_time_limit(3m)
-  tab = open_phone()
+  tab = open_page(frame_rate: 20, screen: :with_touch)
   (end, time) = each((250.0, 0s), (230.0, 500ms))
   drag(tab, Vector(195.0, 250.0), Vector(195.0, end), time)
   for _ in 0..20 {
@@ -57,7 +57,7 @@ test "the case stays under a resting thumb, as another taps Feed out" {
 
 test "the case doesn't slide back from a resting thumb once Feed out is let go" {
   set_time_limit(3m)
-  tab = open_phone()
+  tab = open_page(frame_rate: 20, screen: :with_touch)
   tab.finger_down(css("canvas"), 100.0, 150.0)
   feed_with_second_finger(tab, 2.6s)
   wait(10s)
@@ -121,8 +121,7 @@ fn Event.happen(self, tab: BrowserTab, x: F64) -> F64 {
 test "whatever else happens, a pointer that rests away from the edges doesn't move the case" {
   set_time_limit(3m)
   (event, by_finger) = (each(Event.all), each(false, true))
-  tab = open_phone()
-  tab.set_frame_rate(10)
+  tab = open_page(frame_rate: 10, screen: :with_touch)
 
   // The finger never moves. The mouse drags the case far enough that the camera has to follow.
   var x = 1.6
@@ -146,7 +145,7 @@ test "whatever else happens, a pointer that rests away from the edges doesn't mo
 
 test "a case that's dragged to the right edge goes on to the wall, which pushes its blade in" {
   set_time_limit(2m)
-  tab = open_phone()
+  tab = open_page(frame_rate: 20, screen: :with_touch)
   drag(tab, Vector(100.0, 250.0), Vector(380.0, 250.0), 2s)
   wait(4s)
   expect figure(tab, "outside") == 0
@@ -154,7 +153,7 @@ test "a case that's dragged to the right edge goes on to the wall, which pushes 
 
 test "a case that's dragged to the left edge goes on to the wall" {
   set_time_limit(2m)
-  tab = open_phone()
+  tab = open_page(frame_rate: 20, screen: :with_touch)
   drag(tab, Vector(300.0, 250.0), Vector(10.0, 250.0), 2s)
   wait(2s)
 
@@ -165,7 +164,7 @@ test "a case that's dragged to the left edge goes on to the wall" {
 
 test "a hook that's pulled to the edge draws out the whole tape" {
   set_time_limit(2m)
-  tab = open_phone()
+  tab = open_page(frame_rate: 20, screen: :with_touch)
   hook = pixel_of(tab, 2.31, 1.077)
   drag(tab, hook, Vector(380.0, hook.y), 2s)
   wait(5s)
@@ -174,7 +173,7 @@ test "a hook that's pulled to the edge draws out the whole tape" {
 
 test "a case that's dragged to the top edge goes on to the ceiling" {
   set_time_limit(2m)
-  tab = open_phone()
+  tab = open_page(frame_rate: 20, screen: :with_touch)
   drag(tab, Vector(150.0, 170.0), Vector(150.0, 10.0), 1s)
   wait(2s)
   tab.finger_up()
@@ -192,7 +191,7 @@ fn expect_case_at(tab: BrowserTab, x: F64) {
 
 test "a pointer at an edge takes the case no further in a round or a feed, or if it only came down" {
   set_time_limit(2m)
-  tab = open_phone()
+  tab = open_page(frame_rate: 20, screen: :with_touch)
   (start, key) = each((330.0, "j"), (330.0, "d"), (380.0, ""))
   if key != "" { tab.key_down(key) }
   drag(tab, Vector(start, 300.0), Vector(380.0, 300.0), 50ms)
@@ -201,7 +200,7 @@ test "a pointer at an edge takes the case no further in a round or a feed, or if
 
 test "the case stops going on once the pointer leaves the edge, or the edge leaves the pointer" {
   set_time_limit(2m)
-  tab = open_phone()
+  tab = open_page(frame_rate: 20, screen: :with_touch)
   scale = pixels_to_a_meter(tab)
   drag(tab, Vector(330.0, 300.0), Vector(370.0, 300.0), 50ms)
 
@@ -218,7 +217,7 @@ test "the case stops going on once the pointer leaves the edge, or the edge leav
 
 test "a hook that's pulled to the edge doesn't take the case from a finger that's resting" {
   set_time_limit(2m)
-  tab = open_phone()
+  tab = open_page(frame_rate: 20, screen: :with_touch)
   hook = pixel_of(tab, 2.31, 1.077)
   tab.finger_down(css("canvas"), 100.0, 300.0, finger: 2)
   drag(tab, hook, Vector(380.0, hook.y), 500ms)

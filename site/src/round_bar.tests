@@ -1,19 +1,22 @@
 import test_tabs { becomes_true, css, wait }
-import ./helpers/page { Screen, feats_done, figure, hold_key, records, threshold }
+import ./helpers/page {
+  Screen, feats_done, figure, hold_key, open_page, records, slide_to, threshold, turn_over,
+}
 import ./helpers/player { Player }
 
 with test_tabs
 
 test "the clock waits for the cat, and then the moon is next" {
   set_time_limit(2m)
-  var player = Player()
-  player.tab.press("j")
-  expect player.tab.is_visible("Quit") and not player.tab.is_visible("Odd jobs")
+  tab = open_page(frame_rate: 20)
+  var player = Player { tab }
+  tab.press("j")
+  expect tab.is_visible("Quit") and not tab.is_visible("Odd jobs")
   player.move_to(1.6, 0.7)
   expect player.heading() == "Job 1 of 6 Boop the cat"
-  expect player.tab.texts(css(".round dt, .round dd")) == ["Clock", "0.0 s", "Penalties", "0.0 s"]
+  expect tab.texts(css(".round dt, .round dd")) == ["Clock", "0.0 s", "Penalties", "0.0 s"]
 
-  hold_key(player.tab, "d", 1.9s)
+  hold_key(tab, "d", 1.9s)
   expect player.hint() == "Hold it there…" and player.tenths() == [0, 0]
   expect becomes_true(1s, () => player.heading() == "Job 2 of 6 Poke the moon, upside down")
   start = player.tenths()[0]
@@ -23,11 +26,12 @@ test "the clock waits for the cat, and then the moon is next" {
 
 test "from over the line, the cat isn't won, and the hint says why" {
   set_time_limit(2m)
-  var player = Player()
-  player.tab.press("j")
+  tab = open_page(frame_rate: 20)
+  var player = Player { tab }
+  tab.press("j")
   player.move_to(2.0, 0.66)
   expect player.hint().starts_with("From behind the chalk line")
-  player.slide_to(1150)
+  slide_to(tab, 1150)
   wait(5s)
   expect player.heading() == "Job 1 of 6 Boop the cat" and player.tenths() == [0, 0]
   expect player.hint().starts_with("The case is over the line")
@@ -35,33 +39,34 @@ test "from over the line, the cat isn't won, and the hint says why" {
 
 test "the right way up, the moon isn't won, and the hint says to turn over" {
   set_time_limit(2m)
-  var player = Player()
-  player.tab.press("j")
+  tab = open_page(frame_rate: 20)
+  var player = Player { tab }
+  tab.press("j")
   player.boop_the_cat()
-  player.slide_to(600)
+  slide_to(tab, 600)
   player.move_to(1.25, 1.46)
-  player.slide_to(950)
+  slide_to(tab, 950)
   wait(2s)
   expect player.heading().starts_with("Job 2 of 6") and player.hint().ends_with("Press Turn over.")
 }
 
 test "two folds cost 10 seconds, and quitting leaves the blade folded" {
   set_time_limit(2m)
-  var player = Player()
-  tab = copy player.tab
+  tab = open_page(frame_rate: 20)
+  var player = Player { tab }
   tab.press("j")
   player.boop_the_cat()
   expect not tab.is_visible("+5 s")
-  player.turn_over()
+  turn_over(tab)
   expect player.tenths()[1] == 50 and tab.is_visible("+5 s")
   expect feats_done(tab) == ["The weak way"]
   tab.click("Waggle")
   wait(3s)
   expect player.tenths()[1] == 50 and not tab.is_visible("+5 s")
 
-  player.slide_to(300)
+  slide_to(tab, 300)
   wait(2s)
-  player.slide_to(1500)
+  slide_to(tab, 1500)
   expect player.tenths()[1] == 100
   marks = figure(tab, "outside")
   tab.click("Quit")
@@ -73,16 +78,16 @@ test "two folds cost 10 seconds, and quitting leaves the blade folded" {
 
 test "a round can begin with a fold, keeps the tape's time, and ends with Start over" {
   set_time_limit(2m)
-  var player = Player()
-  tab = copy player.tab
-  player.slide_to(2400)
+  tab = open_page(frame_rate: 20)
+  var player = Player { tab }
+  slide_to(tab, 2400)
   wait(2s)
   marks = figure(tab, "outside")
   tab.press("j")
   wait(1s)
   expect figure(tab, "outside") == marks and threshold(tab).starts_with("Straightens")
 
-  player.slide_to(400)
+  slide_to(tab, 400)
   player.boop_the_cat()
   start = player.tenths()[0]
   expect player.heading().starts_with("Job 2 of 6") and start > 0
@@ -96,33 +101,35 @@ test "a round can begin with a fold, keeps the tape's time, and ends with Start 
 
 test "J or a reload abandons a round, and the next one starts from the cat" {
   set_time_limit(2m)
-  var player = Player()
-  player.tab.click("Odd jobs")
+  tab = open_page(frame_rate: 20)
+  var player = Player { tab }
+  tab.click("Odd jobs")
   player.boop_the_cat()
   expect player.heading().starts_with("Job 2 of 6")
-  if each(true, false) { player.tab.press("j") } else { player.tab.reload() }
+  if each(true, false) { tab.press("j") } else { tab.reload() }
   expect player.heading() == ""
-  player.tab.click("Odd jobs")
+  tab.click("Odd jobs")
   expect player.heading() == "Job 1 of 6 Boop the cat" and player.tenths() == [0, 0]
 }
 
 test "at any size, the longest title, a penalty and three messages cover nothing" {
   set_time_limit(3m)
-  var player = Player(screen: each(Screen.all))
-  player.slide_to(2400)
-  player.slide_to(400)
-  player.tab.press("j")
+  tab = open_page(frame_rate: 20, screen: each(Screen.all))
+  var player = Player { tab }
+  slide_to(tab, 2400)
+  slide_to(tab, 400)
+  tab.press("j")
   player.boop_the_cat()
-  player.turn_over()
-  expect feats_done(player.tab).size == 3
+  turn_over(tab)
+  expect feats_done(tab).size == 3
 
   // This keeps the penalty's flag up.
-  player.tab.press("z")
+  tab.press("z")
   player.expect_clear_bar_at_any_size()
 }
 
 test "How to play fits a phone, explains the round, and lists its key" {
-  tab = each(Screen.all).open()
+  tab = open_page(frame_rate: 20, screen: each(Screen.all))
   tab.resize(390, 800)
   tab.click("How to play")
   wait(300ms)

@@ -1,13 +1,13 @@
 import test_tabs { BrowserTab, becomes_true, css, wait }
 import ./helpers/page {
-  Screen, feats_done, figure, hold_button, hold_key, open_room, records, slide_to, threshold,
+  Screen, feats_done, figure, hold_button, hold_key, open_page, records, slide_to, threshold,
 }
 import ./helpers/picture { point_at }
 
 with test_tabs
 
 test "a feat is announced, ticked off and remembered, and the hint moves on" {
-  tab = open_room()
+  tab = open_page(frame_rate: 12)
   expect tab.has_text(css(".hint"), "Find the limit")
   hold_button(tab, "Feed out", 3.6s)
   expect tab.is_visible("Find the limit: done!")
@@ -19,7 +19,7 @@ test "a feat is announced, ticked off and remembered, and the hint moves on" {
 }
 
 test "starting over resets the tape, and keeps the records" {
-  tab = open_room()
+  tab = open_page(frame_rate: 12)
   hold_button(tab, "Feed out", 1s)
   wait(2.5s)
   tab.click("Start over")
@@ -29,7 +29,7 @@ test "starting over resets the tape, and keeps the records" {
 }
 
 test "a feat outlasts a restart or a reload that comes in the very next moment" {
-  tab = open_room()
+  tab = open_page(frame_rate: 12)
   tab.key_down("d")
   expect becomes_true(6s, () => threshold(tab).starts_with("Straightens"))
   tab.key_up("d")
@@ -39,7 +39,7 @@ test "a feat outlasts a restart or a reload that comes in the very next moment" 
 }
 
 test "a record from another tab isn't beaten by a worse one here" {
-  tab = open_room()
+  tab = open_page(frame_rate: 12)
   tab.store(:local, "score", `{"done":["whip"],"standout":2499,"skate":3105}`)
   hold_button(tab, "Feed out", 1.2s)
   tab.click("Release")
@@ -49,7 +49,7 @@ test "a record from another tab isn't beaten by a worse one here" {
 }
 
 test "slow motion runs at a fifth of the speed" {
-  tab = open_room()
+  tab = open_page(frame_rate: 12)
   tab.click("Slow motion")
   hold_button(tab, "Feed out", 3s)
   wait(1s)
@@ -57,7 +57,7 @@ test "slow motion runs at a fifth of the speed" {
 }
 
 test "a feat that couldn't be saved is saved with the next record" {
-  tab = open_room()
+  tab = open_page(frame_rate: 12)
   tab.set_storage_full(true)
   hold_button(tab, "Feed out", 1.2s)
   tab.click("Release")
@@ -72,7 +72,7 @@ test "a feat that couldn't be saved is saved with the next record" {
 
 test "two tabs that set records at once keep the best of both, even if one saves over the other" {
   set_time_limit(2m)
-  (feeder, skater) = (open_room(), open_room())
+  (feeder, skater) = (open_page(frame_rate: 12), open_page(frame_rate: 12))
   skater.click("Hook on")
   wait(2s)
   feeder.key_down("d")
@@ -90,7 +90,7 @@ test "two tabs that set records at once keep the best of both, even if one saves
 
 test "there's no standout until the player feeds one, and then it's as far as the blade stood" {
   set_time_limit(2m)
-  tab = open_room()
+  tab = open_page(frame_rate: 12)
   wait(3s)
   expect records(tab) == ["0.00 m", "0.00 m", "None"]
   tab.key_down("d")
@@ -101,7 +101,7 @@ test "there's no standout until the player feeds one, and then it's as far as th
 
 test "a blade that hangs from the ceiling isn't standing out, even as it's swung up" {
   set_time_limit(2m)
-  tab = open_room()
+  tab = open_page(frame_rate: 20)
   hold_key(tab, "up", 2s)
   tab.type("Tilt", "-80")
   wait(2s)
@@ -115,7 +115,7 @@ test "a blade that hangs from the ceiling isn't standing out, even as it's swung
 
 test "starting low and tilting up beats the limit" {
   set_time_limit(2m)
-  tab = open_room()
+  tab = open_page(frame_rate: 20)
   hold_key(tab, "down", 1s)
   tab.type("Tilt", "60")
   wait(2s)
@@ -130,7 +130,7 @@ test "a standout that's already saved stays, even one that wouldn't count today"
     (`{"done":[],"standout":600,"skate":0}`, "0.60 m"),
     (`{"done":["long_shot","pop","bounce"],"standout":2560,"skate":0}`, "2.56 m"),
   )
-  tab = open_room()
+  tab = open_page(frame_rate: 12)
   tab.store(:local, "score", score)
   tab.reload()
   wait(3s)
@@ -141,8 +141,7 @@ test "a standout that's already saved stays, even one that wouldn't count today"
 
 test "a jerk that folds a short blade earns nothing, and nor does winding it in afterward" {
   set_time_limit(2m)
-  tab = open_room()
-  tab.set_frame_rate(30)
+  tab = open_page(frame_rate: 30)
   point_at(tab, 1.6, 1.15)
   tab.pointer_down()
   point_at(tab, 1.6, 0.37)
@@ -157,7 +156,7 @@ test "a jerk that folds a short blade earns nothing, and nor does winding it in 
 
 test "bouncing 1.8 m and then winding it in earns one feat for each" {
   set_time_limit(2m)
-  tab = open_room()
+  tab = open_page(frame_rate: 20)
   slide_to(tab, 1800)
   wait(2s)
   tab.click("Bounce")
@@ -170,7 +169,7 @@ test "bouncing 1.8 m and then winding it in earns one feat for each" {
 
 test "on a phone, a feat's message leaves the header clear, and Feats lists the records" {
   set_time_limit(2m)
-  tab = open_room()
+  tab = open_page(frame_rate: 12)
   tab.resize(390, 800)
   tab.key_down("d")
   expect becomes_true(6s, () => tab.is_visible("Find the limit: done!"))
@@ -198,7 +197,7 @@ fn expect_uncovered(tab: BrowserTab, selector: Str) {
 
 test "at any size, even three messages cover no button, record or gauge, and Feats opens on the records" {
   set_time_limit(3m)
-  tab = each(Screen.all).open()
+  tab = open_page(frame_rate: 20, screen: each(Screen.all))
   slide_to(tab, 2400)
   tab.click("Waggle")
   wait(2.5s)
@@ -229,7 +228,7 @@ test "at any size, even three messages cover no button, record or gauge, and Fea
 }
 
 test "a score from before Odd jobs is kept, and has no Best round" {
-  tab = open_room()
+  tab = open_page(frame_rate: 12)
   score = `{"done":["fold"],"standout":2180,"skate":0}`
   tab.store(:local, "score", score)
   tab.reload()

@@ -1,11 +1,11 @@
 import test_tabs { css, wait }
-import ./helpers/page { feats_done, figure, hold_button, open_room, slide_to }
+import ./helpers/page { feats_done, figure, hold_button, open_page, slide_to }
 import ./helpers/picture { is_yellow_at, pixel_of, point_at, pull_hook_to }
 
 with test_tabs
 
 test "the case follows a drag, and stays where it's left" {
-  tab = open_room()
+  tab = open_page(frame_rate: 12)
   point_at(tab, 1.6, 1.15)
   tab.pointer_down()
   point_at(tab, 1.9, 0.75)
@@ -17,7 +17,7 @@ test "the case follows a drag, and stays where it's left" {
 }
 
 test "a second finger doesn't steal the case, and a canceled touch lets go of it" {
-  tab = open_room()
+  tab = open_page(frame_rate: 12)
   (high, low) = (pixel_of(tab, 1.3, 0.8), pixel_of(tab, 1.3, 0.4))
   tab.finger_down(css("canvas"), 600.0, 500.0)
   tab.finger_down(css("canvas"), high.x, high.y, finger: 2)
@@ -32,7 +32,7 @@ test "a second finger doesn't steal the case, and a canceled touch lets go of it
 }
 
 test "the wheel tilts the case, up to a point" {
-  tab = open_room()
+  tab = open_page(frame_rate: 12)
   tab.scroll_by(css("canvas"), 0.0, -200.0)
   expect tab.is_visible("Tilt 10°")
   tab.scroll_by(css("canvas"), 0.0, 9000.0)
@@ -40,7 +40,7 @@ test "the wheel tilts the case, up to a point" {
 }
 
 test "pulling the hook draws out as much blade as the distance, and the lock keeps it" {
-  tab = open_room()
+  tab = open_page(frame_rate: 12)
   pull_hook_to(tab, 3.21, 1.08)
   tab.pointer_up()
   wait(1s)
@@ -50,7 +50,7 @@ test "pulling the hook draws out as much blade as the distance, and the lock kee
 }
 
 test "a released blade waits for the fingers to let go" {
-  tab = open_room()
+  tab = open_page(frame_rate: 12)
   hook = pixel_of(tab, 2.31, 1.077)
   tab.finger_down(css("canvas"), hook.x, hook.y)
   tab.press_in("Release", "enter")
@@ -62,7 +62,7 @@ test "a released blade waits for the fingers to let go" {
 }
 
 test "a hook that's dropped by a ring holds there, and elsewhere it doesn't" {
-  tab = open_room()
+  tab = open_page(frame_rate: 12)
   (x, button) = each((4.15, "Unhook"), (3.7, "Hook on"))
   pull_hook_to(tab, x, 0.8)
   tab.pointer_up()
@@ -72,7 +72,7 @@ test "a hook that's dropped by a ring holds there, and elsewhere it doesn't" {
 
 test "dragging a folded blade's case to the floor doesn't walk the kink, but shaking it does" {
   set_time_limit(2m)
-  tab = open_room()
+  tab = open_page(frame_rate: 12)
   hold_button(tab, "Feed out", 3.4s)
   wait(1s)
   point_at(tab, 1.6, 1.15)
@@ -97,7 +97,7 @@ test "dragging a folded blade's case to the floor doesn't walk the kink, but sha
 
 test "however a feed began, a blade that's drawn out stays out once no button is down" {
   set_time_limit(3m)
-  tab = open_room()
+  tab = open_page(frame_rate: 12)
   button = each("Feed out", "Wind in", "Start over")
   tab.click(button)
 
@@ -119,7 +119,7 @@ test "however a feed began, a blade that's drawn out stays out once no button is
 
 test "the camera's moves for a round don't move a case that's held by a still pointer" {
   set_time_limit(2m)
-  tab = open_room()
+  tab = open_page(frame_rate: 12)
   tab.resize(390, 800)
   wait(1s)
 
@@ -142,7 +142,7 @@ test "the camera's moves for a round don't move a case that's held by a still po
 
 test "a drag can begin on the round's bar, and win a job" {
   set_time_limit(2m)
-  tab = open_room()
+  tab = open_page(frame_rate: 20)
   slide_to(tab, 1550)
   tab.press("j")
   wait(1s)

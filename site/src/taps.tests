@@ -1,5 +1,5 @@
 import test_tabs { BrowserTab, css, wait }
-import ./helpers/page { feats_done, figure, hold_key, open_phone, threshold }
+import ./helpers/page { feats_done, figure, hold_key, open_page, threshold }
 
 with test_tabs
 
@@ -10,7 +10,7 @@ fn tap_with_second_finger(tab: BrowserTab, button: Str) {
 
 test "a tap on Release sends off a case that another finger is dragging" {
   set_time_limit(2m)
-  tab = open_phone()
+  tab = open_page(frame_rate: 20, screen: :with_touch)
   tab.tap("Hook on")
   wait(3s)
   tab.finger_down(css("canvas"), 100.0, 150.0)
@@ -24,7 +24,7 @@ test "a tap on Release sends off a case that another finger is dragging" {
 }
 
 test "Turn over answers once to a second finger, a first, the mouse and Enter" {
-  tab = open_phone()
+  tab = open_page(frame_rate: 20, screen: :with_touch)
   tab.finger_down("Feed out", 20.0, 20.0)
   tap_with_second_finger(tab, "Turn over")
   expect threshold(tab) == "Folds over 180"
@@ -53,7 +53,11 @@ fn shown(tab: BrowserTab) -> Text {
 
 // What the page shows after each button of the tour, and then once everything is let go.
 fn take_tour(company: Company, by_finger: Bool) -> List<Text> {
-  tab = open_phone(browser: if by_finger { "touched" } else { "typed" })
+  tab = open_page(
+    frame_rate: 20,
+    screen: :with_touch,
+    browser: if by_finger { "touched" } else { "typed" },
+  )
   hold_key(tab, "d", 1s)
   match company {
     :nothing => {}
@@ -90,7 +94,7 @@ test "whatever else is held, a tap on any button does just what Enter on it does
 
 test "a finger that slides off a button, or is interrupted, hasn't tapped it" {
   set_time_limit(2m)
-  tab = open_phone()
+  tab = open_page(frame_rate: 20, screen: :with_touch)
   if each(false, true) { tab.finger_down(css("canvas"), 20.0, 300.0) }
   before = shown(tab)
 
@@ -109,7 +113,7 @@ test "a finger that slides off a button, or is interrupted, hasn't tapped it" {
 }
 
 test "the first finger's tap counts too, if another comes down before it lifts" {
-  tab = open_phone()
+  tab = open_page(frame_rate: 20, screen: :with_touch)
   tab.finger_down("Turn over", 20.0, 20.0)
   tab.finger_down(css("canvas"), 20.0, 300.0, finger: 2)
   for finger in each([1, 2], [2, 1]) { tab.finger_up(finger: finger) }
@@ -117,7 +121,7 @@ test "the first finger's tap counts too, if another comes down before it lifts" 
 }
 
 test "a hold ends when its finger slides off the button" {
-  tab = open_phone()
+  tab = open_page(frame_rate: 20, screen: :with_touch)
   (button, mark) = each(("Feed out", 850), ("Wind in", 350))
   tab.finger_down(button, 20.0, 20.0)
   wait(500ms)
@@ -127,7 +131,7 @@ test "a hold ends when its finger slides off the button" {
 }
 
 test "a finger that lifts behind a dialog lets go of the room, and taps nothing" {
-  tab = open_phone()
+  tab = open_page(frame_rate: 20, screen: :with_touch)
   tab.finger_down(each(css("canvas"), "Turn over"), 20.0, 20.0)
   tap_with_second_finger(tab, "How to play")
   tab.finger_up()

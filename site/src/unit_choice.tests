@@ -1,7 +1,9 @@
 // Feet and inches, on the page.
 import test_tabs { BoundingBox, BrowserTab, css, wait }
 import ./feats { Feat }
-import ./helpers/page { Screen, figure, hold_button, open_room, records, slide_to, threshold }
+import ./helpers/page {
+  Screen, figure, hold_button, open_page, records, slide_to, threshold, turn_over,
+}
 import ./helpers/player { Player, is_within }
 
 with test_tabs
@@ -34,7 +36,7 @@ fn creep_to(tab: BrowserTab, mark: Int) {
 }
 
 test "U turns feet and inches on, and the button turns them off again" {
-  tab = open_room()
+  tab = open_page(frame_rate: 12)
   expect gauge(tab) == ["600 mm out", "4,400 wound"] and not is_on(tab)
   (bar, bending) = (tab.bounding_box(css(".marks .fill")), tab.texts(css(".bend span")))
   tab.press("u")
@@ -47,7 +49,7 @@ test "U turns feet and inches on, and the button turns them off again" {
 
 test "the gauge reads the whole tape at either end" {
   set_time_limit(2m)
-  tab = open_room()
+  tab = open_page(frame_rate: 12)
   tab.press("u")
   hold_button(tab, "Wind in", 2s)
   expect gauge(tab) == [`0' 0" out`, `16' 4 7/8" wound`]
@@ -57,7 +59,7 @@ test "the gauge reads the whole tape at either end" {
 
 test "the gauge leaves off an empty fraction, and carries twelve inches into a foot" {
   set_time_limit(2m)
-  tab = open_room()
+  tab = open_page(frame_rate: 12)
   (mark, outside, wound) =
     each((12, `0' 0 1/2" out`, `16' 4 3/8" wound`), (609, `2' 0" out`, `14' 4 7/8" wound`))
   creep_to(tab, mark)
@@ -66,7 +68,7 @@ test "the gauge leaves off an empty fraction, and carries twelve inches into a f
 }
 
 test "the setting outlasts Start over and a reload, and other tabs follow it" {
-  (tab, other) = (open_room(), open_room())
+  (tab, other) = (open_page(frame_rate: 12), open_page(frame_rate: 12))
   for wanted in [true, false] {
     tab.click(button)
     tab.click("Start over")
@@ -79,7 +81,7 @@ test "the setting outlasts Start over and a reload, and other tabs follow it" {
 }
 
 test "saved records read in whole inches, rounded down, in the header and in Feats" {
-  tab = open_room()
+  tab = open_page(frame_rate: 12)
   score = `{"done":["whip"],"standout":2133,"skate":3105}`
   tab.store(:local, "score", score)
   tab.reload()
@@ -106,7 +108,7 @@ fn hints_in_feats(tab: BrowserTab) -> List<Text> {
 }
 
 test "Feats asks for each length in whole inches, rounded up, and its other hints stay" {
-  tab = open_room()
+  tab = open_page(frame_rate: 12)
   metric = hints_in_feats(tab)
   expect metric == Feat.all.map(feat => Text(feat.hint))
   tab.press("u")
@@ -131,7 +133,7 @@ test "Feats asks for each length in whole inches, rounded up, and its other hint
 }
 
 test "the hint over the room follows the button" {
-  tab = open_room()
+  tab = open_page(frame_rate: 12)
   tab.store(:local, "score", `{"done":["fold","waggle","pop"],"standout":0,"skate":0}`)
   tab.press("u")
   expect tab.texts(css(".hint")) == [`Whip it home. With over 3' 4" out, press Release.`]
@@ -140,25 +142,25 @@ test "the hint over the room follows the button" {
 }
 
 test "the button works even if its setting can't be saved" {
-  tab = open_room()
+  tab = open_page(frame_rate: 12)
   tab.set_storage_full(true)
   tab.press("u")
   expect gauge(tab)[0] == `1' 11 5/8" out`
 }
 
 test "How to play lists the key" {
-  tab = open_room()
+  tab = open_page(frame_rate: 12)
   tab.click("How to play")
   expect tab.texts(css(".shortcuts > div:last-child > *")) == [button, "U"]
 }
 
 test "changing units in a round leaves the fold, the job, the penalty and what's saved" {
   set_time_limit(2m)
-  var player = Player()
-  tab = copy player.tab
+  tab = open_page(frame_rate: 20)
+  var player = Player { tab }
   tab.press("j")
   player.boop_the_cat()
-  player.turn_over()
+  turn_over(tab)
   wait(3s)
   (marks, clock, score) = (gauge(tab), player.tenths()[0], tab.stored(:local, "score"))
   expect score is some(saved) and saved.contains("upside_down")
@@ -186,7 +188,8 @@ test "at any size, the button is in reach, and long readings fit and move nothin
     (3326, `10' 10 15/16" out`, `5' 5 15/16" wound`),
   )
   screen = each(Screen.all)
-  (tab, fresh) = (screen.open(), screen.open())
+  (tab, fresh) =
+    (open_page(frame_rate: 20, screen: screen), open_page(frame_rate: 20, screen: screen))
   tab.store(:local, "score", `{"done":["fold"],"standout":3330,"skate":10650}`)
   fresh.hide()
   slide_to(tab, mark - 250)

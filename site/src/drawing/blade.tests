@@ -1,6 +1,6 @@
 // Reads the print on a level blade back from the canvas's pixels, as a player would.
 import test_tabs { BrowserTab, TestColor, css, wait }
-import ../helpers/page { figure, open_room }
+import ../helpers/page { figure, open_page }
 import ../helpers/picture { pixel_of }
 
 with test_tabs
@@ -85,7 +85,7 @@ fn nearest_digit(glyph: [List<Bool>]) -> Int {
 
 test "each number on the blade is its distance from the hook in centimeters, in red at a meter" {
   set_time_limit(3m)
-  tab = open_room()
+  tab = open_page(frame_rate: 12)
   for _ in 0..11 {
     tab.press("d")
     wait(500ms)

@@ -1,6 +1,6 @@
 import test_tabs { BrowserTab, TestColor, becomes_true, css, wait }
 import ../camera { Camera }
-import ../helpers/page { hold_key }
+import ../helpers/page { hold_key, open_page }
 import ../helpers/player { Player }
 import ../jobs { Job }
 
@@ -40,8 +40,8 @@ fn shows_line(tab: BrowserTab, camera: Camera, x: F64) -> Bool {
 
 test "only the current job's line and ring are drawn, and the ring fills during the second" {
   set_time_limit(2m)
-  var player = Player()
-  tab = copy player.tab
+  tab = open_page(frame_rate: 20)
+  var player = Player { tab }
 
   // A window this wide shows the whole room.
   tab.resize(2600, 800)
@@ -71,7 +71,7 @@ test "only the current job's line and ring are drawn, and the ring fills during 
 
 test "on a phone, either way round, the case, the line and the ring are all in view" {
   set_time_limit(2m)
-  tab = Player().tab
+  tab = open_page(frame_rate: 20)
   (width, height) = each((390, 800), (844, 390))
   tab.resize(width, height)
   tab.click("Odd jobs")
@@ -92,8 +92,8 @@ fn is_color_of(job: Job, color: TestColor) -> Bool {
 
 test "each thing moves when it's won, and then settles back" {
   set_time_limit(5m)
-  var player = Player()
-  tab = copy player.tab
+  tab = open_page(frame_rate: 20)
+  var player = Player { tab }
   tab.resize(2600, 800)
   tab.press("j")
 

@@ -1,31 +1,29 @@
 // Helpers that open the page, work its controls and read what it says.
-import test_tabs { BrowserTab, css, open_blank_tab, open_tab, wait }
+import test_tabs { BrowserTab, css, open_blank_tab, wait }
+
+// A touch screen has larger buttons, so a test of what fits has to try both. Each has a usual size.
+pub table Screen | size: (Int, Int) {
+  with_mouse     | (1280, 800)
+  with_touch     | (390, 800)
+}
 
 // Opens the page, and waits for the first 60 cm to slide out. The mouth is then at (1.71, 1.08).
-pub fn open_room() -> BrowserTab {
-  tab = open_tab("/")
-  tab.set_frame_rate(12)
-  wait(2s)
-  tab
-}
-
-// The same on a touch screen, at 20 frames a second.
-pub fn open_phone(width: Int = 390, height: Int = 800, browser: Str = "phone") -> BrowserTab {
+// A lower `frame_rate` makes a test quicker, and its holds coarser. Tabs of one `browser` share
+// what's saved.
+pub fn open_page(
+  frame_rate: Int,
+  screen: Screen = :with_mouse,
+  size: (Int, Int)? = none,
+  browser: Str = "tab",
+) -> BrowserTab {
   tab = open_blank_tab(browser: browser)
-  tab.add_touch_screen()
+  if screen == :with_touch { tab.add_touch_screen() }
+  (width, height) = size else screen.size
   tab.resize(width, height)
   tab.visit("/")
-  tab.set_frame_rate(20)
+  tab.set_frame_rate(frame_rate)
   wait(2s)
   tab
-}
-
-// A touch screen has larger buttons, so a test of what fits has to try both.
-pub type Screen = with_mouse | with_touch
-
-// Tabs that this opens share what's saved.
-pub fn Screen.open(self) -> BrowserTab {
-  if self == :with_touch { open_phone(browser: "tab") } else { open_room() }
 }
 
 pub fn figure(tab: BrowserTab, id: Str) -> Int {
@@ -59,9 +57,28 @@ pub fn hold_key(tab: BrowserTab, key: Str, time: Duration) {
   tab.key_up(key)
 }
 
-// Holds Feed out or Wind in for as long as it takes to reach a mark, to within a frame.
-pub fn slide_to(tab: BrowserTab, mark: Int) {
+// Holds D or A for as long as it takes to reach a mark, and returns while the blade is running on.
+pub fn start_slide_to(tab: BrowserTab, mark: Int) {
   gap = mark - figure(tab, "outside")
-  hold_button(tab, if gap > 0 { "Feed out" } else { "Wind in" }, 2ms * gap.abs())
-  expect (figure(tab, "outside") - mark).abs() < 45
+  hold_key(tab, if gap > 0 { "d" } else { "a" }, 2ms * gap.abs())
+}
+
+// It gets there to within a frame, which has to be a twentieth of a second or less.
+pub fn slide_to(tab: BrowserTab, mark: Int) {
+  start_slide_to(tab, mark)
+  wait(1.5s)
+  expect (figure(tab, "outside") - mark).abs() < 30
+}
+
+pub fn turn_over(tab: BrowserTab) {
+  tab.press("t")
+  wait(1s)
+}
+
+// Hooks on and lets go, and returns once the case has passed the cups.
+pub fn skate(tab: BrowserTab) {
+  tab.click("Hook on")
+  wait(2s)
+  tab.click("Release")
+  wait(3s)
 }

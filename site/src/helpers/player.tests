@@ -2,20 +2,13 @@
 import test_tabs { BoundingBox, BrowserTab, css, wait }
 import ../jobs { Job }
 import ../vector { Vector }
-import ./page { Screen, figure, hold_key, slide_to }
+import ./page { hold_key, slide_to, start_slide_to, turn_over }
 
-// `place` is where the hand holds the case.
+// `tab` has to have 20 frames a second. `place` is where the hand holds the case.
 pub data Player { tab: BrowserTab, place: Vector = Vector(1.6, 1.08) }
 
-// At this rate, a key moves the case 4.5 cm a frame, and the blade 2.5 cm.
+// At this rate, a key moves the case 4.5 cm a frame.
 const frames_a_second = 20
-
-pub fn Player.new(screen: Screen = :with_mouse) -> Player {
-  tab = screen.open()
-  tab.set_frame_rate(frames_a_second)
-  wait(200ms)
-  Player { tab }
-}
 
 // Holds a key for the whole number of frames that comes nearest to a distance, and returns how far
 // that is.
@@ -35,50 +28,34 @@ pub fn Player.move_to(edit self, x: F64, y: F64) {
   @place.y += @walk("down", "up", y - @place.y)
 }
 
-fn Player.start_slide_to(self, mark: Int) {
-  gap = mark - figure(@tab, "outside")
-  hold_key(@tab, if gap > 0 { "d" } else { "a" }, 2ms * gap.abs())
-}
-
-pub fn Player.slide_to(self, mark: Int) {
-  @start_slide_to(mark)
-  wait(1.5s)
-  expect (figure(@tab, "outside") - mark).abs() < 30
-}
-
-pub fn Player.turn_over(self) {
-  @tab.press("t")
-  wait(1s)
-}
-
 // Takes the hook from the last job's target to this one's, and returns before its second is up.
 pub fn Player.reach_for(edit self, job: Job) {
   match job {
     :cat => {
       @move_to(1.6, 0.7)
-      @start_slide_to(1550)
+      start_slide_to(@tab, 1550)
     }
     :moon => {
-      @slide_to(600)
+      slide_to(@tab, 600)
       @move_to(1.25, 1.46)
-      @turn_over()
-      @start_slide_to(950)
+      turn_over(@tab)
+      start_slide_to(@tab, 950)
     }
     :lampshade => {
-      @turn_over()
+      turn_over(@tab)
       @move_to(1.85, 1.55)
-      @start_slide_to(1950)
+      start_slide_to(@tab, 1950)
     }
     :teapot => {
-      @slide_to(1000)
+      slide_to(@tab, 1000)
       @move_to(2.75, 1.15)
-      @start_slide_to(2000)
+      start_slide_to(@tab, 2000)
     }
     :books => {
-      @slide_to(1000)
+      slide_to(@tab, 1000)
       @move_to(2.75, 2.1)
       @move_to(4.47, 2.1)
-      @start_slide_to(2030)
+      start_slide_to(@tab, 2030)
     }
     :cups => panic("the cups aren't poked")
   }
@@ -96,16 +73,9 @@ pub fn Player.play_up_to_the_cups(edit self, x: F64) {
     wait(1.5s)
   }
 
-  @slide_to(600)
+  slide_to(@tab, 600)
   @move_to(x, 1.08)
   expect @heading() == "Job 6 of 6 Topple the cups"
-}
-
-pub fn Player.skate(self) {
-  @tab.click("Hook on")
-  wait(2s)
-  @tab.click("Release")
-  wait(3s)
 }
 
 pub fn Player.heading(self) -> Text { @tab.texts(css(".round h2")).join("") }
