@@ -1,6 +1,8 @@
+import ./helpers/tapes { ticks_in }
+
 fn heard(edit ear: Ear, edit tape: Tape, seconds: F64) -> List<Kind> {
   var kinds = List<Kind>()
-  for _ in 0..(seconds / tick).to_int_clamped() {
+  for _ in 0..ticks_in(seconds) {
     tape.advance()
     if ear.listen(tape) is some(kind) { kinds.push(kind) }
   }

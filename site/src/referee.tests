@@ -1,24 +1,10 @@
 import ./feats { asked_length }
+import ./helpers/session { Session }
 import ./helpers/tapes { Tenths, is_folded, run }
 import ./physics/room { Catch }
 import ./rules/reel { Reel }
-import ./rules/section { Bend }
 import ./units { Units, goal_in_inches }
 import ./vector { Vector }
-
-data Session { tape: Tape = Tape(Vector(1.6, 1.08)), referee: Referee = Referee() }
-
-fn Session.run(edit self, seconds: F64) {
-  for _ in 0..(seconds / tick).to_int_clamped() {
-    @tape.advance()
-    @referee.watch(@tape)
-  }
-}
-
-fn Session.feed_to(edit self, mark: Int) {
-  @tape.feed_to(mark)
-  @run(8.0)
-}
 
 // Does what a feat's hint says, with a fresh tape and referee. `marks` replaces the hint's length.
 fn after_hint(feat: Feat, marks: Int? = none) -> Score {
@@ -133,7 +119,7 @@ test "a kink has been walked once it's 30 cm from where it was, and no sooner" {
   start = session.tape.folds.all[0].joint
   session.tape.shake(:waggle)
   for _ in 0..720 {
-    session.run(1.5 * tick)
+    session.run_one_tick()
     if session.referee.score.done.has(:waggle) { break }
   }
 
@@ -148,7 +134,7 @@ test "a blade has to stand for a second to count" {
   session.referee = Referee()
   session.run(3.0)
   session.tape.feed_to(1200)
-  while not session.tape.is_in_midair() { session.run(1.5 * tick) }
+  while not session.tape.is_in_midair() { session.run_one_tick() }
   session.run(0.95)
   expect session.referee.score.standout == 0
   session.run(0.1)
@@ -234,7 +220,7 @@ test "however a case is let go, its skate is the ground that it covers while it 
   for ticks in 0..1800 {
     if lock_after is some(tenths) and ticks == 36 * tenths { session.tape.lock() }
     before = session.tape.case_position().x
-    session.run(1.5 * tick)
+    session.run_one_tick()
     if not session.tape.is_held and floor_clearance(session.tape) < 0.0 {
       covered += (session.tape.case_position().x - before).abs()
     }
@@ -267,22 +253,12 @@ test "an upside-down blade that's jerked into folding the strong way hasn't fold
   session.tape.turn_over()
   session.feed_to(900)
   session.tape.hold_at(Vector(1.6, 0.3))
-  while session.tape.folds.all.is_empty() { session.run(1.5 * tick) }
+  while session.tape.folds.all.is_empty() { session.run_one_tick() }
   expect session.tape.folds.all.map(fold => fold.bend) == [:up]
   expect session.referee.score.done == []
 }
 
 type Jolt = bounce | drop | lift | tilt
-
-// Returns the way that the blade folded, if it did.
-fn Session.run_until_fold(edit self, seconds: F64) -> Bend? {
-  for _ in 0..(seconds / tick).to_int_clamped() {
-    @run(1.5 * tick)
-    if @tape.folds.all.first() is some(fold) { return fold.bend }
-  }
-
-  none
-}
 
 fn tilted_by(angle: F64) -> Session {
   var session = Session {}
@@ -460,7 +436,7 @@ test "however it's aimed, a blade that has hung in the last second sets no recor
     if aiming == :swing { upheld_ticks = 0 }
     for _ in 0..pause * 200 {
       before = copy session.referee.score
-      session.run(1.5 * tick)
+      session.run_one_tick()
       upheld_ticks = if is_hanging(session.tape) { 0 } else { upheld_ticks + 1 }
       if upheld_ticks < 360 {
         expect session.referee.score.standout == before.standout
@@ -499,7 +475,7 @@ fn Session.move(edit self, motion: Motion, speed: F64) {
     :waggle => @tape.shake(:waggle)
   }
 
-  @run(1.5 * tick)
+  @run_one_tick()
 }
 
 fn Session.feed_until_fold(edit self) -> Score {
@@ -520,7 +496,7 @@ test "however the case is moved during a feed, it earns no longer a standout tha
   var moved = stance.ready()
   moved.tape.feed_to(5000)
   start = stance.snap - 100 - 14 * lead * lead
-  while moved.tape.reel.outside < start { moved.run(1.5 * tick) }
+  while moved.tape.reel.outside < start { moved.run_one_tick() }
 
   // An early move leaves the blade swaying, but then so does a pause in the feed.
   var still = copy moved
@@ -596,7 +572,7 @@ fn mending_after(moves: [(Handling, Int)]) -> Mending {
 
     for _ in 0..pause * 18 {
       marks = session.tape.reel.outside
-      session.run(1.5 * tick)
+      session.run_one_tick()
       witness.watch(marks, session.tape)
       expect session.referee.score.done.has(:pop) == (witness.mending == :popped)
     }

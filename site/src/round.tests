@@ -1,43 +1,13 @@
+import ./helpers/route { route_to }
+import ./helpers/session { Session }
 import ./physics/pose { tick }
 import ./vector { Vector }
-
-data Session {
-  tape: Tape = Tape(Vector(1.6, 1.08)),
-  pyramid: Cups = Cups(),
-  round: Round = Round(),
-}
-
-fn Session.step(edit self) {
-  @tape.advance()
-  @pyramid.advance(@tape.case_middle(), @tape.case_velocity())
-  _ = @round.watch(@tape, @pyramid)
-}
-
-fn Session.run(edit self, seconds: F64) {
-  for _ in 0..(seconds / tick).round().to_int_clamped() { @step() }
-}
-
-// Returns the ticks that it took.
-fn Session.run_until(edit self, is_done: fn(Session) -> Bool) -> Int {
-  for ticks in 0..3600 {
-    if is_done(self) { return ticks }
-    @step()
-  }
-
-  panic("that didn't happen within ten seconds")
-}
-
-fn Session.feed_to(edit self, mark: Int) {
-  @tape.feed_to(mark)
-  _ = @run_until(now => now.tape.reel.outside == mark)
-  @run(2.0)
-}
 
 // This is as fast as the arrow keys.
 fn Session.move_to(edit self, x: F64, y: F64) {
   while @tape.hand.position.distance_to(Vector(x, y)) > 1e-6 {
     @tape.hold_at(@tape.hand.position + (Vector(x, y) - @tape.hand.position).limited_to(0.9 * tick))
-    @step()
+    @run_one_tick()
   }
 
   @run(1.0)
@@ -50,35 +20,16 @@ fn Session.turn_over(edit self) {
 
 // Does one of the five pokes, from where the one before left off.
 fn Session.poke(edit self, job: Job) {
-  match job {
-    :cat => {
-      @move_to(1.6, 0.7)
-      @feed_to(1550)
+  (moves, mark) = route_to(job)
+  for move in moves {
+    match move {
+      :slide_to(length) => @feed_to(length)
+      :move_to(x, y) => @move_to(x, y)
+      :turn_over => @turn_over()
     }
-    :moon => {
-      @feed_to(600)
-      @move_to(1.25, 1.46)
-      @turn_over()
-      @feed_to(950)
-      @turn_over()
-    }
-    :lampshade => {
-      @move_to(1.85, 1.55)
-      @feed_to(1950)
-    }
-    :teapot => {
-      @feed_to(1000)
-      @move_to(2.75, 1.15)
-      @feed_to(2000)
-    }
-    :books => {
-      @feed_to(1000)
-      @move_to(2.75, 2.1)
-      @move_to(4.47, 2.1)
-      @feed_to(2030)
-    }
-    :cups => panic("the cups aren't poked")
   }
+
+  @feed_to(mark)
 }
 
 fn Session.hook_on_at(edit self, x: F64) {

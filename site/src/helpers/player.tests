@@ -3,6 +3,7 @@ import test_tabs { BoundingBox, BrowserTab, css, wait }
 import ../jobs { Job }
 import ../vector { Vector }
 import ./page { hold_key, slide_to, start_slide_to, turn_over }
+import ./route { route_to }
 
 // `tab` has to have 20 frames a second. `place` is where the hand holds the case.
 pub data Player { tab: BrowserTab, place: Vector = Vector(1.6, 1.08) }
@@ -30,35 +31,16 @@ pub fn Player.move_to(edit self, x: F64, y: F64) {
 
 // Takes the hook from the last job's target to this one's, and returns before its second is up.
 pub fn Player.reach_for(edit self, job: Job) {
-  match job {
-    :cat => {
-      @move_to(1.6, 0.7)
-      start_slide_to(@tab, 1550)
+  (moves, mark) = route_to(job)
+  for move in moves {
+    match move {
+      :slide_to(length) => slide_to(@tab, length)
+      :move_to(x, y) => @move_to(x, y)
+      :turn_over => turn_over(@tab)
     }
-    :moon => {
-      slide_to(@tab, 600)
-      @move_to(1.25, 1.46)
-      turn_over(@tab)
-      start_slide_to(@tab, 950)
-    }
-    :lampshade => {
-      turn_over(@tab)
-      @move_to(1.85, 1.55)
-      start_slide_to(@tab, 1950)
-    }
-    :teapot => {
-      slide_to(@tab, 1000)
-      @move_to(2.75, 1.15)
-      start_slide_to(@tab, 2000)
-    }
-    :books => {
-      slide_to(@tab, 1000)
-      @move_to(2.75, 2.1)
-      @move_to(4.47, 2.1)
-      start_slide_to(@tab, 2030)
-    }
-    :cups => panic("the cups aren't poked")
   }
+
+  start_slide_to(@tab, mark)
 }
 
 pub fn Player.boop_the_cat(edit self) {

@@ -3,11 +3,14 @@ import ../physics/pose { tick }
 import ../physics/tape { Tape }
 import ../vector { Vector }
 
+// The whole ticks that fit in a time.
+pub fn ticks_in(seconds: F64) -> Int { (seconds / tick).to_int_clamped() }
+
 pub fn run(edit tape: Tape, seconds: F64) { _ = run_until(edit tape, seconds, _ => false) }
 
 // Returns false if the time ran out first.
 pub fn run_until(edit tape: Tape, seconds: F64, is_done: fn(Tape) -> Bool) -> Bool {
-  for _ in 0..(seconds / tick).to_int_clamped() {
+  for _ in 0..ticks_in(seconds) {
     tape.advance()
     if is_done(tape) { return true }
   }
