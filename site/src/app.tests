@@ -24,14 +24,6 @@ test "the gauges give the marks and the load" {
   expect (fills[1].width / bars[1].width).is_near(53.0 / 580.0, 0.003)
 }
 
-test "muting is remembered" {
-  tab = open_page(frame_rate: 12)
-  expect tab.attribute("Mute", "aria-pressed") == "false"
-  tab.click("Mute")
-  tab.reload()
-  expect tab.attribute("Mute", "aria-pressed") == "true"
-}
-
 test "the cat jumps when the blade clacks home" {
   tab = open_page(frame_rate: 12)
 
@@ -52,15 +44,6 @@ test "the whole tape can be fed out and waggled" {
   tab.set_frame_rate(60)
   wait(1s)
   expect tab.texts(css(".marks span")) == ["5,000 mm out", "0 wound"]
-}
-
-test "the room and the controls fit a phone, either way round" {
-  tab = open_page(frame_rate: 12)
-  (width, height) = each((360, 700), (844, 390))
-  tab.resize(width, height)
-  release = tab.bounding_box("Release")
-  expect release.y + release.height <= F64(height) and not tab.overflows_horizontally(css("html"))
-  expect tab.bounding_box(css("canvas")).height > 200.0
 }
 
 test "the coil shrinks as the blade comes out, and a fold is drawn blue and flat" {

@@ -1,6 +1,6 @@
 import test_tabs { becomes_true, css, wait }
 import ./helpers/page {
-  Screen, feats_done, figure, hold_key, open_page, records, slide_to, threshold, turn_over,
+  feats_done, figure, hold_key, open_page, records, slide_to, threshold, turn_over,
 }
 import ./helpers/player { Player }
 
@@ -110,35 +110,4 @@ test "J or a reload abandons a round, and the next one starts from the cat" {
   expect player.heading() == ""
   tab.click("Odd jobs")
   expect player.heading() == "Job 1 of 6 Boop the cat" and player.tenths() == [0, 0]
-}
-
-test "at any size, the longest title, a penalty and three messages cover nothing" {
-  set_time_limit(3m)
-  tab = open_page(frame_rate: 20, screen: each(Screen.all))
-  var player = Player { tab }
-  slide_to(tab, 2400)
-  slide_to(tab, 400)
-  tab.press("j")
-  player.boop_the_cat()
-  turn_over(tab)
-  expect feats_done(tab).size == 3
-
-  // This keeps the penalty's flag up.
-  tab.press("z")
-  player.expect_clear_bar_at_any_size()
-}
-
-test "How to play fits a phone, explains the round, and lists its key" {
-  tab = open_page(frame_rate: 20, screen: each(Screen.all))
-  tab.resize(390, 800)
-  tab.click("How to play")
-  wait(300ms)
-  dialog = tab.bounding_box(css("dialog"))
-  for box in tab.bounding_boxes(css("dialog h2, dialog footer")) {
-    expect dialog.y <= box.y and box.y + box.height <= dialog.y + dialog.height
-  }
-
-  for words in ["a round of six jobs", "A fold costs 5 seconds", "Odd jobs or quit"] {
-    expect tab.has_text(css("dialog"), words)
-  }
 }

@@ -82,3 +82,8 @@ pub fn skate(tab: BrowserTab) {
   tab.click("Release")
   wait(3s)
 }
+
+pub fn hold_and_pause(tab: BrowserTab, key: Str, time: Duration) {
+  hold_key(tab, key, time)
+  wait(1s)
+}

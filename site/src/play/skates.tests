@@ -1,4 +1,6 @@
 // What does and doesn't set Best skate, and earn Go skating.
+import test_tabs { wait }
+import ../helpers/page { feats_done, figure, hold_and_pause, open_page, records }
 import ../helpers/session { Session }
 import ../helpers/tapes { Tenths }
 import ../physics/room { Catch }
@@ -62,4 +64,31 @@ test "however a case is let go, its skate is the ground that it covers while it 
   score = session.referee.score
   expect F64(score.skate).is_near(1000.0 * covered, 1.001)
   expect score.done.has(:skate) == (score.skate >= 1000)
+}
+
+test "a case that swings from the table's edge hasn't skated" with test_tabs {
+  set_time_limit(2m)
+  tab = open_page(frame_rate: 20)
+  hold_and_pause(tab, "down", 350ms)
+  hold_and_pause(tab, "right", 2s)
+  tab.press("h")
+  wait(2s)
+  hold_and_pause(tab, "down", 150ms)
+  hold_and_pause(tab, "right", 250ms)
+  tab.press("r")
+  wait(300ms)
+  tab.press("r")
+  wait(20s)
+  expect 480 < figure(tab, "outside") < 560 and tab.is_visible("Fetch it")
+  expect records(tab)[1] == "0.00 m" and not feats_done(tab).has("Go skating")
+}
+
+test "a case that runs along the floor has skated" with test_tabs {
+  set_time_limit(2m)
+  tab = open_page(frame_rate: 20)
+  tab.press("h")
+  wait(2s)
+  tab.press("r")
+  wait(5s)
+  expect "3.80 m" <= records(tab)[1] <= "4.31 m" and feats_done(tab) == ["Go skating"]
 }

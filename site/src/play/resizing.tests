@@ -1,9 +1,9 @@
 // The room changes size under a pointer that's holding something, during a round.
 import test_tabs { BrowserTab, css, wait }
-import ./helpers/page { figure, hold_key, open_page, slide_to, threshold }
-import ./helpers/picture { pixel_of }
-import ./helpers/player { Player }
-import ./vector { Vector }
+import ../helpers/page { figure, hold_key, open_page, slide_to, threshold }
+import ../helpers/picture { pixel_of }
+import ../helpers/player { Player }
+import ../vector { Vector }
 
 with test_tabs
 

@@ -1,8 +1,8 @@
 // Whole rounds, played on the page.
 import test_tabs { css, wait }
-import ./helpers/page { Screen, feats_done, figure, open_page, records, skate, turn_over }
-import ./helpers/player { Player }
-import ./vector { Vector }
+import ../helpers/page { Screen, feats_done, figure, open_page, records, skate, turn_over }
+import ../helpers/player { Player }
+import ../vector { Vector }
 
 with test_tabs
 

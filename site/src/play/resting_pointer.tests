@@ -1,8 +1,8 @@
 // A pointer that's down and still, away from the picture's edges or at one of them.
 import test_tabs { BrowserTab, css, wait }
-import ./helpers/page { figure, hold_key, open_page, records }
-import ./helpers/picture { pixel_of }
-import ./vector { Vector }
+import ../helpers/page { figure, hold_key, open_page, records }
+import ../helpers/picture { pixel_of }
+import ../vector { Vector }
 
 with test_tabs
 

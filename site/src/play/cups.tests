@@ -1,6 +1,7 @@
+// The cups, as the page draws them.
 import test_tabs { BrowserTab, wait }
-import ./helpers/page { open_page, skate }
-import ./helpers/picture { color_of }
+import ../helpers/page { open_page, skate }
+import ../helpers/picture { color_of }
 
 with test_tabs
 

@@ -1,7 +1,7 @@
-// How the page fits a touch screen.
+// How the page fits a window, with a mouse and with touch.
 import test_tabs { BoundingBox, BrowserTab, css, wait }
-import ./helpers/page { open_page, records, slide_to, turn_over }
-import ./helpers/player { is_within }
+import ../helpers/page { Screen, open_page, records, slide_to }
+import ../helpers/player { is_within }
 
 with test_tabs
 
@@ -63,31 +63,6 @@ test "on a phone that's on its side, the controls have one row, inside the windo
   expect is_within(tab.bounding_box("Release"), window_of(width, height))
 }
 
-test "on a phone with little height, three messages cover nothing, in a round or out of one" {
-  set_time_limit(3m)
-  tab = open_page(frame_rate: 20, screen: :with_touch, size: (844, 390))
-  slide_to(tab, 2400)
-  slide_to(tab, 400)
-  turn_over(tab)
-  slide_to(tab, 1500)
-  for (width, height) in [(844, 390), (844, 320), (800, 360), (740, 360), (667, 375), (375, 553)] {
-    tab.resize(width, height)
-    for button in ["Odd jobs", "Quit"] {
-      // The page saves its three feats again, and announces them all.
-      tab.store(:local, "score", `{"done":[],"standout":2499,"skate":3105}`)
-      wait(500ms)
-      messages = tab.bounding_boxes(css(".toast"))
-      expect messages.size == 3
-      fixtures = "header button, .records div, .gauge, .controls > *, .round h2, .round dl div"
-      for box in tab.bounding_boxes(css(fixtures)) {
-        expect not messages.any(message => message.overlaps(box))
-      }
-
-      tab.tap(button)
-    }
-  }
-}
-
 // No button is less tall than this on a touch screen.
 fn expect_tall(tab: BrowserTab, selector: Str, least: F64) {
   boxes = tab.bounding_boxes(css(selector))
@@ -141,4 +116,28 @@ test "on a touch screen, a message's button and a dialog's are tall enough for a
   tab.tap("How to play")
   wait(300ms)
   expect_tall(tab, "dialog footer button", 44.0)
+}
+
+test "the room and the controls fit a phone, either way round" {
+  tab = open_page(frame_rate: 12)
+  (width, height) = each((360, 700), (844, 390))
+  tab.resize(width, height)
+  release = tab.bounding_box("Release")
+  expect release.y + release.height <= F64(height) and not tab.overflows_horizontally(css("html"))
+  expect tab.bounding_box(css("canvas")).height > 200.0
+}
+
+test "How to play fits a phone, explains the round, and lists its key" {
+  tab = open_page(frame_rate: 20, screen: each(Screen.all))
+  tab.resize(390, 800)
+  tab.click("How to play")
+  wait(300ms)
+  dialog = tab.bounding_box(css("dialog"))
+  for box in tab.bounding_boxes(css("dialog h2, dialog footer")) {
+    expect dialog.y <= box.y and box.y + box.height <= dialog.y + dialog.height
+  }
+
+  for words in ["a round of six jobs", "A fold costs 5 seconds", "Odd jobs or quit"] {
+    expect tab.has_text(css("dialog"), words)
+  }
 }

@@ -1,0 +1,107 @@
+// A feat's message covers no button, record or gauge.
+import test_tabs { BrowserTab, becomes_true, css, wait }
+import ../helpers/page { Screen, feats_done, open_page, records, slide_to, turn_over }
+import ../helpers/player { Player }
+
+with test_tabs
+
+test "on a phone, a feat's message leaves the header clear, and Feats lists the records" {
+  set_time_limit(2m)
+  tab = open_page(frame_rate: 12)
+  tab.resize(390, 800)
+  tab.key_down("d")
+  expect becomes_true(6s, () => tab.is_visible("Find the limit: done!"))
+  tab.key_up("d")
+  message = tab.bounding_box(css(".toast"))
+  header = tab.bounding_boxes(css("header button, header .records div"))
+  expect header.size == 10 and not header.any(box => box.overlaps(message))
+  standout = records(tab)[0]
+  expect "2.17 m" <= standout <= "2.19 m"
+  for label in ["Slow motion", "Mute", "Start over", "How to play"] { tab.click(label) }
+  tab.click("Back to the tape")
+  expect feats_done(tab) == ["Find the limit"] and tab.is_visible("Find the limit: done!")
+
+  tab.resize(844, 390)
+  tab.click(css("#feats"))
+  expect tab.texts(css("dialog dt, dialog dd"))
+    == ["Best standout", standout, "Best skate", "0.00 m", "Best round", "None"]
+}
+
+fn expect_uncovered(tab: BrowserTab, selector: Str) {
+  (messages, boxes) = (tab.bounding_boxes(css(".toast")), tab.bounding_boxes(css(selector)))
+  expect messages.size == 3 and not boxes.is_empty()
+  for box in boxes { expect not messages.any(message => message.overlaps(box)) }
+}
+
+test "at any size, even three messages cover no button, record or gauge, and Feats opens on the records" {
+  set_time_limit(3m)
+  tab = open_page(frame_rate: 20, screen: each(Screen.all))
+  slide_to(tab, 2400)
+  tab.click("Waggle")
+  wait(2.5s)
+  tab.click("Release")
+  wait(4s)
+  for (width, height) in [
+    (390, 800), (844, 390), (360, 700), (430, 930), (667, 375), (768, 1024), (1280, 800),
+  ] {
+    tab.resize(width, height)
+
+    // The page saves its three feats again, and announces them all, which is the most that show.
+    tab.store(:local, "score", `{"done":[],"standout":2499,"skate":3105}`)
+    wait(500ms)
+    expect_uncovered(tab, "header button, .records div, .gauge, .controls > *")
+
+    tab.click(css("#feats"))
+    wait(300ms)
+    expect tab.texts(css("dialog dd")) == ["2.49 m", "3.10 m", "None"]
+    expect_uncovered(tab, "dialog .records div, dialog footer button")
+    dialog = tab.bounding_box(css("dialog"))
+    for box in tab.bounding_boxes(css("dialog .records div")) {
+      expect dialog.y <= box.y and box.y + box.height <= dialog.y + dialog.height
+      expect dialog.x <= box.x and box.x + box.width <= dialog.x + dialog.width
+    }
+
+    tab.click("Back to the tape")
+  }
+}
+
+test "on a phone with little height, three messages cover nothing, in a round or out of one" {
+  set_time_limit(3m)
+  tab = open_page(frame_rate: 20, screen: :with_touch, size: (844, 390))
+  slide_to(tab, 2400)
+  slide_to(tab, 400)
+  turn_over(tab)
+  slide_to(tab, 1500)
+  for (width, height) in [(844, 390), (844, 320), (800, 360), (740, 360), (667, 375), (375, 553)] {
+    tab.resize(width, height)
+    for button in ["Odd jobs", "Quit"] {
+      // The page saves its three feats again, and announces them all.
+      tab.store(:local, "score", `{"done":[],"standout":2499,"skate":3105}`)
+      wait(500ms)
+      messages = tab.bounding_boxes(css(".toast"))
+      expect messages.size == 3
+      fixtures = "header button, .records div, .gauge, .controls > *, .round h2, .round dl div"
+      for box in tab.bounding_boxes(css(fixtures)) {
+        expect not messages.any(message => message.overlaps(box))
+      }
+
+      tab.tap(button)
+    }
+  }
+}
+
+test "at any size, the longest title, a penalty and three messages cover nothing" {
+  set_time_limit(3m)
+  tab = open_page(frame_rate: 20, screen: each(Screen.all))
+  var player = Player { tab }
+  slide_to(tab, 2400)
+  slide_to(tab, 400)
+  tab.press("j")
+  player.boop_the_cat()
+  turn_over(tab)
+  expect feats_done(tab).size == 3
+
+  // This keeps the penalty's flag up.
+  tab.press("z")
+  player.expect_clear_bar_at_any_size()
+}
