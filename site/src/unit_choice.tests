@@ -1,10 +1,11 @@
 // Feet and inches, on the page.
 import test_tabs { BoundingBox, BrowserTab, css, wait }
 import ./feats { Feat }
+import ./helpers/boxes { expect_apart, is_within, window_of, window_sizes }
 import ./helpers/page {
   Screen, figure, hold_button, open_page, records, slide_to, threshold, turn_over,
 }
-import ./helpers/player { Player, is_within }
+import ./helpers/player { Player }
 
 with test_tabs
 
@@ -174,8 +175,8 @@ test "changing units in a round leaves the fold, the job, the penalty and what's
   expect tab.stored(:local, "score") == score and tab.stored(:local, "rounds") is none
 }
 
-// The canvas is among these, since one that changed size would move a case that's being dragged.
-fn fixtures(tab: BrowserTab) -> List<BoundingBox> {
+// What a change of units mustn't move or resize.
+fn fixed_boxes(tab: BrowserTab) -> List<BoundingBox> {
   tab.bounding_boxes(css("header button, canvas, .gauge, .bar, .controls > *"))
 }
 
@@ -194,22 +195,17 @@ test "at any size, the button is in reach, and long readings fit and move nothin
   fresh.hide()
   slide_to(tab, mark - 250)
   creep_to(tab, mark)
-  for (width, height) in [
-    (390, 800), (844, 390), (360, 700), (430, 930), (667, 375), (768, 1024), (1280, 800),
-  ] {
+  for (width, height) in window_sizes {
     for either in [tab, fresh] { either.resize(width, height) }
-    metric = fixtures(fresh)
+    metric = fixed_boxes(fresh)
     tab.click(button)
     tab.hover(css("h1"))
-    expect gauge(tab) == [outside, wound] and fixtures(tab) == metric
+    expect gauge(tab) == [outside, wound] and fixed_boxes(tab) == metric
     expect not tab.overflows_horizontally(css("html"))
 
-    window = BoundingBox { x: 0.0, y: 0.0, width: F64(width), height: F64(height) }
-    parts = tab.bounding_boxes(css("h1, header button, header dd, .marks span"))
-    for part in parts {
-      expect is_within(part, window) and parts.count(other => other.overlaps(part)) == 1
-    }
-
+    parts = "h1, header button, header dd, .marks span"
+    expect_apart(tab, parts)
+    expect tab.bounding_boxes(css(parts)).all(part => is_within(part, window_of(width, height)))
     for reading in tab.bounding_boxes(css(".marks span")) {
       expect is_within(reading, tab.bounding_box(css(".marks")))
     }

@@ -1,5 +1,5 @@
 // Helpers for tests that play a round on the page, with the keys.
-import test_tabs { BoundingBox, BrowserTab, css, wait }
+import test_tabs { BrowserTab, css, wait }
 import ../jobs { Job }
 import ../vector { Vector }
 import ./page { hold_key, slide_to, start_slide_to, turn_over }
@@ -68,42 +68,4 @@ pub fn Player.tenths(self) -> List<Int> {
   @tab.texts(css(".round dd")).map(text => {
     text.replace(".", "").replace(" s", "").to_int() else panic("{text} isn't a time")
   })
-}
-
-pub fn is_within(inner: BoundingBox, outer: BoundingBox) -> Bool {
-  outer.x <= inner.x
-    and outer.y <= inner.y
-    and inner.x + inner.width <= outer.x + outer.width
-    and inner.y + inner.height <= outer.y + outer.height
-}
-
-// Nothing in the bar is cut off, and none of it, the hint or the messages covers a button, a record
-// or a gauge. The player needs a feat, for there to be a message.
-pub fn Player.expect_clear_bar_at_any_size(self) {
-  for (width, height) in [
-    (390, 800), (844, 390), (360, 700), (430, 930), (667, 375), (768, 1024), (1280, 800),
-  ] {
-    @tab.resize(width, height)
-
-    // The page saves its feats again, and announces them all.
-    @tab.store(:local, "score", `{"done":[],"standout":2499,"skate":3105}`)
-    wait(500ms)
-    parts = @tab.bounding_boxes(css(".round h2, .round dl div, .round strong, .round button"))
-    fixtures = @tab.bounding_boxes(css("header button, header .records div, .gauge, .controls > *"))
-    messages = @tab.bounding_boxes(css(".toast"))
-    expect parts.size >= 4 and not messages.is_empty()
-    expect not @tab.overflows_horizontally(css("html"))
-    for part in parts {
-      expect is_within(part, @tab.bounding_box(css(".round")))
-      expect (parts + messages).count(other => other.overlaps(part)) == 1
-    }
-
-    for cover in messages + @tab.bounding_boxes(css(".round, .hint")) {
-      expect not fixtures.any(fixture => fixture.overlaps(cover))
-    }
-
-    // The dock has never fitted the smallest of these without scrolling.
-    window = BoundingBox { x: 0.0, y: 0.0, width: F64(width), height: F64(height) }
-    expect width == 667 or fixtures.all(fixture => is_within(fixture, window))
-  }
 }

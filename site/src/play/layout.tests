@@ -1,7 +1,7 @@
 // How the page fits a window, with a mouse and with touch.
-import test_tabs { BoundingBox, BrowserTab, css, wait }
+import test_tabs { BrowserTab, css, wait }
+import ../helpers/boxes { expect_apart, is_within, window_of }
 import ../helpers/page { Screen, open_page, records, slide_to }
-import ../helpers/player { is_within }
 
 with test_tabs
 
@@ -22,18 +22,13 @@ fn rows(tab: BrowserTab, selector: Str) -> List<Int> {
 
 fn room_height(tab: BrowserTab) -> F64 { tab.bounding_box(css("canvas")).height }
 
-fn window_of(width: Int, height: Int) -> BoundingBox {
-  BoundingBox { x: 0.0, y: 0.0, width: F64(width), height: F64(height) }
-}
-
 const header_parts = "h1, header button, header .records div"
 
 fn expect_two_rows(tab: BrowserTab) {
   expect rows(tab, header_parts) == [7, 4]
   expect rows(tab, "h1, header .ghost") == [7]
     and rows(tab, "header .records div, .odd-jobs") == [4]
-  parts = tab.bounding_boxes(css(header_parts))
-  for part in parts { expect parts.count(other => other.overlaps(part)) == 1 }
+  expect_apart(tab, header_parts)
   expect not tab.overflows_horizontally(css("html"))
 }
 

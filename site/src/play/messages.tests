@@ -1,9 +1,16 @@
 // A feat's message covers no button, record or gauge.
 import test_tabs { BrowserTab, becomes_true, css, wait }
+import ../helpers/boxes {
+  bring_up_messages, expect_clear_bar_at_any_size, expect_messages_cover_nothing, expect_uncovered,
+  is_within, window_sizes,
+}
 import ../helpers/page { Screen, feats_done, open_page, records, slide_to, turn_over }
 import ../helpers/player { Player }
 
 with test_tabs
+
+// No more than three show at once.
+fn message_count(tab: BrowserTab) -> Int { tab.bounding_boxes(css(".toast")).size }
 
 test "on a phone, a feat's message leaves the header clear, and Feats lists the records" {
   set_time_limit(2m)
@@ -12,9 +19,9 @@ test "on a phone, a feat's message leaves the header clear, and Feats lists the 
   tab.key_down("d")
   expect becomes_true(6s, () => tab.is_visible("Find the limit: done!"))
   tab.key_up("d")
-  message = tab.bounding_box(css(".toast"))
-  header = tab.bounding_boxes(css("header button, header .records div"))
-  expect header.size == 10 and not header.any(box => box.overlaps(message))
+  expect tab.bounding_boxes(css("header button, header .records div")).size == 10
+  expect message_count(tab) == 1
+  expect_messages_cover_nothing(tab)
   standout = records(tab)[0]
   expect "2.17 m" <= standout <= "2.19 m"
   for label in ["Slow motion", "Mute", "Start over", "How to play"] { tab.click(label) }
@@ -27,12 +34,6 @@ test "on a phone, a feat's message leaves the header clear, and Feats lists the 
     == ["Best standout", standout, "Best skate", "0.00 m", "Best round", "None"]
 }
 
-fn expect_uncovered(tab: BrowserTab, selector: Str) {
-  (messages, boxes) = (tab.bounding_boxes(css(".toast")), tab.bounding_boxes(css(selector)))
-  expect messages.size == 3 and not boxes.is_empty()
-  for box in boxes { expect not messages.any(message => message.overlaps(box)) }
-}
-
 test "at any size, even three messages cover no button, record or gauge, and Feats opens on the records" {
   set_time_limit(3m)
   tab = open_page(frame_rate: 20, screen: each(Screen.all))
@@ -41,26 +42,18 @@ test "at any size, even three messages cover no button, record or gauge, and Fea
   wait(2.5s)
   tab.click("Release")
   wait(4s)
-  for (width, height) in [
-    (390, 800), (844, 390), (360, 700), (430, 930), (667, 375), (768, 1024), (1280, 800),
-  ] {
+  for (width, height) in window_sizes {
     tab.resize(width, height)
-
-    // The page saves its three feats again, and announces them all, which is the most that show.
-    tab.store(:local, "score", `{"done":[],"standout":2499,"skate":3105}`)
-    wait(500ms)
-    expect_uncovered(tab, "header button, .records div, .gauge, .controls > *")
+    bring_up_messages(tab)
+    expect message_count(tab) == 3
+    expect_messages_cover_nothing(tab)
 
     tab.click(css("#feats"))
     wait(300ms)
-    expect tab.texts(css("dialog dd")) == ["2.49 m", "3.10 m", "None"]
+    expect tab.texts(css("dialog dd")) == ["2.49 m", "3.10 m", "None"] and message_count(tab) == 3
     expect_uncovered(tab, "dialog .records div, dialog footer button")
     dialog = tab.bounding_box(css("dialog"))
-    for box in tab.bounding_boxes(css("dialog .records div")) {
-      expect dialog.y <= box.y and box.y + box.height <= dialog.y + dialog.height
-      expect dialog.x <= box.x and box.x + box.width <= dialog.x + dialog.width
-    }
-
+    expect tab.bounding_boxes(css("dialog .records div")).all(box => is_within(box, dialog))
     tab.click("Back to the tape")
   }
 }
@@ -75,16 +68,9 @@ test "on a phone with little height, three messages cover nothing, in a round or
   for (width, height) in [(844, 390), (844, 320), (800, 360), (740, 360), (667, 375), (375, 553)] {
     tab.resize(width, height)
     for button in ["Odd jobs", "Quit"] {
-      // The page saves its three feats again, and announces them all.
-      tab.store(:local, "score", `{"done":[],"standout":2499,"skate":3105}`)
-      wait(500ms)
-      messages = tab.bounding_boxes(css(".toast"))
-      expect messages.size == 3
-      fixtures = "header button, .records div, .gauge, .controls > *, .round h2, .round dl div"
-      for box in tab.bounding_boxes(css(fixtures)) {
-        expect not messages.any(message => message.overlaps(box))
-      }
-
+      bring_up_messages(tab)
+      expect message_count(tab) == 3
+      expect_messages_cover_nothing(tab)
       tab.tap(button)
     }
   }
@@ -103,5 +89,5 @@ test "at any size, the longest title, a penalty and three messages cover nothing
 
   // This keeps the penalty's flag up.
   tab.press("z")
-  player.expect_clear_bar_at_any_size()
+  expect_clear_bar_at_any_size(tab)
 }

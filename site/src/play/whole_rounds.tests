@@ -1,5 +1,6 @@
 // Whole rounds, played on the page.
 import test_tabs { css, wait }
+import ../helpers/boxes { expect_clear_bar_at_any_size }
 import ../helpers/page { Screen, feats_done, figure, open_page, records, skate, turn_over }
 import ../helpers/player { Player }
 import ../vector { Vector }
@@ -91,7 +92,7 @@ test "of two tabs that finish at once, the faster is kept, even if the slower sa
   expect clean.heading() == "Finished A new best!" and clean.tenths()[2] < time
   expect records(clean.tab)[2] == best and records(clumsy.tab)[2] == best
 
-  for player in [clumsy, clean] { player.expect_clear_bar_at_any_size() }
+  for player in [clumsy, clean] { expect_clear_bar_at_any_size(player.tab) }
 
   // Beginning again puts the finish away, but the tab still stands up for its record.
   clean.tab.press("j")
