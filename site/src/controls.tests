@@ -15,6 +15,13 @@ test "a tap moves the blade by 5 cm, with the mouse or the keyboard" {
   expect figure(tab, "outside") == 600
 }
 
+test "the right mouse button doesn't feed" {
+  tab = open_page(frame_rate: 20)
+  tab.right_click("Feed out")
+  wait(1s)
+  expect figure(tab, "outside") == 600
+}
+
 test "holding feeds half a meter a second, and the marks add up in every frame" {
   tab = open_page(frame_rate: 12)
   always(

@@ -1,6 +1,6 @@
 import test_tabs { becomes_true, css, wait }
 import ./helpers/page {
-  feats_done, figure, hold_key, open_page, records, slide_to, threshold, turn_over,
+  feats_done, figure, hint, hold_key, open_page, records, slide_to, threshold, turn_over,
 }
 import ./helpers/player { Player }
 
@@ -17,7 +17,7 @@ test "the clock waits for the cat, and then the moon is next" {
   expect tab.texts(css(".round dt, .round dd")) == ["Clock", "0.0 s", "Penalties", "0.0 s"]
 
   hold_key(tab, "d", 1.9s)
-  expect player.hint() == "Hold it there…" and player.tenths() == [0, 0]
+  expect hint(tab) == "Hold it there…" and player.tenths() == [0, 0]
   expect becomes_true(1s, () => player.heading() == "Job 2 of 6 Poke the moon, upside down")
   start = player.tenths()[0]
   wait(2s)
@@ -30,11 +30,11 @@ test "from over the line, the cat isn't won, and the hint says why" {
   var player = Player { tab }
   tab.press("j")
   player.move_to(2.0, 0.66)
-  expect player.hint().starts_with("From behind the chalk line")
+  expect hint(tab).starts_with("From behind the chalk line")
   slide_to(tab, 1150)
   wait(5s)
   expect player.heading() == "Job 1 of 6 Boop the cat" and player.tenths() == [0, 0]
-  expect player.hint().starts_with("The case is over the line")
+  expect hint(tab).starts_with("The case is over the line")
 }
 
 test "the right way up, the moon isn't won, and the hint says to turn over" {
@@ -47,7 +47,7 @@ test "the right way up, the moon isn't won, and the hint says to turn over" {
   player.move_to(1.25, 1.46)
   slide_to(tab, 950)
   wait(2s)
-  expect player.heading().starts_with("Job 2 of 6") and player.hint().ends_with("Press Turn over.")
+  expect player.heading().starts_with("Job 2 of 6") and hint(tab).ends_with("Press Turn over.")
 }
 
 test "two folds cost 10 seconds, and quitting leaves the blade folded" {

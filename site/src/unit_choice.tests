@@ -3,7 +3,7 @@ import test_tabs { BoundingBox, BrowserTab, css, wait }
 import ./feats { Feat }
 import ./helpers/boxes { expect_apart, is_within, window_of, window_sizes }
 import ./helpers/page {
-  Screen, figure, hold_button, open_page, records, slide_to, threshold, turn_over,
+  Screen, figure, hint, hold_button, open_page, records, slide_to, threshold, turn_over,
 }
 import ./helpers/player { Player }
 
@@ -115,7 +115,7 @@ test "Feats asks for each length in whole inches, rounded up, and its other hint
   tab.press("u")
   imperial = hints_in_feats(tab)
   expect imperial.size == metric.size
-  expect imperial.filter(hint => not metric.has(hint)) == [
+  expect imperial.filter(words => not metric.has(words)) == [
     `Shake the case from side to side, or press Waggle, to walk a kink 1' 0".`,
     `With over 3' 4" out, press Release.`,
     `The right way up, feed out 5' 11" and bounce the case.`,
@@ -123,8 +123,8 @@ test "Feats asks for each length in whole inches, rounded up, and its other hint
   ]
 
   // A hint that gains a length needs a row in `asked_length`.
-  for hint in imperial {
-    expect not hint
+  for words in imperial {
+    expect not words
       .replace(".", " ")
       .replace(",", " ")
       .split(' ')
@@ -137,9 +137,9 @@ test "the hint over the room follows the button" {
   tab = open_page(frame_rate: 12)
   tab.store(:local, "score", `{"done":["fold","waggle","pop"],"standout":0,"skate":0}`)
   tab.press("u")
-  expect tab.texts(css(".hint")) == [`Whip it home. With over 3' 4" out, press Release.`]
+  expect hint(tab) == `Whip it home. With over 3' 4" out, press Release.`
   tab.press("u")
-  expect tab.texts(css(".hint")) == ["Whip it home. With over a meter out, press Release."]
+  expect hint(tab) == "Whip it home. With over a meter out, press Release."
 }
 
 test "the button works even if its setting can't be saved" {

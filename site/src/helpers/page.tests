@@ -32,6 +32,8 @@ pub fn figure(tab: BrowserTab, id: Str) -> Int {
 
 pub fn threshold(tab: BrowserTab) -> Text { tab.texts(css("#threshold"))[0] }
 
+pub fn hint(tab: BrowserTab) -> Text { tab.texts(css(".hint"))[0] }
+
 // The titles that are ticked off in the list of feats.
 pub fn feats_done(tab: BrowserTab) -> List<Text> {
   tab.click(css("#feats"))

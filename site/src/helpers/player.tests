@@ -61,7 +61,6 @@ pub fn Player.play_up_to_the_cups(edit self, x: F64) {
 }
 
 pub fn Player.heading(self) -> Text { @tab.texts(css(".round h2")).join("") }
-pub fn Player.hint(self) -> Text { @tab.texts(css(".hint"))[0] }
 
 // The clock and the penalties, and at the finish the time, in tenths of a second.
 pub fn Player.tenths(self) -> List<Int> {

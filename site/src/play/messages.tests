@@ -91,3 +91,27 @@ test "at any size, the longest title, a penalty and three messages cover nothing
   tab.press("z")
   expect_clear_bar_at_any_size(tab)
 }
+
+test "the room's height and the first message's place suit each kind of window" {
+  set_time_limit(3m)
+  screen = each(Screen.all)
+  tab = open_page(frame_rate: 20, screen: screen)
+  slide_to(tab, 2400)
+
+  // Each pair is for a mouse, and then for touch.
+  for (width, height, room_heights, message_tops) in [
+    (1280, 800, [620, 639], [120, 120]),
+    (768, 1024, [765, 788], [144, 144]),
+    (390, 800, [429, 437], [172, 172]),
+    (375, 553, [182, 190], [172, 100]),
+    (844, 390, [218, 236], [84, 84]),
+    (740, 360, [160, 160], [84, 56]),
+    (667, 375, [160, 160], [56, 56]),
+  ] {
+    tab.resize(width, height)
+    bring_up_messages(tab)
+    expect tab.bounding_box(css("canvas")).height.round() == F64(room_heights[Int(screen)])
+    top = tab.bounding_boxes(css(".toast")).map(box => box.y).min() else panic("there's a message")
+    expect top.round() == F64(message_tops[Int(screen)])
+  }
+}

@@ -227,3 +227,44 @@ test "a hook that's pulled to the edge doesn't take the case from a finger that'
   expect figure(tab, "outside") > 1500
   expect_case_at(tab, 1.6)
 }
+
+test "an edge takes the case on at the same speed in slow motion" {
+  set_time_limit(2m)
+  tab = open_page(frame_rate: 20, screen: :with_touch)
+  is_slow = each(false, true)
+  if is_slow { tab.press("z") }
+  tab.finger_down(css("canvas"), 330.0, 300.0)
+  tab.finger_move(css("canvas"), 370.0, 300.0)
+  wait(1s)
+  tab.finger_up()
+  if is_slow { tab.press("z") }
+  wait(1s)
+  expect (marks_to_hook_on(tab) - 1695).abs() <= 25
+}
+
+test "the picture's bottom isn't an edge" {
+  set_time_limit(2m)
+  tab = open_page(frame_rate: 20, screen: :with_touch)
+  tab.finger_down(css("canvas"), 150.0, 380.0)
+  tab.finger_move(css("canvas"), 150.0, 430.0)
+  wait(each(3s, 100ms))
+  tab.finger_up()
+  expect (marks_to_hook_on(tab) - 2680).abs() <= 25
+}
+
+test "a drag past a wall has to come back as far, unless an edge or a key has had the case since" {
+  set_time_limit(2m)
+  tab = open_page(frame_rate: 20)
+  meter = pixels_to_a_meter(tab)
+
+  // The case starts 1.6 m from the wall, and stops 2 cm short of it. The second turn is at an edge.
+  (turn, has_key, x) = each((400.0, false, 0.5), (10.0, false, 1.0), (400.0, true, 1.47))
+  tab.point_at(css("canvas"), turn + 2.1 * meter, 500.0)
+  tab.pointer_down()
+  tab.point_at(css("canvas"), turn, 500.0)
+  wait(2s)
+  if has_key { hold_key(tab, "right", 500ms) }
+  tab.point_at(css("canvas"), turn + meter, 500.0)
+  wait(2s)
+  expect_hooked_from(tab, x)
+}

@@ -1,6 +1,8 @@
 // What's saved, and what becomes of it through Start over, a reload and other tabs.
 import test_tabs { becomes_true, css, wait }
-import ../helpers/page { feats_done, figure, hold_button, open_page, records, threshold }
+import ../helpers/page {
+  feats_done, figure, hint, hold_button, hold_key, open_page, records, threshold,
+}
 
 with test_tabs
 
@@ -89,6 +91,38 @@ test "a score from before Odd jobs is kept, and has no Best round" {
   wait(1s)
   expect records(tab) == ["2.18 m", "0.00 m", "None"] and tab.has_text(css("#feats"), "1/9")
   expect feats_done(tab) == ["Find the limit"] and tab.stored(:local, "score") == score
+}
+
+const clean_round = `{"done":["steady_hand"],"standout":0,"skate":0,"round":46759}`
+
+test "the feats and records that are saved under the two keys show as one score" {
+  tab = open_page(frame_rate: 20)
+  others = `["fold","waggle","pop","whip","skate","upside_down","bounce","long_shot"]`
+  tab.store(:local, "score", "\{\"done\":{others},\"standout\":0,\"skate\":0}")
+  expect tab.has_text(css("#feats"), "8/9")
+  expect hint(tab) == "Steady hand. Press Odd jobs, and finish the round without a penalty."
+  tab.store(:local, "rounds", clean_round)
+  expect tab.has_text(css("#feats"), "9/9") and records(tab)[2] == "46.8 s"
+  expect hint(tab) == "That's every feat. Now, how far can it really go?"
+}
+
+test "a score that can't be read is kept aside, and doesn't take the best round with it" {
+  set_time_limit(2m)
+  tab = open_page(frame_rate: 20)
+  tab.store(:local, "score", "not a score")
+  tab.store(:local, "rounds", clean_round)
+  tab.reload()
+  wait(2s)
+  expect records(tab) == ["0.00 m", "0.00 m", "46.8 s"] and tab.has_text(css("#feats"), "1/9")
+  hold_key(tab, "d", 5s)
+  expect records(tab)[0] == "2.18 m" and tab.has_text(css("#feats"), "2/9")
+  expect tab.stored(:local, "score.unread") == "not a score"
+}
+
+test "muting is the same in every tab" {
+  (tab, other) = (open_page(frame_rate: 20), open_page(frame_rate: 20))
+  tab.click("Mute")
+  for either in [tab, other] { expect either.attribute("Mute", "aria-pressed") == "true" }
 }
 
 test "muting is remembered" {

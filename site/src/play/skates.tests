@@ -1,6 +1,6 @@
 // What does and doesn't set Best skate, and earn Go skating.
-import test_tabs { wait }
-import ../helpers/page { feats_done, figure, hold_and_pause, open_page, records }
+import test_tabs { css, wait }
+import ../helpers/page { feats_done, figure, hint, hold_and_pause, open_page, records }
 import ../helpers/session { Session }
 import ../helpers/tapes { Tenths }
 import ../physics/room { Catch }
@@ -83,12 +83,20 @@ test "a case that swings from the table's edge hasn't skated" with test_tabs {
   expect records(tab)[1] == "0.00 m" and not feats_done(tab).has("Go skating")
 }
 
-test "a case that runs along the floor has skated" with test_tabs {
+test "a case that runs along the floor has skated, in a round or out of one" with test_tabs {
   set_time_limit(2m)
   tab = open_page(frame_rate: 20)
+  is_in_round = each(false, true)
+  if is_in_round { tab.press("j") }
   tab.press("h")
   wait(2s)
   tab.press("r")
   wait(5s)
-  expect "3.80 m" <= records(tab)[1] <= "4.31 m" and feats_done(tab) == ["Go skating"]
+  expect records(tab)[1] == "3.93 m" and feats_done(tab) == ["Go skating"]
+  if is_in_round {
+    expect tab.texts(css(".round h2, .round dd")) == ["Job 1 of 6 Boop the cat", "0.0 s", "0.0 s"]
+    expect hint(tab) == "Drag to pick the case up, or press Fetch it."
+  } else {
+    expect hint(tab) == "There it goes! Drag to pick the case up, or press Fetch it."
+  }
 }

@@ -46,3 +46,17 @@ test "in slow motion, every held key does just what it would, and takes five tim
   (slow, normal) = (outcome_of(key, true), outcome_of(key, false))
   for i in 0..normal.size { expect (slow[i] - normal[i]).abs() <= 2 }
 }
+
+test "slow motion outlasts Start over, but not a reload" {
+  set_time_limit(2m)
+  tab = open_page(frame_rate: 20)
+  tab.press("z")
+  tab.click("Start over")
+  wait(2s)
+  expect tab.attribute("Slow motion", "aria-pressed") == "true"
+  expect (figure(tab, "outside") - 151).abs() <= 10
+  wait(6s)
+  expect figure(tab, "outside") == 600
+  tab.reload()
+  expect tab.attribute("Slow motion", "aria-pressed") == "false"
+}

@@ -1,7 +1,7 @@
 // Whole rounds, played on the page.
 import test_tabs { css, wait }
 import ../helpers/boxes { expect_clear_bar_at_any_size }
-import ../helpers/page { Screen, feats_done, figure, open_page, records, skate, turn_over }
+import ../helpers/page { Screen, feats_done, figure, hint, open_page, records, skate, turn_over }
 import ../helpers/player { Player }
 import ../vector { Vector }
 
@@ -43,10 +43,10 @@ test "a clean round sets the record, and a slower one with a second try at the c
   skate(tab)
   wait(10s)
   expect player.heading() == "Job 6 of 6 Topple the cups"
-  expect player.hint().starts_with("That run doesn't count")
+  expect hint(tab).starts_with("That run doesn't count")
   tab.click("Fetch it")
   wait(3s)
-  expect player.hint().contains("Hook on to stack the cups")
+  expect hint(tab).contains("Hook on to stack the cups")
   skate(tab)
   expect player.heading() == "Finished Not a new best" and player.tenths()[2] > time + 100
   expect records(tab)[2] == as_shown(time)
@@ -119,7 +119,7 @@ test "under a finish, a change of units that adds a line to the hint doesn't mov
   tab.point_at(css("canvas"), 20.0, 100.0)
   tab.pointer_down()
   wait(3s)
-  (load, hint) = (figure(tab, "load"), tab.bounding_box(css(".hint")))
+  (load, one_line) = (figure(tab, "load"), tab.bounding_box(css(".hint")))
   always(
     () => figure(tab, "load") == load,
     () => {
@@ -127,5 +127,6 @@ test "under a finish, a change of units that adds a line to the hint doesn't mov
       wait(2s)
     },
   )
-  expect tab.count(css(".finished")) == 1 and tab.bounding_box(css(".hint")).height > hint.height
+  expect tab.count(css(".finished")) == 1
+    and tab.bounding_box(css(".hint")).height > one_line.height
 }
