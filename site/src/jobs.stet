@@ -31,7 +31,7 @@ pub fn Job.lapse(self, tape: Tape) -> Lapse? {
   if not @is_behind_line(tape.mouth()) { return :over_line }
   if tape.grip is :pinched(_) { return :pinched }
   if tape.grip.is_hooking() { return :hooked }
-  if not tape.folds.all.is_empty() { return :folded }
+  if tape.is_folded() { return :folded }
   if blade.is_touching_room(tape.pose) { return :touching }
   if self == :moon and tape.way_up == :right_way_up { return :right_way_up }
   none

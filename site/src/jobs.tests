@@ -1,4 +1,4 @@
-import ./helpers/tapes { fed_to, is_folded, run, run_until }
+import ./helpers/tapes { fed_to, run, run_until }
 
 // The five pokes, with their targets and lines as the owner gave them.
 const pokes: List<(Job, F64, F64, F64)> = [
@@ -37,7 +37,7 @@ test "a poke counts until the blade is pinched, hooked or folded" {
     :hooked => tape.hook_on(:table_leg)
     else => {
       tape.turn_over()
-      expect run_until(edit tape, 0.1, is_folded)
+      expect run_until(edit tape, 0.1, Tape.is_folded)
     }
   }
 

@@ -3,6 +3,7 @@ import ./feats { Feat, Score }
 import ./kink_walk { KinkWalk }
 import ./physics/pose { tick }
 import ./physics/tape { Tape }
+import ./streak { Streak }
 import ./vector { Vector }
 
 // A hand is still while it stays within this many meters of where it stopped.
@@ -10,16 +11,33 @@ const stillness = 0.001
 
 // A case that drops takes weight off the blade, and any move leaves it swaying. After this long,
 // the sway is about as much help as a pause in the feed is.
-const settling_seconds = 2.0
+const settling_seconds = 2
+
+// These are lengths of blade, in millimeters. One that's shorter than the first is home.
+const least_out = 100
+const least_standout = 1000
+const least_to_bounce = 1500
+const long_shot_length = 2500
+
+// Whip it home takes more than this.
+const whip_length = 1000
+
+// The thumb's own stops and starts fold a blade a little before its weight would, but never one
+// that's shorter than this.
+const least_near_limit = 2000
+
+// Six joints are 30 cm.
+const least_walked_joints = 6
+const least_skated_meters = 1.0
 
 pub type Referee {
   pub readonly score: Score = Score {},
   // Where the hand stopped and how it was aimed, and how long it has stayed so.
   hand: (Vector, F64)? = none,
-  still_seconds: F64 = 0.0,
-  standing_seconds: F64 = 0.0,
+  still: Streak = Streak(),
+  standing: Streak = Streak(),
   // The last part of that time, in which the case hasn't pointed down.
-  level_seconds: F64 = 0.0,
+  level: Streak = Streak(),
   // Whether Wind in has shortened a folded blade, since it last stood or went home.
   has_wound_a_fold: Bool = false,
   walk: KinkWalk = KinkWalk(),
@@ -39,13 +57,13 @@ spec fn Referee.has_earned(self, earlier: Referee, feat: Feat) -> Bool {
   @score.done.has(feat) and not earlier.score.done.has(feat)
 }
 
-// The blade is straight and in midair, Tilt reads -5° or higher, and the case really does point
-// less than 8° down.
+// The blade is straight and in midair, Tilt reads -5° or higher, and the case really does point no
+// more than 7° down, which has a sine of -0.122.
 spec fn stands_out(tape: Tape) -> Bool {
   tape.folds.all.is_empty()
     and tape.is_in_midair()
     and tape.hand.tilt.to_degrees() > -5.5
-    and tape.pose.angle.sin() > -0.13
+    and tape.pose.angle.sin() > -0.122
 }
 
 pub fn Referee.watch(edit self, tape: Tape) {
@@ -58,12 +76,12 @@ pub fn Referee.watch(edit self, tape: Tape) {
 
   // Nor does one whose case is on the move, or has only just stopped.
   claim if @score.standout != old @score.standout or @has_earned(old self, :long_shot) {
-    @still_seconds >= 2.0
+    @still.ticks > 720
   }
 
   // That time only runs while the hand is within a millimeter of one place, and doesn't turn.
-  claim @still_seconds == 0.0
-    or (identical(@still_seconds, old @still_seconds + tick)
+  claim @still.ticks == 0
+    or (@still.ticks == old @still.ticks + 1
       and identical(@hand, old @hand)
       and @hand is some((place, aim))
       and tape.hand.shaken_position().distance_to(place) <= 0.001
@@ -93,51 +111,44 @@ pub fn Referee.watch(edit self, tape: Tape) {
 
 fn Referee.watch_hand(edit self, tape: Tape) {
   (position, aim) = (tape.hand.shaken_position(), tape.hand.aim)
-  if @hand is some((place, angle)) and position.distance_to(place) <= stillness and aim == angle {
-    @still_seconds += tick
-  } else {
-    @still_seconds = 0.0
-    @hand = (position, aim)
-  }
+  is_still =
+    @hand is some((place, angle)) and position.distance_to(place) <= stillness and aim == angle
+  @still.count(is_still)
+  if not is_still { @hand = (position, aim) }
 }
 
 fn Referee.watch_folds(edit self, tape: Tape) {
-  if tape.folds.all.is_empty() or not @has_stood() or tape.drive == :released { return }
+  if not tape.is_folded() or not @has_stood() or tape.drive == :released { return }
 
-  // The thumb's own stops and starts fold a blade a little before its weight would, but not under
-  // 2 m.
-  is_at_limit = tape.is_too_heavy() or (@still_seconds >= 1.0 and tape.reel.outside >= 2000)
+  is_at_limit =
+    tape.is_too_heavy() or (@still.has_passed(seconds: 1) and tape.reel.outside >= least_near_limit)
   if tape.way_up == :upside_down {
     if tape.folds.all.any(fold => fold.bend == :down) { @award(:upside_down) }
   } else if is_at_limit {
     @award(:fold)
-  } else if tape.is_in_midair() and tape.reel.outside >= 1500 {
+  } else if tape.is_in_midair() and tape.reel.outside >= least_to_bounce {
     @award(:bounce)
   }
 }
 
-// Six joints are 30 cm. The waggle has to be hard enough for the folds to feel it.
+// The waggle has to be hard enough for the folds to feel it.
 fn Referee.watch_walk(edit self, tape: Tape) {
   @walk.watch(tape.hand.shaken_position(), tape.folds.all)
-  if tape.folds.waggle > 0 and @walk.joints() >= 6 { @award(:waggle) }
+  if tape.folds.waggle > 0 and @walk.joints() >= least_walked_joints { @award(:waggle) }
 }
 
 // A blade only counts once it has stood by itself for a second, so one that's falling doesn't.
-fn Referee.has_stood(self) -> Bool { @standing_seconds >= 1.0 }
+fn Referee.has_stood(self) -> Bool { @standing.has_passed(seconds: 1) }
 
 fn Referee.watch_standing(edit self, tape: Tape) {
-  is_standing = tape.folds.all.is_empty() and tape.is_in_midair()
-  @standing_seconds = if is_standing { @standing_seconds + tick } else { 0.0 }
-  @level_seconds = if is_standing and tape.is_level_or_higher() {
-    @level_seconds + tick
-  } else {
-    0.0
-  }
+  is_standing = tape.is_standing()
+  @standing.count(is_standing)
+  @level.count(is_standing and tape.is_level_or_higher())
 }
 
 fn Referee.watch_pop(edit self, tape: Tape) {
-  if tape.was_wound_in and not tape.folds.all.is_empty() { @has_wound_a_fold = true }
-  if tape.reel.outside < 100 { @has_wound_a_fold = false }
+  if tape.was_wound_in and tape.is_folded() { @has_wound_a_fold = true }
+  if tape.reel.outside < least_out { @has_wound_a_fold = false }
   if not @has_stood() { return }
 
   if @has_wound_a_fold { @award(:pop) }
@@ -145,14 +156,15 @@ fn Referee.watch_pop(edit self, tape: Tape) {
 }
 
 fn Referee.watch_standout(edit self, tape: Tape) {
-  if @level_seconds >= 1.0 and @still_seconds >= settling_seconds and tape.reel.outside >= 1000 {
+  is_steady = @level.has_passed(seconds: 1) and @still.has_passed(settling_seconds)
+  if is_steady and tape.reel.outside >= least_standout {
     @score.standout = max(@score.standout, tape.reel.outside)
-    if tape.reel.outside >= 2500 { @award(:long_shot) }
+    if tape.reel.outside >= long_shot_length { @award(:long_shot) }
   }
 }
 
 fn Referee.watch_whip(edit self, tape: Tape) {
-  if tape.reel.outside == 0 and @released_marks > 1000 and tape.is_held { @award(:whip) }
+  if tape.reel.outside == 0 and @released_marks > whip_length and tape.is_held { @award(:whip) }
   @released_marks = if tape.drive == :released {
     max(@released_marks, tape.reel.outside)
   } else {
@@ -167,7 +179,7 @@ fn Referee.watch_skate(edit self, tape: Tape) {
   } else if tape.is_case_on_floor() {
     @skated_meters += tape.case_velocity().x.abs() * tick
     @score.skate = max(@score.skate, (@skated_meters * 1000.0).to_int_clamped())
-    if @skated_meters >= 1.0 { @award(:skate) }
+    if @skated_meters >= least_skated_meters { @award(:skate) }
   }
 }
 

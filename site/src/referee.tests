@@ -27,7 +27,7 @@ fn standing_and_jolted() -> (Tape, Tape) {
   standing = fed_to(2050)
   var jolted = copy standing
   jolted.hold_at(Vector(1.5, 1.8))
-  expect run_until(edit jolted, 1.0, it => not it.folds.all.is_empty())
+  expect run_until(edit jolted, 1.0, Tape.is_folded)
   (standing, jolted)
 }
 

@@ -2,16 +2,16 @@
 import ./feats { Feat, Score }
 import ./jobs { Job, is_fair_poke }
 import ./physics/cups { Cups }
+import ./physics/pose { ticks_a_second }
 import ./physics/tape { Tape }
+import ./streak { Streak }
 
-// A round counts whole ticks, so that its clock doesn't drift.
-pub const ticks_a_second = 360
 pub const penalty_seconds = 5
 
 pub type Round {
   pub readonly jobs_won: Int = 0,
-  // How long the current poke has counted, without a lapse.
-  pub readonly poke_ticks: Int = 0,
+  // How long the current poke has counted.
+  pub readonly poke: Streak = Streak(),
   // Whether the case went loose behind the line during the last job, and is still loose.
   pub readonly is_fair_run: Bool = false,
   were_cups_standing: Bool = false,
@@ -21,7 +21,7 @@ pub type Round {
   pub readonly penalized_at: Int? = none,
   // Whether a fold has been paid for, and the blade hasn't stood for a second since.
   are_folds_free: Bool = false,
-  standing_ticks: Int = 0,
+  standing: Streak = Streak(),
 }
   claim 0 <= @jobs_won <= 6 and @clock_ticks >= 0 and @penalties >= 0
   // Nothing that happens before the cat is won is held against the player.
@@ -34,7 +34,7 @@ pub type Round {
   claim every method except [watch] { @jobs_won == old @jobs_won }
 
 pub fn Round.new() -> Round {
-  claim result.jobs_won == 0 and result.poke_ticks == 0
+  claim result.jobs_won == 0 and result.poke.ticks == 0
 
   Round {}
 }
@@ -87,10 +87,10 @@ pub fn Round.watch(edit self, tape: Tape, pyramid: Cups) -> Job? {
 
   // A poke is won on its 360th fair tick in a row, and each job's are counted afresh.
   spec is_fair = turn is some(current) and is_fair_poke(current, tape)
-  spec fair_ticks = if is_fair { old @poke_ticks + 1 } else { 0 }
+  spec fair_ticks = if is_fair { old @poke.ticks + 1 } else { 0 }
   claim if old @jobs_won < 5 {
     (result is not none) == (fair_ticks >= 360)
-      and @poke_ticks == (if result is none { fair_ticks } else { 0 })
+      and @poke.ticks == (if result is none { fair_ticks } else { 0 })
   }
 
   // A run is fair from when the case goes loose behind the line, until it's picked up. It wins in
@@ -113,8 +113,8 @@ pub fn Round.watch(edit self, tape: Tape, pyramid: Cups) -> Job? {
   spec is_standing = tape.folds.all.is_empty() and tape.is_in_midair()
   claim @penalties == old @penalties + (if is_charged { 1 } else { 0 })
   claim if do_folds_count {
-    @standing_ticks == (if is_standing { old @standing_ticks + 1 } else { 0 })
-      and @are_folds_free == (is_charged or (old @are_folds_free and @standing_ticks < 360))
+    @standing.ticks == (if is_standing { old @standing.ticks + 1 } else { 0 })
+      and @are_folds_free == (is_charged or (old @are_folds_free and @standing.ticks < 360))
   }
 
   // However long a blade stays folded, it's paid for once.
@@ -128,13 +128,13 @@ pub fn Round.watch(edit self, tape: Tape, pyramid: Cups) -> Job? {
   if not is_won { return none }
 
   @jobs_won += 1
-  @poke_ticks = 0
+  @poke = Streak()
   job
 }
 
 fn Round.watch_poke(edit self, job: Job, tape: Tape) -> Bool {
-  @poke_ticks = if job.lapse(tape) is none { @poke_ticks + 1 } else { 0 }
-  @poke_ticks >= ticks_a_second
+  @poke.count(job.lapse(tape) is none)
+  @poke.has_reached(seconds: 1)
 }
 
 fn Round.watch_run(edit self, tape: Tape, pyramid: Cups) -> Bool {
@@ -148,10 +148,9 @@ fn Round.watch_run(edit self, tape: Tape, pyramid: Cups) -> Bool {
 fn Round.watch_folds(edit self, tape: Tape) {
   proved require @jobs_won > 0
 
-  is_folded = not tape.folds.all.is_empty()
-  @standing_ticks = if not is_folded and tape.is_in_midair() { @standing_ticks + 1 } else { 0 }
-  if @standing_ticks >= ticks_a_second { @are_folds_free = false }
-  if is_folded and not @are_folds_free {
+  @standing.count(tape.is_standing())
+  if @standing.has_reached(seconds: 1) { @are_folds_free = false }
+  if tape.is_folded() and not @are_folds_free {
     @penalties += 1
     @penalized_at = @clock_ticks
     @are_folds_free = true

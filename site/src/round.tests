@@ -85,7 +85,7 @@ test "a lapse of one tick starts the second again" {
   var session = Session {}
   session.move_to(1.6, 0.7)
   session.tape.feed_to(1550)
-  _ = session.run_until(now => now.round.poke_ticks == 359)
+  _ = session.run_until(now => now.round.poke.ticks == 359)
 
   // A real pinch would also knock the hook out of the ring.
   var pinched = copy session.tape
@@ -122,7 +122,7 @@ fn standing_and_folded() -> (Tape, Tape) {
   session.feed_to(1550)
   standing = copy session.tape
   session.turn_over()
-  expect not session.tape.folds.all.is_empty()
+  expect session.tape.is_folded()
   (standing, session.tape)
 }
 

@@ -1,7 +1,8 @@
 // The bar along the top of the room, which says how a round is going, and then how it went.
 import ./game
 import ./jobs { Job }
-import ./round { Round, in_seconds, milliseconds, penalty_seconds, ticks_a_second }
+import ./physics/pose { ticks_a_second }
+import ./round { Round, in_seconds, milliseconds, penalty_seconds }
 
 // A penalty is flagged for this long.
 const flag_ticks = 2 * ticks_a_second

@@ -2,8 +2,9 @@
 import browser
 import math { pi, tau }
 import ../jobs { ring_radius }
+import ../physics/pose { ticks_a_second }
 import ../physics/room
-import ../round { Round, ticks_a_second }
+import ../round { Round }
 import ../vector { Vector }
 import ./brush { Brush }
 
@@ -17,7 +18,7 @@ pub fn draw(brush: Brush, round: Round) {
   job = round.job() else return
   brush.placed(Vector(job.line, 0.0), 0.0, () => draw_line(brush))
   radius = if job == :cups { cups_ring_radius } else { ring_radius }
-  share = F64(round.poke_ticks) / F64(ticks_a_second)
+  share = F64(round.poke.ticks) / F64(ticks_a_second)
   brush.placed(job.target(), 0.0, () => draw_ring(brush, radius, share))
 }
 

@@ -26,7 +26,5 @@ pub fn fed_to(mark: Int, at: Vector = Vector(1.5, 1.3)) -> Tape {
   tape
 }
 
-pub fn is_folded(tape: Tape) -> Bool { not tape.folds.all.is_empty() }
-
 // A generated input that has few enough values for the ends to be tried.
 pub type Tenths = Int where 0 <= it <= 10

@@ -1,8 +1,10 @@
 // Where the blade and the case are at one instant.
 import ../vector { Vector }
 
+pub const ticks_a_second = 360
+
 // The time from one pose to the next, in seconds.
-pub const tick = 1.0 / 360.0
+pub const tick = 1.0 / F64(ticks_a_second)
 pub const gravity = 9.81
 
 // The blade has a joint at every 50th mark.

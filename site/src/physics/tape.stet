@@ -92,10 +92,14 @@ pub fn Tape.is_in_midair(self) -> Bool {
   @is_held and @grip == :free and not blade.is_touching_room(@pose)
 }
 
+pub fn Tape.is_folded(self) -> Bool { not @folds.all.is_empty() }
+pub fn Tape.is_standing(self) -> Bool { not @is_folded() and @is_in_midair() }
+
 pub fn Tape.is_case_on_floor(self) -> Bool { case.is_on_floor(@pose, @uprightness) }
 
 // Whether Tilt reads -5° or higher, once it's rounded, and the case has got there. The wrist lags
-// far behind a sudden tilt, and also gives a little under the blade, so the case may point 7° down.
+// far behind a sudden tilt, and also gives a little under the blade, so the case may point 7° down,
+// which has a sine of -0.122.
 pub fn Tape.is_level_or_higher(self) -> Bool {
   @hand.tilt.to_degrees() > -5.5 and @pose.angle.sin() > -0.122
 }
@@ -218,7 +222,7 @@ pub fn Tape.advance(edit self) {
 // The wrist follows a blade that's being pulled. But it holds firm against fingers on a folded one,
 // so that the fold can be rolled along.
 fn Tape.is_wrist_limp(self) -> Bool {
-  @grip.is_hooking() or (@grip is :pinched(_) and @folds.all.is_empty())
+  @grip.is_hooking() or (@grip is :pinched(_) and not @is_folded())
 }
 
 fn Tape.roll(edit self) {

@@ -1,4 +1,4 @@
-import ../helpers/tapes { Tenths, fed_to, is_folded, run, run_until }
+import ../helpers/tapes { Tenths, fed_to, run, run_until }
 import ./audit { advance_and_audit, is_through_a_board }
 
 // The blade weighs 0.235 N a meter, and the hook adds 0.014 N to the end of it. The expected
@@ -15,9 +15,9 @@ test "the right way up, it stands out 2.15 m and then folds by the case" {
   var tape = fed_to(2000)
 
   // The formula is for a blade at rest. One that's fed briskly is falling, and so gets further.
-  while not is_folded(tape) {
+  while not tape.is_folded() {
     tape.feed_to(tape.reel.outside + 10)
-    _ = run_until(edit tape, 0.5, is_folded)
+    _ = run_until(edit tape, 0.5, Tape.is_folded)
   }
 
   expect 2100 < tape.reel.outside < 2200
@@ -29,7 +29,7 @@ test "upside down, it folds at 1.17 m" {
   var tape = fed_to(0)
   tape.turn_over()
   tape.feed_to(3000)
-  expect run_until(edit tape, 4.0, is_folded)
+  expect run_until(edit tape, 4.0, Tape.is_folded)
   expect 1120 < tape.reel.outside < 1220
 }
 
@@ -37,16 +37,16 @@ test "turning a long blade over folds it, and turning it back doesn't mend it" {
   var tape = fed_to(1250)
   tape.turn_over()
   run(edit tape, 1.0)
-  expect is_folded(tape)
+  expect tape.is_folded()
   tape.turn_over()
   run(edit tape, 2.0)
-  expect is_folded(tape)
+  expect tape.is_folded()
 }
 
 test "a jolt folds a blade that would otherwise stand" {
   var tape = fed_to(1700)
   tape.hold_at(Vector(1.5, 1.7))
-  expect run_until(edit tape, 1.0, is_folded)
+  expect run_until(edit tape, 1.0, Tape.is_folded)
 }
 
 test "a folded blade comes to rest on the floor" {
@@ -63,14 +63,14 @@ test "a blade that folded past 2 m only pops straight when it's wound in to well
   var tape = fed_to(2400)
   run(edit tape, 2.0)
   tape.feed_to(0)
-  expect run_until(edit tape, 6.0, it => not is_folded(it))
+  expect run_until(edit tape, 6.0, it => not it.is_folded())
   expect 300 < tape.reel.outside < 700
 }
 
 test "a table holds up more blade than could stand by itself" {
   var tape = fed_to(3200, at: Vector(2.7, 0.85))
   run(edit tape, 1.0)
-  expect not is_folded(tape)
+  expect not tape.is_folded()
   expect tape.pose.points.all(point => point.y > 0.7)
 }
 
@@ -97,7 +97,7 @@ test "a released blade whips home from any length, and arrives with no folds" {
   tape.release()
   run(edit tape, 1.6)
   expect (tape.reel.outside, tape.reel.wound, tape.drive) == (0, 5000, :locked)
-  expect not is_folded(tape)
+  expect not tape.is_folded()
 }
 
 test "no pull gets more than the full tape out" {

@@ -19,7 +19,7 @@ test "an upside-down blade that's jerked into folding the strong way hasn't fold
   session.tape.turn_over()
   session.feed_to(900)
   session.tape.hold_at(Vector(1.6, 0.3))
-  while session.tape.folds.all.is_empty() { session.run_one_tick() }
+  while not session.tape.is_folded() { session.run_one_tick() }
   expect session.tape.folds.all.map(fold => fold.bend) == [:up]
   expect session.referee.score.done == []
 }
@@ -43,7 +43,7 @@ test "a jolt that folds a standing blade earns the feat for just that" (
   var session = tilted_by(0.06 * F64(steepness))
   if is_turned { session.tape.turn_over() }
   session.feed_to((if is_turned { 1100 } else { 2060 }) - 30 * shortness)
-  expect session.tape.folds.all.is_empty()
+  expect not session.tape.is_folded()
   match jolt {
     :bounce => session.tape.shake(:bounce)
     :drop => session.tape.hold_at(Vector(1.6, 0.6))
@@ -74,7 +74,7 @@ test "feeding finds the limit, in any rhythm and at any slope" (pause: Tenths, s
   set_time_limit(2m)
   var session = tilted_by(0.05 * F64(steepness))
   session.feed_to(1900)
-  while session.tape.folds.all.is_empty() {
+  while not session.tape.is_folded() {
     session.tape.run_on_to(session.tape.reel.outside + 50)
     _ = session.run_until_fold(0.02 + 0.1 * F64(pause))
   }

@@ -36,7 +36,7 @@ test "a long shot has to be 2.5 m" {
 test "a blade that rests on the table isn't standing out" {
   var session = Session { tape: Tape(Vector(2.7, 0.85)) }
   session.feed_to(2700)
-  expect session.tape.folds.all.is_empty()
+  expect not session.tape.is_folded()
   expect session.referee.score.done == [] and session.referee.score.standout < 1700
 }
 
@@ -45,7 +45,7 @@ test "a blade that leans on the table's corner isn't standing out" {
   session.tape.tilt_to(0.22)
   session.run(1.5)
   session.feed_to(2600)
-  expect session.tape.folds.all.is_empty()
+  expect not session.tape.is_folded()
   expect session.referee.score.done == [] and session.referee.score.standout < 2200
 }
 
