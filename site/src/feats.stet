@@ -1,27 +1,41 @@
 // Things to try with a tape, and the player's record of them.
 import json { Json }
 
-pub table Feat | title: Str        | hint: Str {
-  fold         | "Find the limit"  | "Hold Feed out. How far will it stand, the right way up?"
-  waggle       | "Walk the kink"   | "Shake the case from side to side, or press Waggle, to walk a kink 30 cm."
-  pop          | "Pop it straight" | "Wind a folded blade in until it pops straight, and stop there."
-  whip         | "Whip it home"    | "With over a meter out, press Release."
-  skate        | "Go skating"      | "Drag the hook to a low green ring, or press Hook on. Then release the lock."
-  upside_down  | "The weak way"    | "Turn the blade over, and feed it out until it folds."
-  bounce       | "Bounce it off"   | "The right way up, feed out 1.8 m and bounce the case."
-  long_shot    | "Beat the limit"  | "Stand out 2.5 m. Try starting low and tilting up."
-  steady_hand  | "Steady hand"     | "Press Odd jobs, and finish the round without a penalty."
+pub table Feat | title: Str {
+  fold         | "Find the limit"
+  waggle       | "Walk the kink"
+  pop          | "Pop it straight"
+  whip         | "Whip it home"
+  skate        | "Go skating"
+  upside_down  | "The weak way"
+  bounce       | "Bounce it off"
+  long_shot    | "Beat the limit"
+  steady_hand  | "Steady hand"
 }
 
 Feat is Json
 
-// The length that a feat's hint asks for, in the hint's own words and in millimeters.
-pub table asked_length(feat: Feat) -> (Str, u16)? {
-  :waggle    => ("30 cm", 300)
-  :whip      => ("a meter", 1000)
-  :bounce    => ("1.8 m", 1800)
-  :long_shot => ("2.5 m", 2500)
-  else       => none
+// A length that's asked for stands apart from the words around it, so that it can be written in
+// feet and inches instead.
+pub type HintText = plain(Str) | with_length(before: Str, metric: Str, millimeters: u16, after: Str)
+
+pub fn Feat.hint(self) -> HintText {
+  match self {
+    :fold => :plain("Hold Feed out. How far will it stand, the right way up?")
+    :waggle => :with_length(
+      "Shake the case from side to side, or press Waggle, to walk a kink ",
+      "30 cm",
+      300,
+      ".",
+    )
+    :pop => :plain("Wind a folded blade in until it pops straight, and stop there.")
+    :whip => :with_length("With over ", "a meter", 1000, " out, press Release.")
+    :skate => :plain("Drag the hook to a low green ring, or press Hook on. Then release the lock.")
+    :upside_down => :plain("Turn the blade over, and feed it out until it folds.")
+    :bounce => :with_length("The right way up, feed out ", "1.8 m", 1800, " and bounce the case.")
+    :long_shot => :with_length("Stand out ", "2.5 m", 2500, ". Try starting low and tilting up.")
+    :steady_hand => :plain("Press Odd jobs, and finish the round without a penalty.")
+  }
 }
 
 // The distances are in millimeters, and `round` is a finished round's time in milliseconds.

@@ -2,7 +2,7 @@
 import icons { Icon }
 import storage
 import widgets/toasts
-import ./feats { Feat, Score, asked_length }
+import ./feats { Feat, Score }
 import ./game
 import ./job_hints
 import ./round { in_seconds }
@@ -80,11 +80,13 @@ pub view Hint() {
 }
 
 view FeatHint(feat: Feat) {
-  if unit_choice.is_imperial and asked_length(feat) is some((words, millimeters)) {
-    (before, some(after)) = feat.hint.cut_text(words) else panic("the hint doesn't say {words}")
-    {before}<span class="length">{goal_in_inches(millimeters)}</span>{after}
-  } else {
-    {feat.hint}
+  match feat.hint() {
+    :plain(words) => "{words}"
+    :with_length(before, metric, millimeters, after) => if unit_choice.is_imperial {
+      {before}<span class="length">{goal_in_inches(millimeters)}</span>{after}
+    } else {
+      "{before}{metric}{after}"
+    }
   }
 }
 

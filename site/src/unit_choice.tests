@@ -1,6 +1,5 @@
 // Feet and inches, on the page.
 import test_tabs { BoundingBox, BrowserTab, css, wait }
-import ./feats { Feat }
 import ./helpers/boxes { expect_apart, is_within, window_of, window_sizes }
 import ./helpers/page {
   Screen, figure, hint, hold_button, open_page, records, slide_to, threshold, turn_over,
@@ -111,7 +110,17 @@ fn hints_in_feats(tab: BrowserTab) -> List<Text> {
 test "Feats asks for each length in whole inches, rounded up, and its other hints stay" {
   tab = open_page(frame_rate: 12)
   metric = hints_in_feats(tab)
-  expect metric == Feat.all.map(feat => Text(feat.hint))
+  expect metric == [
+    "Hold Feed out. How far will it stand, the right way up?",
+    "Shake the case from side to side, or press Waggle, to walk a kink 30 cm.",
+    "Wind a folded blade in until it pops straight, and stop there.",
+    "With over a meter out, press Release.",
+    "Drag the hook to a low green ring, or press Hook on. Then release the lock.",
+    "Turn the blade over, and feed it out until it folds.",
+    "The right way up, feed out 1.8 m and bounce the case.",
+    "Stand out 2.5 m. Try starting low and tilting up.",
+    "Press Odd jobs, and finish the round without a penalty.",
+  ]
   tab.press("u")
   imperial = hints_in_feats(tab)
   expect imperial.size == metric.size
@@ -122,7 +131,7 @@ test "Feats asks for each length in whole inches, rounded up, and its other hint
     `Stand out 8' 3". Try starting low and tilting up.`,
   ]
 
-  // A hint that gains a length needs a row in `asked_length`.
+  // A hint that gains a length has to be a `:with_length`.
   for words in imperial {
     expect not words
       .replace(".", " ")

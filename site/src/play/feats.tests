@@ -1,6 +1,6 @@
 // The feats' hints and announcements, and Whip it home. The other feats have files beside this one.
 import test_tabs { becomes_true, css, wait }
-import ../feats { Feat, Score, asked_length }
+import ../feats { Feat, Score }
 import ../helpers/page { feats_done, hold_button, open_page, slide_to, threshold }
 import ../helpers/picture { point_at }
 import ../helpers/session { Session }
@@ -66,7 +66,7 @@ test "each hint earns its own feat, and no other but the fold that it may need f
 
 test "a hint in feet and inches is enough, from the first mark at which the gauge meets it" {
   feat = each(Feat.whip, Feat.bounce, Feat.long_shot)
-  (_, millimeters) = asked_length(feat) else panic("its hint has a length")
+  :with_length(_, _, millimeters, _) = feat.hint() else panic("its hint has a length")
   var reel = Reel()
   while Units.imperial.readings(reel).0 != goal_in_inches(millimeters) { reel.turn(1) }
   expect after_hint(feat, marks: reel.outside).done == [feat]
