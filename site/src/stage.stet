@@ -7,7 +7,7 @@ import ./edges { Push }
 import ./game { Part }
 import ./physics/room
 import ./physics/tape { Tape }
-import ./scoreboard
+import ./saving
 import ./vector { Vector }
 
 // A hidden tab gets no frames, so a longer gap than this isn't made up.
@@ -136,7 +136,7 @@ fn animate(canvas: HTMLCanvasElement) {
     sharpness = min(window.device_pixel_ratio, 2.0)
     fit(canvas, sharpness)
     carry_on_at_edges(seconds)
-    game.advance(seconds, scoreboard.best)
+    game.advance(seconds, saving.best)
     move_camera(seconds, covered_pixels())
     brush.begin(@camera.origin() * sharpness, @camera.scale * sharpness)
     scene.draw(brush, game.tape, game.pyramid, game.round, game.ear.recent)

@@ -6,6 +6,7 @@ import widgets/tooltips
 import ./feats { Feat }
 import ./game
 import ./keys
+import ./saving
 import ./scoreboard { FeatList, Records }
 import ./sound
 import ./unit_choice
@@ -24,7 +25,7 @@ pub view Toolbar() {
   <button class="ghost" data-tip="Feats" id="feats" on.click={@shows_feats = true}>
     <Icon name={icons.trophy}/>
     <span class="sr-only">"Feats "</span>
-    "{scoreboard.feats_done}/{Feat.all.size}"
+    "{saving.feats_done}/{Feat.all.size}"
   </button>
   <Tool
     label="Feet and inches"
