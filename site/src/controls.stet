@@ -1,6 +1,7 @@
 // The buttons under the room.
 import icons { Icon }
-import ./game { Hold }
+import ./game
+import ./holds { Hold }
 import ./physics/tape { Tape }
 
 pub view Controls() {

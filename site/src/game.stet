@@ -1,5 +1,6 @@
 // The page's state, and everything that the player can do to it.
 import ./feats { Score }
+import ./holds { Hold, Holder, Holds }
 import ./noises { Ear }
 import ./physics/cups { Cups }
 import ./physics/hand { Shake }
@@ -7,7 +8,6 @@ import ./physics/pose { tick }
 import ./physics/tape { Tape }
 import ./referee { Referee }
 import ./round { Round }
-import ./rules/reel { full_tape }
 import ./rules/weak_spot { WeakSpot }
 import ./sound
 import ./vector { Vector }
@@ -15,32 +15,8 @@ import ./vector { Vector }
 pub const starting_place = Vector(1.6, 1.08)
 const starting_marks = 600
 
-// The blade slides on this far after a button is let go, so a tap moves it by just this much.
-const run_on_marks = 50
-
-// How fast the keys move and tilt the case, in meters and radians a second.
-const walking_speed = 0.9
-const tilting_speed = 0.7
-
 // What a pointer can drag.
 pub type Part = case | blade
-
-// Something that goes on for as long as its button or its key is held.
-pub type Hold =
-  | feed_out
-  | wind_in
-  | tilt_up
-  | tilt_down
-  | move_left
-  | move_right
-  | move_up
-  | move_down
-
-// What's keeping a hold going: its own key, or Space, Enter, a pointer or a screen reader on its
-// button. A key is known by its place on the keyboard, since what it types can change meanwhile.
-pub type Holder = shortcut(code: Text) | button_key(code: Text) | pointer(id: Int) | screen_reader
-
-data Press { hold: Hold, holder: Holder }
 
 pub var tape = opening_tape()
 pub live weakest = WeakSpot(@tape.folds.all, @tape.loads, @tape.way_up)
@@ -48,13 +24,7 @@ pub live tilt_degrees = @tape.hand.tilt.to_degrees()
 pub var is_slow = false
 pub var ear = Ear()
 pub var pyramid = Cups()
-
-// Everything that's down, with the latest last.
-var presses: List<Press> = []
-pub live holds = Set.of(@presses.map(press => press.hold))
-
-// Whether Release has been pressed since Feed out or Wind in last was.
-var was_released = false
+pub var holds = Holds()
 
 var judge = Referee()
 pub live score = @judge.score
@@ -82,7 +52,7 @@ fn fresh_tape() -> Tape {
 // `best` is what's saved, for a round that finishes to be compared with.
 pub fn advance(real_seconds: F64, best: Score) {
   seconds = if @is_slow { real_seconds / 5.0 } else { real_seconds }
-  steer(seconds)
+  @holds.steer(edit @tape, seconds)
   joints = @tape.pose.points.size
   @spare_seconds += seconds
   while @spare_seconds >= tick {
@@ -128,58 +98,9 @@ pub fn worth_seeing() -> List<Vector> {
   points
 }
 
-fn steer(seconds: F64) {
-  heading = Vector(axis(:move_left, :move_right), axis(:move_down, :move_up))
-  if heading != Vector(0.0, 0.0) {
-    @tape.hold_at(@tape.hand.position + heading * (walking_speed * seconds))
-  }
-
-  @tape.tilt_to(@tape.hand.tilt + axis(:tilt_down, :tilt_up) * tilting_speed * seconds)
-}
-
-fn axis(backward: Hold, forward: Hold) -> F64 {
-  (if @holds.has(forward) { 1.0 } else { 0.0 }) - (if @holds.has(backward) { 1.0 } else { 0.0 })
-}
-
-pub fn begin(hold: Hold, holder: Holder) {
-  press = Press { hold, holder }
-  if @presses.has(press) { return }
-  @presses.push(press)
-  @tape.pick_up()
-  mark = hold.goal() else return
-  @was_released = false
-  @tape.feed_to(mark)
-}
-
-// The reel goes to the latest press that's still down. If there's none, the blade is stopped,
-// unless something else has taken the reel over.
-pub fn end(hold: Hold, holder: Holder) {
-  @presses.remove(@presses.find(Press { hold, holder }) else return)
-  if hold.goal() is none or @was_released { return }
-
-  if @presses.filter_map(press => press.hold.goal()).last() is some(mark) {
-    @tape.feed_to(mark)
-  } else if @tape.drive == :feeding(full_tape) {
-    @tape.run_on_to(@tape.reel.outside + run_on_marks)
-  } else if @tape.drive == :feeding(0) {
-    @tape.run_on_to(@tape.reel.outside - run_on_marks)
-  }
-}
-
-pub fn end_all(has_let_go: fn(Holder) -> Bool) {
-  for press in copy @presses {
-    if has_let_go(press.holder) { end(press.hold, press.holder) }
-  }
-}
-
-// The mark that a hold slides the blade toward, if it slides it at all.
-fn Hold.goal(self) -> Int? {
-  match self {
-    :feed_out => full_tape
-    :wind_in => 0
-    else => none
-  }
-}
+pub fn begin(hold: Hold, holder: Holder) { @holds.begin(edit @tape, hold, holder) }
+pub fn end(hold: Hold, holder: Holder) { @holds.end(edit @tape, hold, holder) }
+pub fn end_all(has_let_go: fn(Holder) -> Bool) { @holds.end_all(edit @tape, has_let_go) }
 
 // A key that's let go in another window is never reported.
 task end_holds_on_leaving {
@@ -202,7 +123,7 @@ pub fn shake(kind: Shake) {
 pub fn tilt_to(degrees: F64) { @tape.tilt_to(degrees.to_radians()) }
 
 pub fn toggle_lock() {
-  @was_released = true
+  @holds.give_up_reel()
   if @tape.drive == :released { @tape.lock() } else { @tape.release() }
 }
 

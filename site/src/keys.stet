@@ -1,6 +1,7 @@
 // The keyboard. One list feeds both the handlers and the help sheet.
 import widgets/shortcuts { Command }
-import ./game { Hold }
+import ./game
+import ./holds { Hold }
 import ./physics/tape { Tape }
 import ./unit_choice
 
