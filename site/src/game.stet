@@ -86,18 +86,6 @@ fn watch_round(best: Score) {
   }
 }
 
-// The points for the camera to keep in view. Once the case is loose, that includes where it's
-// going, and during a round, the job's line and target.
-pub fn worth_seeing() -> List<Vector> {
-  var points = copy @tape.pose.points
-  if not @tape.is_held {
-    points.extend([cups.place - Vector(0.5, 0.0), cups.place + Vector(0.7, 0.0)])
-  }
-
-  if @job is some(job) { points.extend([job.target(), Vector(job.line, job.y)]) }
-  points
-}
-
 pub fn begin(hold: Hold, holder: Holder) { @holds.begin(edit @tape, hold, holder) }
 pub fn end(hold: Hold, holder: Holder) { @holds.end(edit @tape, hold, holder) }
 pub fn end_all(has_let_go: fn(Holder) -> Bool) { @holds.end_all(edit @tape, has_let_go) }
