@@ -4,33 +4,35 @@ import ./camera { Camera }
 import ./edges { Push }
 import ./game { Part }
 import ./physics/room
+import ./physics/tape { within_reach }
+import ./pointer { Pointer, Sighting }
 import ./vector { Vector }
 
 const reach_in_pixels = 22.0
 
-// A hand that trembles by a pixel, in any direction, is keeping the case still.
-const tremble_in_pixels = 1.5
-
-// When a phone turns, or its browser's bar slides in, a still finger is next reported at least this
-// far away. One that really sets off is reported much sooner.
-const leap_in_pixels = 40.0
-
-// Where a pointer was in the window, and the window's size at the time.
-type Sighting { in_window: Vector, window_size: (Int, Int) }
-
-fn Sighting.new(event: PointerEvent) -> Sighting {
-  Sighting { in_window: Vector(event.client_x, event.client_y), window_size: Window.size() }
+// A drag moves its part on from wherever the tape has it, by as far as the pointer travels. So the
+// part stays put however the room comes to be shown.
+pub type Drag {
+  id: Int,
+  part: Part,
+  pointer: Pointer,
+  push: Push = Push(),
+  // Where the drag has got to, if a wall, the floor or the ceiling stopped the part short of that.
+  // It has to come back from there before the part does.
+  overshoot: Vector? = none,
 }
 
-// A pointer that's down, and the place in the room where it's holding a part. That's kept, and not
-// worked out from the pointer, so it stays put however the room comes to be shown.
-pub type Drag { id: Int, part: Part, place: Vector, last: Sighting, push: Push = Push() }
+fn Drag.move_to(edit self, place: Vector) {
+  game.drag(@part, place)
+  @overshoot = if within_reach(place) == place { none } else { place }
+}
 
 fn Drag.move_by(edit self, step: Vector) {
-  // A key, Fetch it or Start over may have put the case somewhere else since.
-  if @part == :case and not game.tape.is_held_at(@place) { @place = game.tape.hand.position }
-  @place += step
-  game.drag(@part, @place)
+  held = game.held_at(@part) else return
+
+  // An overshoot doesn't count once a key, Fetch it or Start over has put the case somewhere else.
+  start = if @overshoot is some(place) and within_reach(place) == held { place } else { held }
+  @move_to(start + step)
 }
 
 pub var all: List<Drag> = []
@@ -50,23 +52,27 @@ pub fn press(event: PointerEvent, camera: Camera) {
     held = game.tape.pose.points[joint]
   }
 
-  game.drag(part, held)
-  @all.push(Drag { id: event.id, part, place: held, last: Sighting(event) })
+  // A standout needs a still case, so that mustn't feel a tremble.
+  pointer = Pointer {
+    is_finger: event.touch,
+    ignores_tremble: part == :case,
+    last: sighting(event),
+  }
+
+  var drag = Drag { id: event.id, part, pointer }
+  drag.move_to(held)
+  @all.push(drag)
 }
 
 pub fn move(event: PointerEvent, camera: Camera) {
   edit drag = @all[@all.find_where(other => other.id == event.id) else return]
-  latest = Sighting(event)
-  travel = latest.in_window - drag.last.in_window
-  if drag.part == :case and travel.length() < tremble_in_pixels { return }
-
-  is_leap =
-    event.touch and latest.window_size != drag.last.window_size and travel.length() > leap_in_pixels
-  drag.last = latest
-  if is_leap { return }
-
+  travel = drag.pointer.travel_to(sighting(event)) else return
   drag.push.follow(travel, Vector(event.x, event.y), camera.size)
   drag.move_by(Vector(travel.x, -travel.y) / camera.scale)
+}
+
+fn sighting(event: PointerEvent) -> Sighting {
+  Sighting { in_window: Vector(event.client_x, event.client_y), window_size: Window.size() }
 }
 
 pub fn lift(event: PointerEvent) {
@@ -87,7 +93,10 @@ pub fn carry_on_at_edges(seconds: F64) {
   for edit drag in @all {
     if not drag.push.is_pushing() { continue }
     drag.move_by(drag.push.velocity() * seconds)
-    drag.place = room.within_walls(drag.place, 0.0)
+
+    // A resting pointer would overshoot without end, and have all that way to come back. This cuts
+    // it off at the wall itself, which is just beyond the part's reach.
+    drag.overshoot = drag.overshoot.map(place => room.within_walls(place, 0.0))
   }
 }
 

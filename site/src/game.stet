@@ -129,6 +129,12 @@ pub fn hook_or_fetch() {
 pub fn pick_up() { @tape.pick_up() }
 pub fn pinch(joint: Int) { @tape.pinch(joint) }
 
+// There's none for a blade that the fingers have lost.
+pub fn held_at(part: Part) -> Vector? {
+  if part == :case { return @tape.hand.position }
+  if @tape.grip is :pinched(fingers) { fingers.wanted } else { none }
+}
+
 pub fn drag(part: Part, position: Vector) {
   match part {
     :case => @tape.hold_at(position)

@@ -121,9 +121,9 @@ pub fn Tape.release(edit self) { @drive = :released }
 pub fn Tape.lock(edit self) { @drive = :locked }
 
 pub fn Tape.hold_at(edit self, position: Vector) { @hand.position = within_reach(position) }
-pub fn Tape.is_held_at(self, position: Vector) -> Bool { @hand.position == within_reach(position) }
 
-fn within_reach(position: Vector) -> Vector { room.within_walls(position, 0.02) }
+// The nearest place that a hand can get to, which is 2 cm short of each side of the room.
+pub fn within_reach(position: Vector) -> Vector { room.within_walls(position, 0.02) }
 
 pub fn Tape.tilt_to(edit self, angle: F64) {
   @hand.tilt = angle.clamp(-steepest_tilt, steepest_tilt)
