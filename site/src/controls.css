@@ -43,6 +43,8 @@ input { width: 100%; min-height: 0 }
   button, label { flex-basis: 4rem; min-height: 2.4rem }
 }
 
+/* For a finger, a button keeps the 38.9 pixels of height that the look's larger words would give it.
+   2.4rem is only 38.4. */
 @media (height < 30rem) and (pointer: coarse) {
   button { min-height: 2.45rem }
 }

@@ -19,6 +19,11 @@ dl div { display: flex; align-items: baseline; gap: 0.4rem }
 dt { color: var(--dim) }
 dd { min-width: 3.1em; font-size: 1.1rem; font-weight: 700; font-variant-numeric: tabular-nums }
 
+/* The look would make these larger than they are with a mouse. */
+@media (pointer: coarse) {
+  dt { font-size: 0.8125rem }
+}
+
 /* Its place is kept, so that nothing shifts when it shows. */
 .penalty { width: 3rem }
 .penalty strong { display: block; text-align: center; border-radius: 0.4rem; background: var(--red); color: var(--night); font-size: 1rem }

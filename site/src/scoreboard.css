@@ -3,6 +3,11 @@
 dt { color: var(--dim); white-space: nowrap }
 dd { margin: 0; font-weight: 700; font-variant-numeric: tabular-nums; white-space: nowrap }
 
+/* The look would make these larger than they are with a mouse. */
+@media (pointer: coarse) {
+  dt { font-size: 0.8125rem }
+}
+
 .hint {
   width: fit-content;
   max-width: calc(100% - 1.5rem);
