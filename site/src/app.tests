@@ -1,5 +1,5 @@
 import test_tabs { css, wait }
-import ./helpers/page { figure, hold_button, open_page, slide_to, threshold }
+import ./helpers/page { figure, hold_button, open_page, records, slide_to, threshold }
 import ./helpers/picture { color_of, is_yellow_at }
 
 with test_tabs
@@ -83,4 +83,23 @@ test "of the header's buttons and its dialogs, only Start over mends a fold" {
   tab.click("Start over")
   wait(2s)
   expect figure(tab, "outside") == 600 and threshold(tab).starts_with("Folds")
+}
+
+test "README's example runs as it's shown" {
+  set_time_limit(2m)
+  tab = open_page(frame_rate: each(20, 60))
+  expect tab.texts(css(".marks span, #threshold"))
+    == ["600 mm out", "4,400 wound", "Folds over 580"]
+  expect figure(tab, "load") == 53
+  tab.key_down("d")
+  wait(3s)
+  expect threshold(tab) == "Folds over 580"
+  wait(500ms)
+  expect threshold(tab) == "Straightens under 25" and tab.is_visible("Find the limit: done!")
+  expect records(tab)[0] == "2.18 m" and tab.has_text(css("#feats"), "1/9")
+  tab.key_up("d")
+  tab.press("r")
+  wait(2s)
+  expect tab.texts(css(".marks span")) == ["0 mm out", "5,000 wound"]
+  expect tab.is_visible("Whip it home: done!") and tab.has_text(css("#feats"), "2/9")
 }
