@@ -14,7 +14,7 @@ fn gauge(tab: BrowserTab) -> List<Text> { tab.texts(css(".marks span")) }
 fn is_on(tab: BrowserTab) -> Bool { tab.attribute(button, "aria-pressed") == "true" }
 
 // Reaches a mark exactly, with the button off. A tap moves the blade 50 mm, and a hold in slow
-// motion adds a few to that.
+// motion adds a few to that. After such a hold, the tab is left at 12 frames a second.
 fn creep_to(tab: BrowserTab, mark: Int) {
   while figure(tab, "outside") != mark {
     start = figure(tab, "outside")

@@ -98,8 +98,8 @@ pub fn Tape.is_standing(self) -> Bool { not @is_folded() and @is_in_midair() }
 pub fn Tape.is_case_on_floor(self) -> Bool { case.is_on_floor(@pose, @uprightness) }
 
 // Whether Tilt reads -5° or higher, once it's rounded, and the case has got there. The wrist lags
-// far behind a sudden tilt, and also gives a little under the blade, so the case may point 7° down,
-// which has a sine of -0.122.
+// far behind a sudden tilt, and also gives a little under the blade, so the case may point 7°
+// down, which has a sine of -0.122.
 pub fn Tape.is_level_or_higher(self) -> Bool {
   @hand.tilt.to_degrees() > -5.5 and @pose.angle.sin() > -0.122
 }

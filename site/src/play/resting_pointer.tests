@@ -257,7 +257,7 @@ test "a drag past a wall has to come back as far, unless an edge or a key has ha
   tab = open_page(frame_rate: 20)
   meter = pixels_to_a_meter(tab)
 
-  // The case starts 1.6 m from the wall, and stops 2 cm short of it. The second turn is at an edge.
+  // The case starts 1.6 m from the wall, and stops 2 cm short of it. Pixel 10 is in an edge.
   (turn, has_key, x) = each((400.0, false, 0.5), (10.0, false, 1.0), (400.0, true, 1.47))
   tab.point_at(css("canvas"), turn + 2.1 * meter, 500.0)
   tab.pointer_down()
