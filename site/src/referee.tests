@@ -1,4 +1,5 @@
-// The very tick on which each of the referee's waits ends. What earns each feat is tested in play/.
+// The very tick on which each of the referee's waits ends. What earns each feat is tested in
+// judging/.
 import ./helpers/tapes { fed_to, run_until }
 import ./vector { Vector }
 
